@@ -1,0 +1,182 @@
+// Stretches of time, and sets of them. All downtime is held in a TimeSet, which can't hold an
+// instant twice.
+
+// The time from `start` up to, but not including, `end`.
+pub data Span { start: Moment, end: Moment } where start < end
+
+// Returns none if no time passes between the two.
+pub fn Span.between(start: Moment, end: Moment) -> Span? {
+  if start < end { Span { start, end } } else { none }
+}
+
+pub fn Span.length(self) -> Duration { @end - @start }
+
+pub fn Span.overlaps(self, other: Span) -> Bool { @start < other.end and other.start < @end }
+
+pub spec fn Span.has(self, instant: Moment) -> Bool { @start <= instant < @end }
+
+pub spec fn covers(spans: [Span], instant: Moment) -> Bool {
+  any span in spans { span.has(instant) }
+}
+
+pub type TimeSet { pub readonly spans: List<Span> }
+  // The spans are in order with a gap between any two, so each is a whole unbroken stretch.
+  claim every later in 0..@spans.size {
+    every earlier in 0..later { @spans[earlier].end < @spans[later].start }
+  }
+
+pub spec fn TimeSet.has(self, instant: Moment) -> Bool { covers(@spans, instant) }
+
+pub fn TimeSet.empty() -> TimeSet { TimeSet { spans: [] } }
+
+// Returns the time that's in any of the spans, which may overlap and be in any order.
+pub fn TimeSet.of(spans: [Span]) -> TimeSet {
+  claim every instant: Moment { result.has(instant) == covers(spans, instant) }
+
+  in_order = spans.sorted_by(span => span.start)
+  var merged = TimeSet.empty()
+  for at, span in in_order {
+    invariant every instant: Moment { merged.has(instant) == covers(in_order[..at], instant) }
+    invariant every kept in merged.spans {
+      every next in in_order[at..] { kept.start <= next.start }
+    }
+
+    merged.add_latest(span)
+  }
+
+  merged
+}
+
+fn TimeSet.add_latest(edit self, span: Span) {
+  proved require every kept in @spans { kept.start <= span.start }
+  claim every kept in @spans { kept.start <= span.start }
+  claim every instant: Moment {
+    @has(instant) == ((old self).has(instant) or span.has(instant))
+  }
+
+  if @spans.last() is some(last) and span.start <= last.end {
+    @spans[@spans.size - 1] = Span { start: last.start, end: max(last.end, span.end) }
+  } else {
+    @spans.push(span)
+  }
+}
+
+pub fn TimeSet.union(self, other: TimeSet) -> TimeSet {
+  claim every instant: Moment { result.has(instant) == (@has(instant) or other.has(instant)) }
+
+  TimeSet.of(@spans + other.spans)
+}
+
+pub fn TimeSet.intersection(self, other: TimeSet) -> TimeSet {
+  claim every instant: Moment {
+    result.has(instant) == (@has(instant) and other.has(instant))
+  }
+
+  @without(@without(other))
+}
+
+pub fn TimeSet.within(self, period: Span) -> TimeSet {
+  claim every instant: Moment {
+    result.has(instant) == (@has(instant) and period.has(instant))
+  }
+
+  @intersection(TimeSet.of([period]))
+}
+
+pub fn TimeSet.without(self, other: TimeSet) -> TimeSet {
+  claim every instant: Moment {
+    result.has(instant) == (@has(instant) and not other.has(instant))
+  }
+
+  if @spans.is_empty() { return self }
+  extent = Span { start: @spans[0].start, end: @spans[@spans.size - 1].end }
+  @gaps(extent).union(other).gaps(extent)
+}
+
+// Returns the part of `period` that isn't in the set.
+pub fn TimeSet.gaps(self, period: Span) -> TimeSet {
+  claim every instant: Moment {
+    result.has(instant) == (period.has(instant) and not @has(instant))
+  }
+
+  var gaps = List<Span>(), from = period.start
+  for at, span in @spans {
+    invariant from >= period.start and every done in @spans[..at] { done.end <= from }
+    invariant every instant: Moment {
+      covers(gaps, instant) == (period.has(instant) and instant < from and not @has(instant))
+    }
+
+    if Span.between(from, min(span.start, period.end)) is some(gap) { gaps.push(gap) }
+    from = max(from, span.end)
+  }
+
+  if Span.between(from, period.end) is some(gap) { gaps.push(gap) }
+  TimeSet.of(gaps)
+}
+
+// Keeps only the unbroken stretches that last at least `minimum`.
+pub fn TimeSet.lasting(self, minimum: Duration) -> TimeSet {
+  claim every instant: Moment { result.has(instant) == @has_for(instant, minimum) }
+
+  TimeSet.of(@spans.filter(span => span.length() >= minimum))
+}
+
+// The instant is in an unbroken stretch that lasts at least `minimum`.
+pub spec fn TimeSet.has_for(self, instant: Moment, minimum: Duration) -> Bool {
+  any span in @spans { span.has(instant) and span.end - span.start >= minimum }
+}
+
+pub fn TimeSet.length(self) -> Duration {
+  // The length is the number of microseconds in the set, each counted once.
+  claim result.micros() == micros_covered(@spans, -(1 << 59), 1 << 59)
+
+  proof lengths_add_up(@spans, -(1 << 59), 1 << 59)
+  var total = 0s
+  for at, span in @spans {
+    invariant total.micros() == @spans[..at].sum(done => done.end.micros() - done.start.micros())
+    invariant if at == 0 {
+      total == 0s
+    } else {
+      total.micros() <= @spans[at - 1].end.micros() + (1 << 59)
+    }
+
+    total += span.length()
+  }
+
+  total
+}
+
+spec fn covers_micro(spans: [Span], micro: Int) -> Bool {
+  any span in spans { span.start.micros() <= micro < span.end.micros() }
+}
+
+spec fn micros_covered(spans: [Span], from: Int, to: Int) -> Int {
+  range_list(from, to).count(micro => covers_micro(spans, micro))
+}
+
+proof fn lengths_add_up(spans: [Span], from: Int, to: Int) {
+  require from <= to,
+    every span in spans { from <= span.start.micros() and span.end.micros() <= to }
+  require every later in 0..spans.size {
+    every earlier in 0..later { spans[earlier].end < spans[later].start }
+  }
+
+  claim micros_covered(spans, from, to)
+    == spans.sum(span => span.end.micros() - span.start.micros())
+
+  if spans.last() is some(last) {
+    spec rest = spans[..spans.size - 1]
+    spec start = last.start.micros()
+    spec end = last.end.micros()
+    lengths_add_up(rest, from, start)
+    count_same(
+      range_list(from, start),
+      micro => covers_micro(spans, micro),
+      micro => covers_micro(rest, micro),
+    )
+    prove micros_covered(spans, start, end) == end - start
+    prove micros_covered(spans, end, to) == 0
+    range_list_join(from, start, end)
+    range_list_join(from, end, to)
+  }
+}
