@@ -1,0 +1,39 @@
+// The terms of the agreement with the supplier, as the team writes them in a JSON file.
+import json { Json }
+import ./credit
+
+pub data Contract is Json {
+  supplier: Name,
+  currency: Name,
+  monthly_fee: credit.Amount,
+  regions: Regions,
+  down_when: RegionRule,
+  minimum_outage_minutes: Int where 0 <= it <= 31 * 24 * 60,  // No month could hold a longer one.
+  maintenance_notice_hours: Int where it >= 0,
+  credits: Tiers,
+}
+
+// Whether the service is down when one covered region is, or only when all are at once.
+pub type RegionRule = any_region | every_region
+
+pub type Name = Text where not it.is_blank(), "can't be blank"
+
+pub type Regions = List<Name>
+  where are_distinct_regions(it), "must name at least one region, each once, and not *"
+
+pub type Tiers = List<credit.Tier> where not it.is_empty(), "must have at least one tier"
+
+// In a status history, this stands for all of the supplier's regions.
+pub const all_regions = "*"
+
+fn are_distinct_regions(names: [Name]) -> Bool {
+  not names.is_empty()
+    and names.all(name => name != all_regions and names.count(other => other == name) == 1)
+}
+
+// A misspelled term is refused, since ignoring it could change what's owed.
+pub fn Contract.parse(source: [u8]) -> Contract { json.decode_strict<Contract>(source) }
+
+pub fn Contract.minimum_outage(self) -> Duration { 1m * @minimum_outage_minutes }
+
+pub fn Contract.maintenance_notice(self) -> Duration { 1h * @maintenance_notice_hours }

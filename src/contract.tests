@@ -1,0 +1,28 @@
+import ./samples { contract_json }
+
+test "a contract is read exactly" {
+  terms = Contract.parse(contract_json)
+  expect terms.monthly_fee == 12_000
+  expect terms.regions == ["eu", "us"] and terms.down_when == :any_region
+  expect terms.minimum_outage() == 5m and terms.maintenance_notice() == 72h
+  expect terms.credits[0] == credit.Tier { below: 99.9, percent: 10 }
+}
+
+test "a term that's misspelled, out of range or too precise to keep is refused" {
+  (right, wrong) = each(
+    ("down_when", "down_if"),
+    ("any_region", "some_region"),
+    ("12000", "-1"),
+    ("12000", "0.001"),
+    (`"eu", "us"`, ""),
+    (`"eu", "us"`, `"eu", "eu"`),
+    (`"eu", "us"`, `"*"`),
+    (`"Acme"`, `" "`),
+    (": 5,", ": -5,"),
+    (": 72,", ": -72,"),
+    ("99.9", "100.1"),
+    ("99.9", "99.99999"),
+    (": 25", ": 125"),
+  )
+  expect Contract.parse(contract_json.replace(right, wrong)) fails json.Error { .. }
+}

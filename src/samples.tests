@@ -1,0 +1,14 @@
+// Sample data that the tests of several modules share.
+
+pub const contract_json = `
+  {
+    "supplier": "Acme",
+    "currency": "USD",
+    "monthly_fee": 12000,
+    "regions": ["eu", "us"],
+    "down_when": "any_region",
+    "minimum_outage_minutes": 5,
+    "maintenance_notice_hours": 72,
+    "credits": [{"below": 99.9, "percent": 10}, {"below": 99, "percent": 25}]
+  }
+  `
