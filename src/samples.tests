@@ -1,4 +1,10 @@
 // Sample data that the tests of several modules share.
+import ./spans { Span }
+
+// Counts minutes from the start of February 2027, which is the month that the tests report on.
+pub fn minute(n: Int) -> Moment { Moment.from_seconds(1_801_440_000) + 1m * n }
+
+pub fn minutes(start: Int, end: Int) -> Span { Span { start: minute(start), end: minute(end) } }
 
 pub const contract_json = `
   {

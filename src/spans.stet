@@ -67,6 +67,23 @@ pub fn TimeSet.union(self, other: TimeSet) -> TimeSet {
   TimeSet.of(@spans + other.spans)
 }
 
+pub fn TimeSet.union_of(sets: [TimeSet]) -> TimeSet {
+  claim every instant: Moment {
+    result.has(instant) == any set in sets { set.has(instant) }
+  }
+
+  var spans = List<Span>()
+  for at, set in sets {
+    invariant every instant: Moment {
+      covers(spans, instant) == any done in sets[..at] { done.has(instant) }
+    }
+
+    spans.extend(set.spans)
+  }
+
+  TimeSet.of(spans)
+}
+
 pub fn TimeSet.intersection(self, other: TimeSet) -> TimeSet {
   claim every instant: Moment {
     result.has(instant) == (@has(instant) and other.has(instant))

@@ -1,9 +1,7 @@
+import ./samples { minute, minutes }
+
 // A span on a small grid of minutes, so that generated ones often touch and overlap.
 data Slot { start: Int where 0 <= it < 20, minutes: Int where 1 <= it <= 6 }
-
-fn minute(n: Int) -> Moment { Moment.epoch() + 1m * n }
-
-fn minutes(start: Int, end: Int) -> Span { Span { start: minute(start), end: minute(end) } }
 
 fn set_of(slots: [Slot]) -> TimeSet {
   TimeSet.of(slots.map(slot => minutes(slot.start, slot.start + slot.minutes)))

@@ -1,0 +1,67 @@
+// Applies the contract's rules about regions, outage length and excused time. The supplier's
+// account of a month and the probes' both go through here.
+import ./contract { RegionRule }
+import ./spans { TimeSet }
+
+// When one covered region was down, and when maintenance excused it.
+pub data Region { down: TimeSet, excused: TimeSet }
+
+// Returns the time that the contract counts as downtime. An outage is measured before its excused
+// part is taken out, since otherwise a window would also excuse a short overrun.
+pub fn counted(regions: [Region], rule: RegionRule, minimum: Duration) -> TimeSet {
+  claim every instant: Moment {
+    result.has(instant) == counts(regions, rule, minimum, instant)
+  }
+
+  // The supplier is only ever charged while some region is down without an excuse.
+  claim every instant: Moment {
+    if result.has(instant) {
+      any region in regions { region.down.has(instant) and not region.excused.has(instant) }
+    }
+  }
+
+  match rule {
+    :any_region => {
+      TimeSet.union_of(regions.map(region => region.down.lasting(minimum).without(region.excused)))
+    }
+    :every_region => {
+      excused = TimeSet.union_of(regions.map(region => region.excused))
+      down_together(regions).lasting(minimum).without(excused)
+    }
+  }
+}
+
+pub spec fn counts(
+  regions: [Region],
+  rule: RegionRule,
+  minimum: Duration,
+  instant: Moment,
+) -> Bool {
+  match rule {
+    :any_region => any region in regions {
+      region.down.has_for(instant, minimum) and not region.excused.has(instant)
+    }
+    :every_region => down_together(regions).has_for(instant, minimum)
+      and every region in regions { not region.excused.has(instant) }
+  }
+}
+
+fn down_together(regions: [Region]) -> TimeSet {
+  claim every instant: Moment {
+    result.has(instant)
+      == (not regions.is_empty() and every region in regions { region.down.has(instant) })
+  }
+
+  first = regions.first() else return TimeSet.empty()
+  var together = first.down
+  for at, region in regions {
+    invariant every instant: Moment {
+      together.has(instant)
+        == (first.down.has(instant) and every done in regions[..at] { done.down.has(instant) })
+    }
+
+    together = together.intersection(region.down)
+  }
+
+  together
+}
