@@ -1,4 +1,5 @@
 // Sample data that the tests of several modules share.
+import ./history { History, Incident, Listing, Maintenance }
 import ./spans { Span }
 
 // Counts minutes from the start of February 2027, which is the month that the tests report on.
@@ -18,3 +19,30 @@ pub const contract_json = `
     "credits": [{"below": 99.9, "percent": 10}, {"below": 99, "percent": 25}]
   }
   `
+
+pub fn incident(
+  start: Int,
+  end: Int?,
+  regions: List<Text> = ["eu"],
+  id: Str = "INC-1",
+) -> Incident {
+  Incident { id, title: "API errors", regions, start: minute(start), end: end.map(n => minute(n)) }
+}
+
+pub fn listing(incidents: [Incident] = [], maintenance: [Maintenance] = []) -> Listing {
+  Listing {
+    supplier: "Acme",
+    incidents: Map.of(incidents, entry => (entry.id, entry)),
+    maintenance: Map.of(maintenance, entry => (entry.id, entry)),
+  }
+}
+
+// Each reading is the minute at which it's made, and what it finds.
+pub fn history_of(readings: [(Int, Listing)]) -> History {
+  var saved = History.new("Acme")
+  for (at, listed) in readings {
+    saved.record(listed, minute(at)) catch _ { panic("they're in order") }
+  }
+
+  saved
+}
