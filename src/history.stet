@@ -48,7 +48,7 @@ pub data History {
 
 pub History is Json { is_saved = true }
 
-pub type Refusal = other_supplier(saved: Text, listed: Text) | clock_is_behind(read_at: Moment)
+pub data OtherSupplier { saved: Text, listed: Text }
 
 pub fn History.new(supplier: Str) -> History {
   History { supplier, read_at: none, incidents: Map(), maintenance: Map() }
@@ -61,15 +61,16 @@ pub fn History.record(edit self, listing: Listing, now: Moment) {
     is_current(@incidents, listing.incidents) and is_current(@maintenance, listing.maintenance)
   }
 
-  claim succeeds == (listing.supplier == @supplier and now >= (old @read_at else now))
+  claim succeeds == (listing.supplier == @supplier)
 
-  if listing.supplier != @supplier { fail Refusal.other_supplier(@supplier, listing.supplier) }
+  if listing.supplier != @supplier {
+    fail OtherSupplier { saved: @supplier, listed: listing.supplier }
+  }
 
-  // The order of the readings is what shows that a notice was backdated.
-  if @read_at is some(latest) and now < latest { fail Refusal.clock_is_behind(latest) }
-
-  record_entries(edit @incidents, listing.incidents, @read_at, now)
-  record_entries(edit @maintenance, listing.maintenance, @read_at, now)
+  // If the clock has been set back, the last reading's time can't be held against the supplier.
+  previous = if @read_at is some(latest) and latest <= now { @read_at } else { none }
+  record_entries(edit @incidents, listing.incidents, previous, now)
+  record_entries(edit @maintenance, listing.maintenance, previous, now)
   @read_at = now
 }
 

@@ -34,13 +34,17 @@ test "a deleted entry is kept, and is a new version if it comes back" {
   expect second.absent_at == minute(300) and second.gone_at is none
 }
 
-test "another supplier's history is refused, and so is a reading from before the last" {
+test "another supplier's history is refused" {
   var saved = history_of([(100, listing([incident(0, 60)]))])
   before = copy saved
   expect saved.record(
     Listing { ..listing(), supplier: "Zenith" },
     minute(200),
-  ) fails :other_supplier("Acme", "Zenith")
-  expect saved.record(listing(), minute(99)) fails :clock_is_behind(_)
+  ) fails OtherSupplier { saved: "Acme", listed: "Zenith" }
   expect saved == before
+}
+
+test "after the clock is set back, a reading is still saved, but isn't dated by the one before" {
+  saved = history_of([(900, listing()), (100, listing([incident(0, 60)]))])
+  expect saved.incidents["INC-1"][0].absent_at is none and saved.read_at == minute(100)
 }

@@ -41,7 +41,7 @@ pub fn listing(incidents: [Incident] = [], maintenance: [Maintenance] = []) -> L
 pub fn history_of(readings: [(Int, Listing)]) -> History {
   var saved = History.new("Acme")
   for (at, listed) in readings {
-    saved.record(listed, minute(at)) catch _ { panic("they're in order") }
+    saved.record(listed, minute(at)) catch _ { panic("they're all Acme's") }
   }
 
   saved
