@@ -24,7 +24,12 @@ pub type Regions = List<Name>
 pub type Tiers = List<credit.Tier> where not it.is_empty(), "must have at least one tier"
 
 // In a status history, this stands for all of the supplier's regions.
-pub const all_regions = "*"
+const all_regions = "*"
+
+// Whether an entry of the status history that lists these regions is about this one.
+pub fn names_region(listed: [Text], region: Str) -> Bool {
+  listed.has(region) or listed.has(all_regions)
+}
 
 fn are_distinct_regions(names: [Name]) -> Bool {
   not names.is_empty()

@@ -29,6 +29,17 @@ pub fn incident(
   Incident { id, title: "API errors", regions, start: minute(start), end: end.map(n => minute(n)) }
 }
 
+pub fn planned(start: Int, end: Int, announced: Int, regions: List<Text> = ["eu"]) -> Maintenance {
+  Maintenance {
+    id: "MNT-1",
+    title: "Database upgrade",
+    regions,
+    start: minute(start),
+    end: minute(end),
+    announced_at: minute(announced),
+  }
+}
+
 pub fn listing(incidents: [Incident] = [], maintenance: [Maintenance] = []) -> Listing {
   Listing {
     supplier: "Acme",

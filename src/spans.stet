@@ -100,6 +100,13 @@ pub fn TimeSet.within(self, period: Span) -> TimeSet {
   @intersection(TimeSet.of([period]))
 }
 
+pub fn TimeSet.before(self, limit: Moment) -> TimeSet {
+  claim every instant: Moment { result.has(instant) == (@has(instant) and instant < limit) }
+
+  first = @spans.first() else return self
+  @within(Span.between(first.start, limit) else return TimeSet.empty())
+}
+
 pub fn TimeSet.without(self, other: TimeSet) -> TimeSet {
   claim every instant: Moment {
     result.has(instant) == (@has(instant) and not other.has(instant))

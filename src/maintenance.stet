@@ -1,0 +1,95 @@
+// Decides which time the supplier's maintenance notices excuse.
+import ./contract { names_region }
+import ./history { Maintenance, Version, Versions }
+import ./spans { Span, TimeSet }
+
+// A notice can't have been out at a reading that didn't find it, whatever date it gives itself.
+pub fn announced_at(version: Version<Maintenance>) -> Moment {
+  max(version.content.announced_at, version.absent_at else version.content.announced_at)
+}
+
+pub fn is_timely(version: Version<Maintenance>, notice: Duration) -> Bool {
+  version.content.start - announced_at(version) >= notice
+}
+
+// Returns the time in this region that any of the entries excuses.
+pub fn excused(entries: [Versions<Maintenance>], region: Str, notice: Duration) -> TimeSet {
+  claim every instant: Moment {
+    result.has(instant) == any versions in entries { excuses(versions, region, notice, instant) }
+  }
+
+  // Nothing is excused unless a notice for this region and time was dated early enough, and our
+  // own readings don't contradict that date.
+  claim every instant: Moment {
+    if result.has(instant) {
+      any versions in entries {
+        any version in versions {
+          (version.content.regions.has(region) or version.content.regions.has("*"))
+            and version.content.start <= instant < version.content.end
+            and version.content.start - version.content.announced_at >= notice
+            and if version.absent_at is some(reading) { version.content.start - reading >= notice }
+        }
+      }
+    }
+  }
+
+  TimeSet.union_of(entries.map(versions => excused_by(versions, region, notice)))
+}
+
+// An edit with too little notice can't add to what's excused. Any edit can take away from it, but
+// only time that was still to come.
+pub fn excused_by(versions: [Version<Maintenance>], region: Str, notice: Duration) -> TimeSet {
+  claim every instant: Moment {
+    result.has(instant) == excuses(versions, region, notice, instant)
+  }
+
+  var so_far = TimeSet.empty()
+  for at, version in versions {
+    invariant every instant: Moment {
+      so_far.has(instant) == excuses(versions[..at], region, notice, instant)
+    }
+
+    announced = window(version.content, region)
+    past = so_far.before(edited_at(version))
+    so_far = past.union(
+      if is_timely(version, notice) { announced } else { so_far.intersection(announced) }
+    )
+    if version.gone_at is some(removed) { so_far = so_far.before(removed) }
+  }
+
+  so_far
+}
+
+fn edited_at(version: Version<Maintenance>) -> Moment {
+  min(announced_at(version), version.first_seen)
+}
+
+fn window(entry: Maintenance, region: Str) -> TimeSet {
+  claim every instant: Moment { result.has(instant) == announces(entry, region, instant) }
+
+  if not names_region(entry.regions, region) { return TimeSet.empty() }
+  TimeSet.of([Span.between(entry.start, entry.end) else return TimeSet.empty()])
+}
+
+spec fn announces(entry: Maintenance, region: Str, instant: Moment) -> Bool {
+  names_region(entry.regions, region) and entry.start <= instant < entry.end
+}
+
+// Some version announced the instant early enough, and nothing called it off before it came.
+pub spec fn excuses(
+  versions: [Version<Maintenance>],
+  region: Str,
+  notice: Duration,
+  instant: Moment,
+) -> Bool {
+  any first in 0..versions.size {
+    is_timely(versions[first], notice)
+      and announces(versions[first].content, region, instant)
+      and every later in first..versions.size { not calls_off(versions[later], region, instant) }
+  }
+}
+
+spec fn calls_off(version: Version<Maintenance>, region: Str, instant: Moment) -> Bool {
+  (edited_at(version) <= instant and not announces(version.content, region, instant))
+    or (version.gone_at is some(removed) and removed <= instant)
+}

@@ -1,0 +1,58 @@
+import ./samples { history_of, listing, minutes, planned }
+
+// What's excused in eu with 100 minutes' notice, after readings that each find these entries.
+fn excused_after(readings: [(Int, List<Maintenance>)]) -> List<Span> {
+  saved = history_of(readings.map(((at, entries)) => (at, listing(maintenance: entries))))
+  excused(saved.maintenance.values(), "eu", 100m).spans
+}
+
+test "notice has to come at least the agreed time before the window opens" {
+  expect excused_after([(900, [planned(500, 560, announced: 400)])]) == [minutes(500, 560)]
+  expect excused_after([(900, [planned(500, 560, announced: 401)])]) == []
+  expect excused_after([(900, [planned(500, 560, announced: 800)])]) == []
+}
+
+test "a window only excuses the regions that it names, and nothing if it ends before it starts" {
+  expect excused_after([(0, [planned(500, 560, 0, ["us"])])]) == []
+  expect excused_after([(0, [planned(500, 560, 0, [])])]) == []
+  expect excused_after([(0, [planned(500, 560, 0, ["*"])])]) == [minutes(500, 560)]
+  expect excused_after([(0, [planned(560, 500, 0)])]) == []
+}
+
+test "a backdated notice is caught by a reading that didn't find it" {
+  backdated = planned(500, 560, announced: 0)
+  expect excused_after([(450, []), (600, [backdated])]) == []
+  expect excused_after([(400, []), (600, [backdated])]) == [minutes(500, 560)]
+}
+
+test "a window that's widened late keeps only what was announced in time" {
+  first = planned(500, 560, announced: 0)
+  wider = planned(490, 600, announced: 0)
+  expect excused_after([(10, [first]), (450, [first]), (700, [wider])]) == [minutes(500, 560)]
+  expect excused_after([(10, [first]), (20, [wider])]) == [minutes(490, 600)]
+
+  elsewhere = planned(500, 560, 0, ["us"])
+  expect excused_after([(450, [elsewhere]), (700, [planned(500, 560, 0, ["us", "eu"])])]) == []
+}
+
+test "a late change of title costs the supplier nothing" {
+  first = planned(500, 560, announced: 0)
+  retitled = Maintenance { ..planned(500, 560, announced: 499), title: "Starting now" }
+  expect excused_after([(450, [first]), (510, [retitled])]) == [minutes(500, 560)]
+}
+
+test "a window that was moved or removed excuses nothing, even if it's put back afterward" {
+  first = planned(500, 560, announced: 0)
+  expect excused_after([(10, [first]), (450, []), (700, [first])]) == []
+
+  moved = planned(900, 960, announced: 0)
+  expect excused_after([(10, [first]), (450, [moved])]) == [minutes(900, 960)]
+  expect excused_after([(10, [first]), (450, [moved]), (700, [first])]) == []
+}
+
+test "a window that has passed stays excused when its entry is removed or reused" {
+  first = planned(500, 560, announced: 0)
+  expect excused_after([(10, [first]), (700, [])]) == [minutes(500, 560)]
+  expect excused_after([(10, [first]), (700, [planned(900, 960, announced: 600)])])
+    == [minutes(500, 560), minutes(900, 960)]
+}
