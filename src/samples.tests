@@ -1,5 +1,6 @@
 // Sample data that the tests of several modules share.
 import ./history { History, Incident, Listing, Maintenance }
+import ./probes { Check, Outcome }
 import ./spans { Span }
 
 // Counts minutes from the start of February 2027, which is the month that the tests report on.
@@ -56,4 +57,16 @@ pub fn history_of(readings: [(Int, Listing)]) -> History {
   }
 
   saved
+}
+
+// One check in each of the minutes from `start` to `end`, at ten seconds past.
+pub fn checks(start: Int, end: Int, outcome: Outcome, region: Str = "eu") -> List<Check> {
+  detail: Text? = if outcome == :down { "HTTP 503" } else { none }
+  List.filled_by(end - start, n => Check {
+    at: minute(start + n) + 10s,
+    region,
+    probe: "oslo",
+    outcome,
+    detail,
+  })
 }
