@@ -138,6 +138,18 @@ pub fn TimeSet.gaps(self, period: Span) -> TimeSet {
   TimeSet.of(gaps)
 }
 
+// Returns the whole of each minute that the set has any part of.
+pub fn TimeSet.rounded_out(self) -> TimeSet {
+  claim every instant: Moment {
+    if @has(instant) { result.has(instant) }
+  }
+
+  TimeSet.of(@spans.map(span => Span {
+    start: span.start.round_down(1m),
+    end: span.end.round_up(1m),
+  }))
+}
+
 // Keeps only the unbroken stretches that last at least `minimum`.
 pub fn TimeSet.lasting(self, minimum: Duration) -> TimeSet {
   claim every instant: Moment { result.has(instant) == @has_for(instant, minimum) }

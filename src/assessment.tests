@@ -1,0 +1,71 @@
+import ./probes { Check }
+import ./samples { checks, contract_json, history_of, incident, listing, minute, minutes, planned }
+
+const february = time.YearMonth { year: 2027, month: 2 }
+const month_end = 28 * 24 * 60
+
+fn assess_february(terms: Contract, saved: History, all: [Check]) -> Assessment {
+  period = Period.of(february, terms, minute(50_000)) else panic("February is over")
+  var findings = Map.of(terms.regions, region => (region, Findings.new()))
+  for check in all {
+    if edit findings.get(check.region) is some(found) { found.record(check) }
+  }
+
+  assess(terms, period, saved, findings)
+}
+
+fn assessed(saved: History, all: [Check] = []) -> Assessment {
+  assess_february(Contract.parse(contract_json), saved, all)
+}
+
+test "overlapping incidents count once, and those in other regions not at all" {
+  entries = [
+    incident(0, 30),
+    incident(20, 50, ["*"], "INC-2"),
+    incident(40, 45, ["us"], "INC-3"),
+    incident(100, 200, ["asia"], "INC-4"),
+    incident(400, 300, id: "backwards"),
+  ]
+  expect assessed(history_of([(999, listing(entries))])).admitted.counted.spans == [minutes(0, 50)]
+}
+
+test "an outage across the month's edge is measured whole, and charged for its part" {
+  saved = history_of([
+    (50_000, listing([incident(-4, 1), incident(month_end - 1, month_end + 3, id: "INC-2")])),
+  ])
+  result = assessed(saved, checks(-3, 1, :down) + checks(month_end - 1, month_end + 4, :down))
+  expect result.admitted.counted.spans == [minutes(0, 1)]
+  expect result.observed.counted.spans == [minutes(month_end - 1, month_end)]
+}
+
+test "an open or deleted incident admits nothing after it was last seen" {
+  open = listing([incident(0, each(none, some(9_999_999)))])
+  expect assessed(history_of([(20, open), (30, open), (99, listing())])).admitted.counted.spans
+    == [minutes(0, 30)]
+}
+
+test "each disputed stretch says what the history admitted" {
+  saved = history_of([(100, listing([incident(10, 40)])), (200, listing([incident(10, 13)]))])
+  result = assessed(saved, checks(5, 30, :down))
+  expect result.disputes == [
+    Dispute { span: minutes(5, 10), admission: :never_admitted },
+    Dispute { span: minutes(10, 13), admission: :posted_too_short },
+    Dispute { span: minutes(13, 30), admission: :edited_out },
+  ]
+  expect result.unconfirmed.spans == [minutes(30, 40)]
+}
+
+test "admitted time keeps its seconds, and the rest of such a minute isn't disputed" {
+  entry = Incident { ..incident(0, 0), start: minute(0) + 30s, end: minute(9) + 20s }
+  result = assessed(history_of([(99, listing([entry]))]), checks(0, 11, :down))
+  expect result.admitted.counted.length() == 8m + 50s
+  expect result.disputed.spans == [minutes(10, 11)]
+  expect result.claimed.length() == 9m + 50s
+}
+
+test "a month that's under way ends at the last whole minute" {
+  terms = Contract.parse(contract_json)
+  expect Period.of(february, terms, minute(0) + 59s) is none
+  expect Period.of(february, terms, minute(90) + 59s)
+    == Period { month: minutes(0, month_end), elapsed: minutes(0, 90), watched: minutes(-5, 90) }
+}

@@ -1,0 +1,33 @@
+// Decides which time the supplier's incidents admit.
+import ./contract { names_region }
+import ./history { Incident, Version, Versions }
+import ./spans { Span, TimeSet }
+
+// A version can't admit time after we last saw it, so an open incident ends there. This is none for
+// one that ends before it starts.
+pub fn span_of(version: Version<Incident>) -> Span? {
+  Span.between(
+    version.content.start,
+    min(version.content.end else version.last_seen, version.last_seen),
+  )
+}
+
+// Returns the latest version of each incident, even of one that's no longer listed.
+pub fn latest(entries: [Versions<Incident>]) -> List<Version<Incident>> {
+  entries.map(versions => versions[versions.size - 1])
+}
+
+pub fn admitted(versions: [Version<Incident>], region: Str) -> TimeSet {
+  claim every instant: Moment {
+    result.has(instant) == any version in versions { admits(version, region, instant) }
+  }
+
+  about_region = versions.filter(version => names_region(version.content.regions, region))
+  TimeSet.of(about_region.filter_map(version => span_of(version)))
+}
+
+pub spec fn admits(version: Version<Incident>, region: Str, instant: Moment) -> Bool {
+  (version.content.regions.has(region) or version.content.regions.has("*"))
+    and version.content.start <= instant < version.last_seen
+    and if version.content.end is some(end) { instant < end }
+}
