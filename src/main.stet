@@ -1,26 +1,41 @@
 // owed sync --archive FOLDER
+// owed report MONTH --contract FILE --archive FOLDER [--no-sync]
 //
-// STATUS_URL says where the supplier's status history is.
+// STATUS_URL says where the supplier's status history is, and PROBES_URL where the team's probe
+// results are. PROBES_TOKEN is the probe server's token, if it needs one.
 import cli
 import error
 import io
 import json
+import time
 import ./archive
+import ./assessment { Period }
+import ./contract { Contract }
 import ./history { History }
+import ./probe_api { ProbeApi }
+import ./report
 import ./status_api { StatusApi }
 
 // Works out what a supplier owes for its downtime.
 data Options { command: Command }
 
 type Command =
-  | sync(Sync)  // save what's new in the status history at STATUS_URL
+  | sync(Sync)                             // save what's new in the status history at STATUS_URL
+  | report(month: time.YearMonth, Report)  // sync, then compare a month (2027-02) with PROBES_URL
 
 data Sync {
   archive: cli.File,  // where this supplier's history is kept
 }
 
+data Report {
+  contract: cli.File,  // the contract's terms, in JSON
+  archive: cli.File,   // where this supplier's history is kept
+  no_sync: Bool,       // use the archive as it is, and count nothing after its last sync
+}
+
 Options is cli.Cli { command as "COMMAND" }
 Sync is cli.Cli { archive as "--archive FOLDER" }
+Report is cli.Cli { contract as "--contract FILE", archive as "--archive FOLDER" }
 
 // The ways that a run can fail. Each one holds the message for the user.
 type Failure = server(LogLine) | usage(LogLine) | storage(LogLine)
@@ -39,6 +54,17 @@ fn synced_history(folder: Path) -> History {
   }
 }
 
+fn saved_history(folder: Path) -> History {
+  saved = archive.load(folder) catch e {
+    fail match e {
+      io.Error(reason) => Failure.storage("can't use the archive: {reason}")
+      json.Error(reason) => Failure.storage("the archive is damaged: {reason}")
+    }
+  }
+
+  saved else fail Failure.usage("the archive is empty, so sync it first")
+}
+
 fn sync(options: Sync) -> Text {
   saved = synced_history(options.archive.path())
   incidents = saved.incidents.size.with_noun("incident", "incidents")
@@ -47,9 +73,37 @@ fn sync(options: Sync) -> Text {
   "The archive has {incidents} ({edited} edited) and {notices}.\n"
 }
 
+fn report_on(month: time.YearMonth, options: Report) -> Text {
+  terms = Contract.parse(io.read(options.contract.path())) catch e {
+    fail Failure.usage("can't read the contract: {e}")
+  }
+
+  probe_server = ProbeApi.configured() catch e { fail Failure.usage("{e}") }
+
+  folder = options.archive.path()
+  saved = if options.no_sync { saved_history(folder) } else { synced_history(folder) }
+  if saved.supplier != terms.supplier {
+    fail Failure.usage(
+      "the contract is with {terms.supplier}, but the archive is for {saved.supplier}"
+    )
+  }
+
+  // An outage after the last reading may well have been admitted since, so it can't be disputed.
+  read_at = saved.read_at else fail Failure.usage("the archive is empty, so sync it first")
+  period = Period.of(month, terms, read_at)
+    else fail Failure.usage("there's nothing to report for {month} as of the sync at {read_at}")
+
+  findings = probe_server.findings(terms.regions, period.watched) catch e {
+    fail Failure.server("can't read the probe results: {e}")
+  }
+
+  report.text(report.Case { terms, period, saved, findings })
+}
+
 fn run(command: Command) {
   output = match command {
     :sync(options) => sync(options)
+    :report(month, options) => report_on(month, options)
   }
 
   io.write_stdout(output) catch e { fail Failure.storage("the output is incomplete: {e}") }

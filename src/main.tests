@@ -3,22 +3,36 @@
 import tasks
 import server/scenarios {
   Behavior, CommandResult, FakeResponse, PeerRequest, Peers, peer_address, read_file, run_command,
-  set_peer_behavior, write_file,
+  set_peer_behavior, wait, write_file,
 }
 import ./history { Incident, Maintenance }
-import ./samples { incident }
+import ./probes { Check }
+import ./samples { checks, contract_json, incident, planned }
 
 with scenarios
 
 // ## The fake servers
 
-shared type Servers { incidents: List<Incident> = [], maintenance: List<Maintenance> = [] }
+shared type Servers {
+  incidents: List<Incident> = [],
+  maintenance: List<Maintenance> = [],
+  checks: List<Check> = [],
+}
 
 Servers is Peers {
   fn respond(edit self, request: PeerRequest) -> FakeResponse {
     page = (request.query.get("cursor") else "").to_int() else 0
+    token = request.header("authorization")
     match request.route {
-      ["GET", "history"] => FakeResponse { body: history_page(@incidents, @maintenance, page) }
+      ["GET", "history"] if request.peer == "status" => {
+        expect token is none  // The supplier never sees the probe server's token.
+        FakeResponse { body: history_page(@incidents, @maintenance, page) }
+      }
+      ["GET", "checks"] if token == "Bearer placeholder-token" => {
+        from = time.parse(request.query["from"]) else panic("from isn't a time")
+        to = time.parse(request.query["to"]) else panic("to isn't a time")
+        FakeResponse { body: checks_page(@checks.filter(check => from <= check.at < to), page) }
+      }
       else => FakeResponse { status: 404 }
     }
   }
@@ -28,6 +42,8 @@ fn Servers.publish(edit self, incidents: [Incident], maintenance: [Maintenance] 
   @incidents = copy incidents
   @maintenance = copy maintenance
 }
+
+fn Servers.observe(edit self, more: [Check]) { @checks.extend(more) }
 
 with Peers = Servers {}
 
@@ -41,9 +57,25 @@ fn history_page(incidents: [Incident], maintenance: [Maintenance], page: Int) ->
     .finish()
 }
 
+fn checks_page(all: [Check], first: Int) -> Text {
+  var page = json.object().put("checks", copy all[first..].first_items(50))
+  if first + 50 < all.size { page = page.put("next", "{first + 50}") }
+  page.finish()
+}
+
 fn with_servers(story: fn()) {
-  variables: [Str] = ["STATUS_URL={peer_address("status")}"]
-  scenarios.run(main, autostart: false, settings: variables, story)
+  variables: [Str] = [
+    "STATUS_URL={peer_address("status")}",
+    "PROBES_URL={peer_address("probes")}",
+    "PROBES_TOKEN=placeholder-token",
+  ]
+  scenarios.run(
+    main,
+    autostart: false,
+    settings: variables,
+    files: [("contract.json", contract_json)],
+    story,
+  )
 }
 
 // ## Syncing
@@ -126,5 +158,101 @@ test "a damaged archive, or another supplier's, is never replaced" {
     write_file("acme/history.json", contents)
     expect run_command(sync_command).exit_code == exit_code
     expect read_file("acme/history.json") == contents
+  })
+}
+
+// ## Reporting
+
+const report_command = "report 2027-02 --contract contract.json --archive acme"
+
+// The supplier admits 30 minutes of an outage that lasted 50. There's also one that began in
+// January, a blip and some maintenance.
+fn have_a_bad_month() {
+  Peers.publish([incident(100, 130)], [planned(6000, 6060, announced: 0)])
+  Peers.observe(checks(-3, 2, :down) + checks(100, 150, :down) + checks(200, 202, :down))
+  Peers.observe(checks(6000, 6020, :down) + checks(6020, 6030, :up) + checks(0, 9, :down, "asia"))
+}
+
+test "a report sets the two accounts side by side" {
+  with_servers(() => {
+    have_a_bad_month()
+    expect run_command(report_command).stdout.starts_with("""
+      Acme, 2027-02 (UTC)
+      Monthly fee: USD 12,000.00
+      Counted: outages of 5 min or more in any of eu, us
+      Excused: maintenance announced 72 h or more ahead
+
+                            Admitted      Observed       Claimed
+      Down                    30 min        74 min
+        less short outages     0 min         2 min
+        less maintenance       0 min        20 min
+      Downtime                30 min        52 min        52 min
+      Availability          99.9255%      99.8710%      99.8710%
+      Share of the fee            0%           10%           10%
+      Credit                USD 0.00  USD 1,200.00  USD 1,200.00
+
+      Time with no probe result, which is evidence of nothing:
+        eu: 40,236 min
+        us: 40,320 min (all of it)
+
+      """)
+  })
+}
+
+test "whatever fails, a report is either right or not printed" {
+  with_servers(() => {
+    have_a_bad_month()
+    right = run_command(report_command).stdout
+    result = simulate(() => run_command(report_command))
+    expect result.stdout == right or (result.exit_code != 0 and result.stdout == "")
+  })
+}
+
+test "a probe server that fails isn't taken for silence" {
+  behavior = each(
+    Behavior { response: :status(404) },
+    Behavior { response: :down },
+    Behavior { body: "\{\}" },
+    Behavior { body: `{"checks": [], "next": "again"}` },
+    Behavior { body: json.object().put("checks", checks(0, 1, :up)).finish().replace("up", "ok") },
+  )
+  with_servers(() => {
+    set_peer_behavior("probes", behavior)
+    result = run_command(report_command)
+    expect result.exit_code == 1 and result.stdout == ""
+    expect result.stderr.contains("can't read the probe results")
+  })
+}
+
+test "with the status page down, --no-sync reports up to the last sync" {
+  with_servers(() => {
+    march = "report 2027-03 --contract contract.json --archive acme"
+    expect run_command("{march} --no-sync").stderr.contains("sync it first")
+    expect run_command(sync_command).exit_code == 0
+
+    // This outage is from 08:50 to 09:30, and the probe server sends all of it whatever it's asked.
+    outage = json.object().put("checks", checks(40_850, 40_890, :down)).finish()
+    set_peer_behavior("probes", Behavior { body: outage })
+    set_peer_behavior("status", Behavior { response: :down })
+    wait(1h)
+    expect run_command(march).exit_code == 1
+
+    output = run_command("{march} --no-sync").stdout
+    expect output.contains("PROVISIONAL: nothing after 2027-03-01T09:00:00Z")
+    expect output.contains("Downtime                  0 min    10 min    10 min")
+  })
+}
+
+test "a wrong month or contract is refused" {
+  (right, wrong, reason) = each(
+    ("2027-02", "2027-13", "MONTH"),
+    ("2027-02", "2027-04", "nothing to report"),
+    ("contract.json", "missing.json", "can't read the contract"),
+    ("contract.json", "zenith.json", "the contract is with Zenith"),
+  )
+  with_servers(() => {
+    write_file("zenith.json", contract_json.replace("Acme", "Zenith"))
+    result = run_command(report_command.replace(right, wrong))
+    expect result.exit_code == 2 and result.stdout == "" and result.stderr.contains(reason)
   })
 }

@@ -1,0 +1,45 @@
+// The server that has the team's own probe results.
+import error
+import json { Json }
+import settings
+import web
+import ./contract { Name }
+import ./pages
+import ./probes { Check, Findings }
+import ./spans { Span }
+
+pub type ProbeApi { api: web.Client }
+
+pub fn ProbeApi.configured() -> ProbeApi {
+  url = settings.url("PROBES_URL") else fail error.other("PROBES_URL isn't set")
+  auth: web.Auth? = if settings.has("PROBES_TOKEN") {
+    web.bearer_from_env("PROBES_TOKEN", url)
+  } else {
+    none
+  }
+
+  ProbeApi { api: pages.client(url, auth) }
+}
+
+data Page is Json { checks: List<Check>, next: Text? }
+
+// Returns an entry for each of the regions. Checks from other regions or times are left out.
+pub fn ProbeApi.findings(self, regions: [Name], period: Span) -> Map<Name, Findings> {
+  var by_region = Map.of(regions, region => (region, Findings.new()))
+  pages.read_all<Page>(
+    @api,
+    cursor => "/checks?from={period.start}&to={period.end}&cursor={cursor}",
+    page => {
+      for check in page.checks {
+        if period.start <= check.at < period.end
+            and edit by_region.get(check.region) is some(found) {
+          found.record(check)
+        }
+      }
+
+      page.next
+    },
+  )
+
+  by_region
+}

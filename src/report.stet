@@ -1,0 +1,88 @@
+// Writes a month's assessment for people to read.
+import time
+import unicode
+import ./assessment { Account, Assessment, Period }
+import ./contract { Contract, Name }
+import ./credit { Money, Percent, Uptime }
+import ./history { History }
+import ./probes { Findings }
+import ./spans { TimeSet }
+import ./wording
+
+// All that a report is made from.
+pub data Case { terms: Contract, period: Period, saved: History, findings: Map<Name, Findings> }
+
+pub fn text(case: Case) -> Text {
+  result = assessment.assess(case.terms, case.period, case.saved, case.findings)
+  [heading(case), comparison(case, result), silence(case)].join("\n")
+}
+
+fn heading(case: Case) -> Text {
+  terms = case.terms
+  period = case.period
+  regions = wording.names(terms.regions.map(region => region[..]))
+  which = match terms.down_when {
+    :any_region => "in any of {regions}"
+    :every_region => "in all of {regions} at once"
+  }
+
+  var lines = """
+    {wording.safe(terms.supplier)}, {time.date(period.month.start).year_month()} (UTC)
+    Monthly fee: {money(terms, terms.monthly_fee)}
+    Counted: outages of {wording.length(terms.minimum_outage())} or more {which}
+    Excused: maintenance announced {terms.maintenance_notice_hours} h or more ahead
+
+    """
+  if period.watched.end < period.month.end + terms.minimum_outage() {
+    lines += "PROVISIONAL: nothing after {wording.moment(period.watched.end)} is counted yet.\n"
+  }
+
+  lines
+}
+
+// What one total of downtime would earn.
+data Earned { uptime: Uptime, share: Percent, amount: Money }
+
+fn earned(case: Case, down: TimeSet) -> Earned {
+  uptime = Uptime.of(case.period.month.length(), down.length())
+  share = credit.share_earned(case.terms.credits, uptime)
+  Earned { uptime, share, amount: credit.amount(case.terms.monthly_fee, share) }
+}
+
+fn comparison(case: Case, result: Assessment) -> Text {
+  accounts = [result.admitted, result.observed]
+  totals = [result.admitted.counted, result.observed.counted, result.claimed]
+  credits = totals.map(total => earned(case, total))
+  rows: List<List<Text>> = [
+    ["", "Admitted", "Observed", "Claimed"],
+    row("Down", accounts.map(side => wording.length(side.down.length()))),
+    row("  less short outages", accounts.map(side => difference(side.down, side.long_enough))),
+    row("  less maintenance", accounts.map(side => difference(side.long_enough, side.counted))),
+    row("Downtime", totals.map(total => wording.length(total.length()))),
+    row("Availability", credits.map(one => "{one.uptime.shown()}%")),
+    row("Share of the fee", credits.map(one => "{one.share.text().without_trailing_zeros()}%")),
+    row("Credit", credits.map(one => money(case.terms, one.amount))),
+  ]
+  unicode.format_table(rows, [:left, :right, :right, :right])
+}
+
+fn row(label: Str, cells: [Text]) -> List<Text> { [Text(label)] + cells }
+
+fn difference(whole: TimeSet, part: TimeSet) -> Text {
+  wording.length(whole.without(part).length())
+}
+
+fn money(terms: Contract, amount: Money) -> Text {
+  "{wording.safe(terms.currency)} {amount.text().with_commas()}"
+}
+
+fn silence(case: Case) -> Text {
+  var lines = "Time with no probe result, which is evidence of nothing:\n"
+  for region, found in case.findings {
+    silent = found.silent(case.period.elapsed).length()
+    remark = if silent == case.period.elapsed.length() { " (all of it)" } else { "" }
+    lines += "  {wording.safe(region)}: {wording.length(silent)}{remark}\n"
+  }
+
+  lines
+}
