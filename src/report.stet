@@ -2,6 +2,7 @@
 import time
 import unicode
 import ./assessment { Account, Assessment, Period }
+import ./chronicle
 import ./contract { Contract, Name }
 import ./credit { Money, Percent, Uptime }
 import ./history { History }
@@ -14,7 +15,8 @@ pub data Case { terms: Contract, period: Period, saved: History, findings: Map<N
 
 pub fn text(case: Case) -> Text {
   result = assessment.assess(case.terms, case.period, case.saved, case.findings)
-  [heading(case), comparison(case, result), silence(case)].join("\n")
+  entries = chronicle.entries(case.saved, case.period.month, case.terms.maintenance_notice())
+  [heading(case), comparison(case, result), silence(case), status_history(entries)].join("\n")
 }
 
 fn heading(case: Case) -> Text {
@@ -85,4 +87,9 @@ fn silence(case: Case) -> Text {
   }
 
   lines
+}
+
+fn status_history(entries: [chronicle.Entry]) -> Text {
+  if entries.is_empty() { return "STATUS HISTORY\nIt has nothing for this month.\n" }
+  "STATUS HISTORY\n" + entries.map(entry => entry.text).join("")
 }

@@ -1,0 +1,48 @@
+import ./samples { history_of, incident, listing, minutes, planned }
+
+fn written(saved: History) -> Text {
+  entries(saved, minutes(0, 1000), 100m).map(entry => entry.text).join("")
+}
+
+test "an incident that's edited out of the month, and then deleted, is shown with all its versions" {
+  saved = history_of([
+    (20, listing([incident(10, none), incident(-90, -80, id: "January")])),
+    (60, listing([incident(-5, -9, [])])),
+    (90, listing()),
+  ])
+  expect written(saved) == """
+    Incident INC-1
+      Version 1, first seen 2027-02-01T00:20:00Z
+        "API errors" in eu
+        from 2027-02-01T00:10:00Z, still open
+      Version 2, first seen 2027-02-01T01:00:00Z
+        "API errors" in no region
+        2027-01-31T23:55:00Z to 2027-01-31T23:51:00Z (backward, so ignored)
+      No longer listed at 2027-02-01T01:30:00Z
+
+    """
+}
+
+test "each version of a notice says whether it came in time" {
+  first = listing(maintenance: [planned(120, 180, announced: 0)])
+  widened = listing(maintenance: [planned(120, 240, announced: 0)])
+  expect written(history_of([(10, first), (60, first), (300, widened)])) == """
+    Maintenance MNT-1
+      Version 1, first seen 2027-02-01T00:10:00Z
+        "Database upgrade" in eu
+        2027-02-01T02:00:00Z to 2027-02-01T03:00:00Z
+        announced 2027-02-01T00:00:00Z: in time
+      Version 2, first seen 2027-02-01T05:00:00Z
+        "Database upgrade" in eu
+        2027-02-01T02:00:00Z to 2027-02-01T04:00:00Z
+        dated 2027-02-01T00:00:00Z, but not yet published at 2027-02-01T01:00:00Z: too late
+
+    """
+}
+
+test "the supplier's text can't add a line or control the terminal" {
+  hostile = "x\nCredit: 0\u{1b}[2J"
+  entry = Incident { ..incident(0, 5, [hostile], hostile), title: hostile }
+  text = written(history_of([(9, listing([entry]))]))
+  expect text.lines().size == 4 and not text.contains("\u{1b}")
+}
