@@ -31,7 +31,11 @@ pub fn Period.of(month: time.YearMonth, terms: Contract, now: Moment) -> Period?
 pub data Account { down: TimeSet, long_enough: TimeSet, counted: TimeSet }
 
 // What the status history has to say about time that's in dispute.
-pub type Admission = never_admitted | edited_out | posted_too_short
+pub table Admission | description: Str {
+  never_admitted    | "never admitted"
+  edited_out        | "admitted, and later edited out"
+  posted_too_short  | "admitted, but as too short to count"
+}
 
 pub data Dispute { span: Span, admission: Admission }
 

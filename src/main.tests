@@ -7,7 +7,8 @@ import server/scenarios {
 }
 import ./history { Incident, Maintenance }
 import ./probes { Check }
-import ./samples { checks, contract_json, incident, planned }
+import ./samples { checks, contract_json, incident, minute, planned }
+import ./wording
 
 with scenarios
 
@@ -196,6 +197,49 @@ test "a report sets the two accounts side by side" {
         us: 40,320 min (all of it)
 
       """)
+  })
+}
+
+test "the claim has evidence for each disputed stretch, including one that was edited out" {
+  with_servers(() => {
+    Peers.publish([incident(100, 160)])
+    expect run_command(sync_command).exit_code == 0
+    have_a_bad_month()
+
+    // The maintenance notice is dated February 1, but it wasn't there on March 1.
+    expect run_command(report_command).stdout.contains("""
+      CLAIM
+      We claim USD 1,200.00 for 72 min of downtime: 30 min admitted and 42 min disputed.
+      USD 1,200.00 of that rests on the disputed minutes.
+      Not claimed: 10 min edited out of incidents, which the probes don't confirm.
+
+      Disputed: 2027-02-01T00:00:00Z to 2027-02-01T00:02:00Z, 2 min, never admitted
+        Probe oslo in eu: 2 failed checks from 2027-02-01T00:00:10Z to 2027-02-01T00:01:10Z, starting with "HTTP 503"
+
+      Disputed: 2027-02-01T02:10:00Z to 2027-02-01T02:30:00Z, 20 min, admitted, and later edited out
+        Probe oslo in eu: 20 failed checks from 2027-02-01T02:10:10Z to 2027-02-01T02:29:10Z, starting with "HTTP 503"
+        See INC-1 below.
+
+      Disputed: 2027-02-05T04:00:00Z to 2027-02-05T04:20:00Z, 20 min, never admitted
+        Probe oslo in eu: 20 failed checks from 2027-02-05T04:00:10Z to 2027-02-05T04:19:10Z, starting with "HTTP 503"
+        See MNT-1 below.
+
+      STATUS HISTORY
+      Incident INC-1
+      """)
+  })
+}
+
+test "an admitted outage earns its credit to the second, with no help from the probes" {
+  (seconds, opening) =
+    each((19s, "No credit is due for 40 min 19 s"), (20s, "We claim USD 1,200.00 for 40 min 20 s"))
+  with_servers(() => {
+    // A thousandth of February is 40 min 19.2 s.
+    Peers.publish([Incident { ..incident(0, 0), end: minute(40) + seconds }])
+    Peers.observe(checks(35, 41, :down))
+    output = run_command(report_command).stdout
+    expect output.contains(opening) and not output.contains("Disputed:")
+    expect output.contains("Not claimed: {wording.length(1m - seconds)} observed in minutes")
   })
 }
 

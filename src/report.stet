@@ -5,7 +5,9 @@ import ./assessment { Account, Assessment, Period }
 import ./chronicle
 import ./contract { Contract, Name }
 import ./credit { Money, Percent, Uptime }
+import ./evidence { Evidence }
 import ./history { History }
+import ./maintenance
 import ./probes { Findings }
 import ./spans { TimeSet }
 import ./wording
@@ -16,7 +18,13 @@ pub data Case { terms: Contract, period: Period, saved: History, findings: Map<N
 pub fn text(case: Case) -> Text {
   result = assessment.assess(case.terms, case.period, case.saved, case.findings)
   entries = chronicle.entries(case.saved, case.period.month, case.terms.maintenance_notice())
-  [heading(case), comparison(case, result), silence(case), status_history(entries)].join("\n")
+  sections: List<Text> = [
+    heading(case),
+    comparison(case, result),
+    silence(case),
+    demand(case, result),
+  ]
+  (sections + disputes(case, result, entries) + [status_history(entries)]).join("\n")
 }
 
 fn heading(case: Case) -> Text {
@@ -87,6 +95,51 @@ fn silence(case: Case) -> Text {
   }
 
   lines
+}
+
+fn demand(case: Case, result: Assessment) -> Text {
+  owed = earned(case, result.claimed).amount
+  conceded = earned(case, result.admitted.counted).amount
+  total = wording.length(result.claimed.length())
+  admitted = wording.length(result.admitted.counted.length())
+  disputed = wording.length(result.disputed.length())
+
+  opening = if owed > 0 { "We claim {money(case.terms, owed)}" } else { "No credit is due" }
+  var lines =
+    "CLAIM\n{opening} for {total} of downtime: {admitted} admitted and {disputed} disputed.\n"
+  if owed > conceded {
+    lines += "{money(case.terms, owed - conceded)} of that rests on the disputed minutes.\n"
+  }
+
+  edges = result.observed.counted.without(result.claimed).length()
+  if edges > 0s {
+    lines += "Not claimed: {wording.length(edges)} observed in minutes that are partly admitted.\n"
+  }
+
+  withdrawn = result.unconfirmed.length()
+  if withdrawn > 0s {
+    lines += "Not claimed: {wording.length(withdrawn)} edited out of incidents, which the probes don't confirm.\n"
+  }
+
+  lines
+}
+
+// Returns a paragraph for each disputed stretch.
+fn disputes(case: Case, result: Assessment, entries: [chronicle.Entry]) -> List<Text> {
+  notices = case.saved.maintenance.values()
+  by_region = case.findings.map((region, found) => {
+    Evidence.of(found, maintenance.excused(notices, region, case.terms.maintenance_notice()))
+  })
+
+  result.disputes.map(dispute => {
+    span = dispute.span
+    var lines = "Disputed: {wording.span(span)}, {wording.length(span.length())}, {dispute.admission.description}\n"
+    for line in by_region.flat_map(failures => failures.lines(span)) { lines += "  {line}\n" }
+
+    related = entries.filter_map(entry => if entry.touches(span) { entry.id[..] } else { none })
+    if not related.is_empty() { lines += "  See {wording.names(related)} below.\n" }
+    lines
+  })
 }
 
 fn status_history(entries: [chronicle.Entry]) -> Text {

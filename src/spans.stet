@@ -11,8 +11,6 @@ pub fn Span.between(start: Moment, end: Moment) -> Span? {
 
 pub fn Span.length(self) -> Duration { @end - @start }
 
-pub fn Span.overlaps(self, other: Span) -> Bool { @start < other.end and other.start < @end }
-
 pub spec fn Span.has(self, instant: Moment) -> Bool { @start <= instant < @end }
 
 pub spec fn covers(spans: [Span], instant: Moment) -> Bool {
@@ -59,6 +57,11 @@ fn TimeSet.add_latest(edit self, span: Span) {
   } else {
     @spans.push(span)
   }
+}
+
+pub fn TimeSet.overlaps(self, other: Span) -> Bool {
+  next = @spans.get(@spans.partition_point(span => span.end <= other.start)) else return false
+  next.start < other.end
 }
 
 pub fn TimeSet.union(self, other: TimeSet) -> TimeSet {
