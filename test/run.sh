@@ -28,3 +28,10 @@ expect_text err "STATUS_URL isn't set"
 # Nothing is listening at $URL.
 expect_exit 1 env STATUS_URL="$URL" "$PROGRAM" sync --archive acme
 expect_text err "can't read the status history"
+
+# The demo uses real sockets, and its server ends each response by closing the connection.
+expect_exit 0 python3 "$(dirname "$0")/../demo/demo.py" "$PROGRAM"
+expect_text out 'We claim USD 1,200.00 for 72 min of downtime: 25 min admitted and 47 min disputed.'
+expect_text out 'Disputed: 2026-11-03T09:20:00Z to 2026-11-03T09:40:00Z, 20 min, admitted, and later edited out'
+expect_text out 'Disputed: 2026-11-14T03:00:00Z to 2026-11-14T03:12:00Z, 12 min, never admitted'
+expect_text out 'us-east: 180 min'
