@@ -1,0 +1,89 @@
+#!/usr/bin/env python3
+# Reports on a very busy month: 2.7 million checks, 5,000 edited incidents, and a service that's
+# down in every other minute.
+import http.server
+import json
+import os
+import subprocess
+import threading
+import urllib.parse
+from datetime import datetime, timedelta
+
+MINUTES = 31 * 24 * 60
+MINUTES_PER_PAGE = 240
+REGIONS = [f"region-{n}" for n in range(10)]
+INCIDENTS = 5000
+incident_minutes = 4
+
+
+def at(minute, second=0):
+    return (datetime(2026, 10, 1) + timedelta(minutes=minute, seconds=second)).isoformat() + "Z"
+
+
+def history_page(first):
+    incidents = [
+        {"id": f"INC-{n}", "title": "Errors", "regions": ["*"], "start": at(8 * n), "end": at(8 * n + incident_minutes)}
+        for n in range(first, first + 100)
+    ]
+    following = str(first + 100) if first + 100 < INCIDENTS else None
+    return json.dumps({"supplier": "Acme", "incidents": incidents, "maintenance": [], "next": following})
+
+
+def checks_page(first):
+    checks = []
+    after = first + MINUTES_PER_PAGE
+    for minute in range(first, after):
+        outcome = "up" if minute % 2 else "down"
+        for second in range(0, 60, 10):
+            time = at(minute, second)
+            checks += [f'{{"at":"{time}","region":"{name}","probe":"oslo","outcome":"{outcome}"}}' for name in REGIONS]
+    return f'{{"checks":[{",".join(checks)}],"next":{json.dumps(str(after) if after < MINUTES else None)}}}'
+
+
+class Servers(http.server.BaseHTTPRequestHandler):
+    def do_GET(self):
+        address = urllib.parse.urlparse(self.path)
+        first = int(urllib.parse.parse_qs(address.query).get("cursor", ["0"])[0])
+        body = (history_page if address.path == "/history" else checks_page)(first).encode()
+        self.send_response(200)
+        self.send_header("Content-Length", str(len(body)))
+        self.end_headers()
+        self.wfile.write(body)
+
+    def log_message(self, *_):
+        pass
+
+
+server = http.server.HTTPServer(("127.0.0.1", int(os.environ["PORT"])), Servers)
+threading.Thread(target=server.serve_forever, daemon=True).start()
+
+
+def run(arguments):
+    url = f"http://127.0.0.1:{server.server_port}"
+    settings = {"STATUS_URL": url, "PROBES_URL": url}
+    command = [os.environ["PROGRAM"], *arguments.split()]
+    return subprocess.run(command, env=settings, check=True, stdout=subprocess.PIPE, text=True).stdout
+
+
+with open("contract.json", "w") as file:
+    terms = {
+        "supplier": "Acme",
+        "currency": "EUR",
+        "monthly_fee": 1000,
+        "regions": REGIONS,
+        "down_when": "any_region",
+        "minimum_outage_minutes": 1,
+        "maintenance_notice_hours": 72,
+        "credits": [{"below": 99.9, "percent": 10}, {"below": 50, "percent": 100}],
+    }
+    json.dump(terms, file)
+
+run("sync --archive acme")
+incident_minutes = 2
+report = run("report 2026-10 --contract contract.json --archive acme")
+
+# Each incident now admits one of the 22,320 minutes that were down, and one that was up.
+assert "We claim EUR 1,000.00 for 27,320 min of downtime: 10,000 min admitted and 17,320 min disputed." in report
+assert report.count("later edited out") == INCIDENTS
+assert report.count("never admitted") == 17_320 - INCIDENTS
+assert report.count(": 6 failed checks") == 17_320 * len(REGIONS)
