@@ -17,7 +17,7 @@ pub fn entries(saved: History, month: Span, notice: Duration) -> List<Entry> {
   incidents = saved.incidents.map((id, versions) => Entry {
     id,
     times: versions.map(one => (one.content.start, one.content.end else one.last_seen)),
-    text: entry_text("Incident {id}", versions, one => describe_incident(one.content)),
+    text: entry_text("Incident {id}", versions, describe_incident),
   })
 
   notices = saved.maintenance.map((id, versions) => Entry {
@@ -39,8 +39,15 @@ fn entry_text<T>(name: Str, versions: [Version<T>], describe: fn(Version<T>) -> 
   text
 }
 
-fn describe_incident(entry: Incident) -> Text {
-  describe(entry.title, entry.regions, entry.start, entry.end)
+fn describe_incident(version: Version<Incident>) -> Text {
+  entry = version.content
+  times = if entry.end is some(end) and end <= version.last_seen {
+    stated_times(entry.start, end)
+  } else {
+    "from {moment(entry.start)}, and not over when last seen at {moment(version.last_seen)}"
+  }
+
+  describe(entry.title, entry.regions, times)
 }
 
 fn describe_notice(version: Version<Maintenance>, notice: Duration) -> Text {
@@ -53,16 +60,15 @@ fn describe_notice(version: Version<Maintenance>, notice: Duration) -> Text {
     "dated {moment(entry.announced_at)}, but not yet published at {moment(earliest)}"
   }
 
-  describe(entry.title, entry.regions, entry.start, entry.end) + "    {announcement}: {verdict}\n"
+  describe(entry.title, entry.regions, stated_times(entry.start, entry.end))
+    + "    {announcement}: {verdict}\n"
 }
 
-fn describe(title: Str, regions: [Text], start: Moment, end: Moment?) -> Text {
-  times = match end {
-    none => "from {moment(start)}, still open"
-    some(stated) if stated < start => "{moment(start)} to {moment(stated)} (backward, so ignored)"
-    some(stated) => "{moment(start)} to {moment(stated)}"
-  }
+fn stated_times(start: Moment, end: Moment) -> Text {
+  "{moment(start)} to {moment(end)}{if end < start { " (backward, so ignored)" } else { "" }}"
+}
 
+fn describe(title: Str, regions: [Text], times: Str) -> Text {
   names = if regions.is_empty() {
     "no region"
   } else {

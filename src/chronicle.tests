@@ -14,7 +14,7 @@ test "an incident that's edited out of the month, and then deleted, is shown wit
     Incident INC-1
       Version 1, first seen 2027-02-01T00:20:00Z
         "API errors" in eu
-        from 2027-02-01T00:10:00Z, still open
+        from 2027-02-01T00:10:00Z, and not over when last seen at 2027-02-01T00:20:00Z
       Version 2, first seen 2027-02-01T01:00:00Z
         "API errors" in no region
         2027-01-31T23:55:00Z to 2027-01-31T23:51:00Z (backward, so ignored)
