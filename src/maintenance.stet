@@ -9,6 +9,10 @@ pub fn announced_at(version: Version<Maintenance>) -> Moment {
 }
 
 pub fn is_timely(version: Version<Maintenance>, notice: Duration) -> Bool {
+  claim result
+    == (version.content.start - version.content.announced_at >= notice
+      and if version.absent_at is some(reading) { version.content.start - reading >= notice })
+
   version.content.start - announced_at(version) >= notice
 }
 
