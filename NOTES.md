@@ -18,3 +18,19 @@ SPEC.md is a brief, so these were decided here. Each should be checked against t
 5. A version of an incident that we've saved is never lost or rewritten, whatever the supplier does later.
 6. We only dispute minutes in which our probes failed, and which aren't already counted as admitted.
 7. No figure is ever printed from a history or probe results that arrived only in part.
+
+## Other rules
+- An outage of exactly the minimum length counts, and notice of exactly the agreed length is in time. Availability exactly at a threshold earns nothing.
+- With `any_region`, each region's outage has to reach the minimum by itself. With `every_region`, their overlap has to, and maintenance in any one of them excuses it.
+- Admitted and observed outages each have to reach the minimum by themselves. Incidents that touch or overlap are one outage, and a silent minute ends an observed one.
+- An outage that crosses the month's edge is measured whole, and each month is charged its own part.
+- Every incident is downtime, with no grades of severity. A maintenance window never is, even an unexcused one, unless an incident or the probes show an outage in it.
+- Incidents and maintenance windows keep their exact times, while probes count whole minutes. A minute that's partly counted as admitted isn't disputed, so a little less may be claimed than was observed.
+- An incident admits nothing after we last saw it listed. One that ends before it starts is saved and shown, and admits nothing.
+- Time that was edited out of an incident is claimed only where the probes confirm it.
+- A notice's own date is believed, unless a later sync of ours didn't find that version. So the first sync believes every date, and so does the first after our clock is set back.
+- A late edit to a notice can't add time or regions to what's excused. Moving, shortening or removing it takes away only time that may still have been to come.
+- A month that isn't over is reported as provisional, up to the last whole minute before the sync, and the rest of it counts as up.
+- Availability is printed rounded down, to four places. Half a cent of credit is rounded up.
+- Names of regions and suppliers are compared exactly. An archive refuses a status history or a contract with another supplier's name.
+- A sync saves nothing if the history lists one id twice with different contents.
