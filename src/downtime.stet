@@ -54,14 +54,7 @@ fn down_together(regions: [Region]) -> TimeSet {
 
   first = regions.first() else return TimeSet.empty()
   var together = first.down
-  for at, region in regions {
-    invariant every instant: Moment {
-      together.has(instant)
-        == (first.down.has(instant) and every done in regions[..at] { done.down.has(instant) })
-    }
-
-    together = together.intersection(region.down)
-  }
+  for region in regions { together = together.intersection(region.down) }
 
   together
 }

@@ -49,6 +49,7 @@ pub fn excused_by(versions: [Version<Maintenance>], region: Str, notice: Duratio
 
   var so_far = TimeSet.empty()
   for at, version in versions {
+    // This is what would be excused if the entry had never been edited again.
     invariant every instant: Moment {
       so_far.has(instant) == excuses(versions[..at], region, notice, instant)
     }

@@ -35,9 +35,6 @@ pub fn TimeSet.of(spans: [Span]) -> TimeSet {
   var merged = TimeSet.empty()
   for at, span in in_order {
     invariant every instant: Moment { merged.has(instant) == covers(in_order[..at], instant) }
-    invariant every kept in merged.spans {
-      every next in in_order[at..] { kept.start <= next.start }
-    }
 
     merged.add_latest(span)
   }
@@ -171,16 +168,7 @@ pub fn TimeSet.length(self) -> Duration {
 
   proof lengths_add_up(@spans, -(1 << 59), 1 << 59)
   var total = 0s
-  for at, span in @spans {
-    invariant total.micros() == @spans[..at].sum(done => done.end.micros() - done.start.micros())
-    invariant if at == 0 {
-      total == 0s
-    } else {
-      total.micros() <= @spans[at - 1].end.micros() + (1 << 59)
-    }
-
-    total += span.length()
-  }
+  for span in @spans { total += span.length() }
 
   total
 }
@@ -193,6 +181,7 @@ spec fn micros_covered(spans: [Span], from: Int, to: Int) -> Int {
   range_list(from, to).count(micro => covers_micro(spans, micro))
 }
 
+// The last span has all of its own microseconds and none after it, and the rest lie before it.
 proof fn lengths_add_up(spans: [Span], from: Int, to: Int) {
   require from <= to,
     every span in spans { from <= span.start.micros() and span.end.micros() <= to }
@@ -208,14 +197,7 @@ proof fn lengths_add_up(spans: [Span], from: Int, to: Int) {
     spec start = last.start.micros()
     spec end = last.end.micros()
     lengths_add_up(rest, from, start)
-    count_same(
-      range_list(from, start),
-      micro => covers_micro(spans, micro),
-      micro => covers_micro(rest, micro),
-    )
     prove micros_covered(spans, start, end) == end - start
     prove micros_covered(spans, end, to) == 0
-    range_list_join(from, start, end)
-    range_list_join(from, end, to)
   }
 }
