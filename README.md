@@ -13,7 +13,7 @@ With your own servers:
 
 - **Run `sync` often,** such as every few minutes. It saves what's new in the status history, and an edit or a backdated notice can only be caught if an earlier sync saw what was there before. Give each supplier its own archive folder.
 - `report` syncs too. If the status page is down, `--no-sync` reports up to the last sync.
-- If `PROBES_TOKEN` is set, it's sent to the probe server as a bearer token.
+- If `PROBES_TOKEN` is set, it's sent to the probe server as a bearer token. That server then has to be https, or on this machine.
 - The exit code is 1 if a server fails, 2 for a wrong argument, setting or contract, and 3 if the archive or the output fails.
 
 ## The contract

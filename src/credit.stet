@@ -16,6 +16,8 @@ const longest_month = 31 * 24 * 60 * 60 * 1_000_000
 pub data Uptime { up: Int, month: Int } where 0 <= up <= month and 0 < month <= longest_month
 
 pub fn Uptime.of(month: Duration, downtime: Duration) -> Uptime {
+  require 0s <= downtime <= month and 0 < month.micros() <= longest_month
+
   claim result.month == month.micros() and result.up == month.micros() - downtime.micros()
 
   Uptime { up: month.micros() - downtime.micros(), month: month.micros() }

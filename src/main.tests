@@ -287,6 +287,16 @@ test "with the status page down, --no-sync reports up to the last sync" {
   })
 }
 
+test "a contract that needs every region down isn't met by one" {
+  with_servers(() => {
+    have_a_bad_month()
+    write_file("contract.json", contract_json.replace("any_region", "every_region"))
+    output = run_command(report_command).stdout
+    expect output.contains("in all of eu, us at once")
+    expect output.contains("No credit is due for 0 min of downtime")
+  })
+}
+
 test "a wrong month or contract is refused" {
   (right, wrong, reason) = each(
     ("2027-02", "2027-13", "MONTH"),
