@@ -30,7 +30,7 @@ With your own servers:
 | `credits` | Availability under `below` percent earns `percent` of the fee. The largest that applies wins |
 
 ## The servers
-Both send JSON pages of up to 16 MiB, with times in RFC 3339. `cursor` is empty for the first page, and then it's the last page's `next`, until that's null, empty or missing.
+Both send JSON pages of up to 16 MiB, with times in RFC 3339. `cursor` is empty for the first page, and then it's the last page's `next`, until that's null, empty or missing. Each page has to come with status 200 and no `Content-Range`. Anything else, even another 2xx, is a failure of that server.
 
 `GET $STATUS_URL/history?cursor=` lists the whole history as it stands. An open incident has no `end`, and the region `*` means all of them.
 

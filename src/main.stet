@@ -12,6 +12,7 @@ import ./archive
 import ./assessment { Period }
 import ./contract { Contract }
 import ./history { History }
+import ./pages
 import ./probe_api { ProbeApi }
 import ./report
 import ./status_api { StatusApi }
@@ -101,6 +102,10 @@ fn report_on(month: time.YearMonth, options: Report) -> Text {
 }
 
 fn run(command: Command) {
+  // Nothing is printed once a list has failed to arrive whole.
+  claim before io.write_stdout(_) { pages.read_all never failed }
+  claim never uses Stdout except [io.write_stdout]
+
   output = match command {
     :sync(options) => sync(options)
     :report(month, options) => report_on(month, options)

@@ -18,13 +18,17 @@ shared type Servers {
   incidents: List<Incident> = [],
   maintenance: List<Maintenance> = [],
   checks: List<Check> = [],
+  mishap: Mishap? = none,
 }
+
+// One page of a server's list has its usual body, but this status and these headers.
+data Mishap { peer: Text, is_first_page: Bool, status: Int, headers: List<(Text, Text)> }
 
 Servers is Peers {
   fn respond(edit self, request: PeerRequest) -> FakeResponse {
     page = (request.query.get("cursor") else "").to_int() else 0
     token = request.header("authorization")
-    match request.route {
+    usual = match request.route {
       ["GET", "history"] if request.peer == "status" => {
         expect token is none  // The supplier never sees the probe server's token.
         FakeResponse { body: history_page(@incidents, @maintenance, page) }
@@ -36,6 +40,10 @@ Servers is Peers {
       }
       else => FakeResponse { status: 404 }
     }
+
+    mishap = @mishap else return usual
+    if mishap.peer != request.peer or mishap.is_first_page != (page == 0) { return usual }
+    FakeResponse { ..usual, status: mishap.status, headers: mishap.headers }
   }
 }
 
@@ -45,6 +53,8 @@ fn Servers.publish(edit self, incidents: [Incident], maintenance: [Maintenance] 
 }
 
 fn Servers.observe(edit self, more: [Check]) { @checks.extend(more) }
+
+fn Servers.suffer(edit self, take mishap: Mishap) { @mishap = mishap }
 
 with Peers = Servers {}
 
@@ -256,6 +266,7 @@ test "a probe server that fails isn't taken for silence" {
   behavior = each(
     Behavior { response: :status(404) },
     Behavior { response: :down },
+    Behavior { response: :status(206), body: `{"checks": []}` },
     Behavior { body: "\{\}" },
     Behavior { body: `{"checks": [], "next": "again"}` },
     Behavior { body: json.object().put("checks", checks(0, 1, :up)).finish().replace("up", "ok") },
@@ -265,6 +276,21 @@ test "a probe server that fails isn't taken for silence" {
     result = run_command(report_command)
     expect result.exit_code == 1 and result.stdout == ""
     expect result.stderr.contains("can't read the probe results")
+  })
+}
+
+test "a page that may not be whole stops the report, though its JSON is valid" {
+  peer = each("status", "probes")
+  is_first_page = each(true, false)
+  range: List<(Text, Text)> = [("content-range", "items 0-0/9")]
+  (status, headers) = each((206, []), (202, []), (203, []), (404, []), (200, range))
+  with_servers(() => {
+    have_a_bad_month()
+    Peers.publish([incident(100, 130), incident(500, 560, id: "INC-2")])
+    Peers.suffer(Mishap { peer, is_first_page, status, headers })
+    result = run_command(report_command)
+    expect result.exit_code == 1 and result.stdout == ""
+    expect (read_file("acme/history.json") is none) == (peer == "status")
   })
 }
 

@@ -15,18 +15,48 @@ pub fn read_all<Page: Json + Owned>(
   path: fn(Str) -> Url,
   handle: fn(take Page) -> Text? fails error.Error,
 ) {
+  // No page that failed is skipped, and the last one that was read said that there are no more.
+  claim if succeeds { fetch never failed }
+  claim if succeeds { last follow<Page> returned none }
+
   var cursor = "", used = Set<Text>()
   while used.add(cursor) {
-    response = api.request(path(cursor), web.Request { decompress: true })
-
     // A lenient reader would take a count of seconds for a time, and misplace it in silence.
-    page = json.decode_strict<Page>(response.full_body(), ignores_unknown_names: true) catch e {
+    body = fetch(api, path(cursor))
+    page = json.decode_strict<Page>(body, ignores_unknown_names: true) catch e {
       fail error.other("a page isn't valid: {e}")
     }
 
-    cursor = handle(page) else return
-    if cursor.is_empty() { return }
+    cursor = follow(page, handle) else return
   }
 
   fail error.other("the pages go round in a circle")
+}
+
+// Returns the cursor of the next page, or none after the last.
+fn follow<Page: Owned>(take page: Page, handle: fn(take Page) -> Text? fails error.Error) -> Text? {
+  next = try handle(page)
+  if next.is_empty() { none } else { next }
+}
+
+// Returns a page's body. A 2xx other than 200 may be valid JSON and still not be the whole answer.
+fn fetch(api: web.Client, path: Url) -> List<u8> {
+  claim if succeeds {
+    last web.Client.request returned response
+      and response.status == 200
+      and response.header("content-range") is none
+      and not response.truncated
+      and result == response.body
+  }
+
+  response = api.request(path, web.Request { decompress: true })
+  if response.status != 200 {
+    fail error.other("a page came with status {response.status}, so it may not be whole")
+  }
+
+  if response.header("content-range") is not none {
+    fail error.other("a page came with a Content-Range, so it may not be whole")
+  }
+
+  copy response.full_body()
 }
