@@ -13,6 +13,14 @@ pub fn load(folder: Path) -> History? {
 // Reads the status history, and saves what's new. The lock is held during the reading too, so that
 // a slow run can't save an older reading on top of a newer one.
 pub fn sync(folder: Path, status: StatusApi) -> History {
+  // The time that's recorded was taken with the lock held, before the status history was asked.
+  claim before Clock.now() { io.lock returned _ and StatusApi.listing never called } except [
+    StatusApi.listing,
+  ]
+  claim before History.record(_, _, now) {
+    any Clock.now() returned began { now == began }
+  }
+
   io.make_folders(folder)
   _lock = io.lock("{folder}/")
   saved = load(folder)

@@ -253,6 +253,21 @@ test "an admitted outage earns its credit to the second, with no help from the p
   })
 }
 
+test "a notice that's published during a slow sync is dated by when that sync began" {
+  // The window opens on March 4 at 09:01, so notice is due by 09:01 today.
+  window = planned(45_181, 45_241, announced: 40_861)
+  (pause, verdict) = each((50s, "09:01:00Z: in time"), (70s, "too late"))
+  with_servers(() => {
+    // This sync takes 20 s, and finds no notice. Only one that began after 09:01 proves it late.
+    wait(pause)
+    set_peer_behavior("status", Behavior { delay: 20s })
+    expect run_command(sync_command).exit_code == 0
+
+    Peers.publish([], [window])
+    expect run_command(report_command.replace("2027-02", "2027-03")).stdout.contains(verdict)
+  })
+}
+
 test "whatever fails, a report is either right or not printed" {
   with_servers(() => {
     have_a_bad_month()
