@@ -8,6 +8,7 @@ SPEC.md is a brief, so these were decided here. Each should be checked against t
 - **Is an incident that disappears from the history still admitted?** Yes, as it last stood, and the report says that it's gone. A deletion can't be told from an old entry dropping off the list.
 - **Does a short overrun of maintenance count?** Yes. An outage's length is measured before its excused part is taken out, or the window would excuse time outside itself.
 - **What if probes disagree?** One passed check in a minute means that the region wasn't down in that minute.
+- **Which of two readings has the right time, if our clock goes back?** Nothing can tell, so rule 5 decides: a version stays last seen at the later time, and can't have gone before that. The cost is that an open incident which was seen by a fast clock, and then deleted, admits up to that clock's time. The report shows that time.
 - **Which month?** The calendar month in UTC. Excused maintenance counts as time up, and doesn't shorten the month.
 
 ## Rules that must always hold
@@ -15,7 +16,7 @@ SPEC.md is a brief, so these were decided here. Each should be checked against t
 2. Maintenance is excused only within its announced window, and only when notice came early enough.
 3. A silent probe is evidence of nothing: it shows neither that the service was down nor that it was up.
 4. Credit thresholds are tested before any rounding, and a credit is never more than the fee.
-5. A version of an incident that we've saved is never lost or rewritten, whatever the supplier does later.
+5. A version of an incident that we've saved is never lost or rewritten, whatever the supplier does later. Nor is a notice's. A later reading can only lengthen the time for which the latest version was listed, or find it gone.
 6. We only dispute minutes in which our probes failed, and which aren't already counted as admitted.
 7. No figure is ever printed from a history or probe results that arrived only in part.
 
@@ -28,6 +29,7 @@ SPEC.md is a brief, so these were decided here. Each should be checked against t
 - Incidents and maintenance windows keep their exact times, while probes count whole minutes. A minute that's partly counted as admitted isn't disputed, so a little less may be claimed than was observed.
 - An incident admits nothing after we last saw it listed. One that ends before it starts is saved and shown, and admits nothing.
 - Time that was edited out of an incident is claimed only where the probes confirm it.
+- A sync is dated when it began to read, however long it takes.
 - A notice's own date is believed, unless a later sync of ours didn't find that version. So the first sync believes every date, and so does the first after our clock is set back.
 - A late edit to a notice can't add time or regions to what's excused. Moving, shortening or removing it takes away only time that may still have been to come.
 - A month that isn't over is reported as provisional, up to the last whole minute before the sync, and the rest of it counts as up.

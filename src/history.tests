@@ -48,3 +48,10 @@ test "after the clock is set back, a reading is still saved, but isn't dated by 
   saved = history_of([(900, listing()), (100, listing([incident(0, 60)]))])
   expect saved.incidents["INC-1"][0].absent_at is none and saved.read_at == minute(100)
 }
+
+test "setting the clock back doesn't undo the time for which a version was listed" {
+  open = listing([incident(0, none)])
+  saved = history_of([(900, open), (100, open), (200, listing())])
+  [only] = saved.incidents["INC-1"] else panic("expected one version")
+  expect (only.last_seen, only.gone_at) == (minute(900), minute(900))
+}
