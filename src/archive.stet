@@ -6,6 +6,10 @@ import ./status_api { StatusApi }
 
 // Returns none if nothing has been saved yet. A damaged file is a failure, so it's never replaced.
 pub fn load(folder: Path) -> History? {
+  claim if succeeds and result is none {
+    any io.read(_, _) failed io.Error(problem) { problem.reason is :missing }
+  }
+
   saved = io.read("{folder}/history.json") catch io.Error { reason: :missing, .. } { return none }
   json.decode_saved<History>(saved)
 }
@@ -13,6 +17,18 @@ pub fn load(folder: Path) -> History? {
 // Reads the status history, and saves what's new. The lock is held during the reading too, so that
 // a slow run can't save an older reading on top of a newer one.
 pub fn sync(folder: Path, status: StatusApi) -> History {
+  // What's saved keeps all that was loaded under the lock, and it's what the caller gets.
+  claim before load(_) { io.lock returned _ }
+  claim before save(_, updated) {
+    last load returned loaded and if loaded is some(earlier) { updated.keeps(earlier) }
+  }
+
+  claim if succeeds {
+    last save(_, updated) returned _ and identical(result, updated)
+  }
+
+  claim never uses files except [files.read, io.make_folders, io.lock, save]
+
   // The time that's recorded was taken with the lock held, before the status history was asked.
   claim before Clock.now() { io.lock returned _ and StatusApi.listing never called } except [
     StatusApi.listing,
@@ -31,6 +47,10 @@ pub fn sync(folder: Path, status: StatusApi) -> History {
 
   var updated = saved else History.new(listing.supplier)
   updated.record(listing, began)
-  io.save("{folder}/history.json", json.pretty(json.encode(updated)))
+  save(folder, updated)
   updated
+}
+
+fn save(folder: Path, history: History) {
+  io.save("{folder}/history.json", json.pretty(json.encode(history)))
 }

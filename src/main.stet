@@ -17,6 +17,9 @@ import ./probe_api { ProbeApi }
 import ./report
 import ./status_api { StatusApi }
 
+// Only a sync changes the archive.
+claim never uses files except [files.read, archive.sync]
+
 // Works out what a supplier owes for its downtime.
 data Options { command: Command }
 
