@@ -1,7 +1,7 @@
 // Applies the contract's rules about regions, outage length and excused time. The supplier's
 // account of a month and the probes' both go through here.
 import ./contract { RegionRule }
-import ./spans { TimeSet }
+import ./spans { Span, TimeSet }
 
 // When one covered region was down, and when maintenance excused it.
 pub data Region { down: TimeSet, excused: TimeSet }
@@ -41,8 +41,13 @@ pub spec fn counts(
     :any_region => any region in regions {
       region.down.has_for(instant, minimum) and not region.excused.has(instant)
     }
-    :every_region => down_together(regions).has_for(instant, minimum)
-      and every region in regions { not region.excused.has(instant) }
+    :every_region => not regions.is_empty()
+      and (every region in regions { not region.excused.has(instant) })
+      and any outage: Span {
+        outage.has(instant)
+          and outage.length() >= minimum
+          and every region in regions { region.down.has_all(outage) }
+      }
   }
 }
 

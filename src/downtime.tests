@@ -1,5 +1,4 @@
 import ./samples { minutes }
-import ./spans { Span }
 
 fn region(down: [Span], excused: [Span] = []) -> Region {
   Region { down: TimeSet.of(down), excused: TimeSet.of(excused) }

@@ -57,7 +57,11 @@ fn TimeSet.add_latest(edit self, span: Span) {
 }
 
 pub fn TimeSet.overlaps(self, other: Span) -> Bool {
+  claim result == any instant: Moment { @has(instant) and other.has(instant) }
+
   next = @spans.get(@spans.partition_point(span => span.end <= other.start)) else return false
+  spec first = max(next.start, other.start)
+  prove if next.start < other.end { @has(first) and other.has(first) }
   next.start < other.end
 }
 
@@ -140,8 +144,18 @@ pub fn TimeSet.gaps(self, period: Span) -> TimeSet {
 
 // Returns the whole of each minute that the set has any part of.
 pub fn TimeSet.rounded_out(self) -> TimeSet {
+  // No span can have the very last Moment, since it would have to end after it.
   claim every instant: Moment {
-    if @has(instant) { result.has(instant) }
+    result.has(instant) == (@has_part_of_minute(instant) and instant.micros() < 1 << 59)
+  }
+
+  prove every span in @spans {
+    every instant: Moment {
+      if span.start.round_down(1m) <= instant < span.end.round_up(1m) {
+        span.has(max(span.start, instant.round_down(1m)))
+          and max(span.start, instant.round_down(1m)).round_down(1m) == instant.round_down(1m)
+      }
+    }
   }
 
   TimeSet.of(@spans.map(span => Span {
@@ -150,16 +164,54 @@ pub fn TimeSet.rounded_out(self) -> TimeSet {
   }))
 }
 
+pub spec fn TimeSet.has_part_of_minute(self, instant: Moment) -> Bool {
+  any other: Moment {
+    @has(other) and other.round_down(1m) == instant.round_down(1m)
+  }
+}
+
 // Keeps only the unbroken stretches that last at least `minimum`.
 pub fn TimeSet.lasting(self, minimum: Duration) -> TimeSet {
   claim every instant: Moment { result.has(instant) == @has_for(instant, minimum) }
+
+  prove every span in @spans { @has_all(span) }
+  prove every stretch: Span {
+    if @has_all(stretch) {
+      any span in @spans { span.start <= stretch.start and stretch.end <= span.end }
+    }
+  } by {
+    is_in_one_span(self, stretch)
+  }
 
   TimeSet.of(@spans.filter(span => span.length() >= minimum))
 }
 
 // The instant is in an unbroken stretch that lasts at least `minimum`.
 pub spec fn TimeSet.has_for(self, instant: Moment, minimum: Duration) -> Bool {
-  any span in @spans { span.has(instant) and span.end - span.start >= minimum }
+  claim if result { @has(instant) }
+
+  any stretch: Span {
+    stretch.has(instant) and stretch.length() >= minimum and @has_all(stretch)
+  }
+}
+
+pub spec fn TimeSet.has_all(self, stretch: Span) -> Bool {
+  every instant: Moment {
+    if stretch.has(instant) { @has(instant) }
+  }
+}
+
+// A stretch that went past one of the spans would cross the gap beside it.
+proof fn is_in_one_span(set: TimeSet, stretch: Span) {
+  require set.has_all(stretch)
+
+  claim any span in set.spans { span.start <= stretch.start and stretch.end <= span.end }
+
+  prove set.has(stretch.start)
+
+  if set.spans.first_where(span => span.has(stretch.start)) is some(span) {
+    prove not set.has(span.end)
+  }
 }
 
 pub fn TimeSet.length(self) -> Duration {
