@@ -2,7 +2,7 @@
 import time
 import ./contract { Contract, Name }
 import ./downtime
-import ./history { History, Incident, Version }
+import ./history { History }
 import ./incidents
 import ./maintenance
 import ./probes { Findings }
@@ -27,8 +27,19 @@ pub fn Period.of(month: time.YearMonth, terms: Contract, now: Moment) -> Period?
   }
 }
 
-// One side's account of the month. Each set is a part of the one before.
-pub data Account { down: TimeSet, long_enough: TimeSet, counted: TimeSet }
+// All that a report is made from.
+pub data Case { terms: Contract, period: Period, saved: History, findings: Map<Name, Findings> }
+
+// Whose word is taken for when a region was down.
+pub type Source = latest_versions | all_versions | probe_results
+
+// One side's account of the month. Each of the first three sets is a part of the one before.
+pub data Account {
+  down: TimeSet,
+  long_enough: TimeSet,
+  counted: TimeSet,
+  unexcused: TimeSet,  // what would count if there were no minimum length
+}
 
 // What the status history has to say about time that's in dispute.
 pub table Admission | description: Str {
@@ -48,22 +59,27 @@ pub data Assessment {
   unconfirmed: TimeSet,     // only admitted by earlier versions, and not observed, so not claimed
 }
 
-pub fn assess(
-  terms: Contract,
-  period: Period,
-  saved: History,
-  findings: Map<Name, Findings>,
-) -> Assessment {
-  require every region in terms.regions { findings.has(region) }
+pub fn assess(case: Case) -> Assessment {
+  require every region in case.terms.regions { case.findings.has(region) }
+
+  claim result.admitted.is_right(case, :latest_versions)
+  claim result.observed.is_right(case, :probe_results)
+
+  // All that was observed is disputed, apart from the minutes of which some part is admitted.
+  claim every instant: Moment {
+    result.disputed.has(instant)
+      == (result.observed.counted.has(instant)
+        and not result.admitted.counted.has_part_of_minute(instant))
+  }
 
   // Whatever is disputed was in this month, isn't admitted already, and has a failed check behind
   // it in a covered region that had no excuse.
   claim every instant: Moment {
     if result.disputed.has(instant) {
-      period.elapsed.has(instant)
+      case.period.elapsed.has(instant)
         and not result.admitted.counted.has(instant)
-        and any region in terms.regions {
-          findings[region].shows_down(instant) and not is_excused(terms, saved, region, instant)
+        and any region in case.terms.regions {
+          case.findings[region].shows_down(instant) and not case.is_excused(region, instant)
         }
     }
   }
@@ -73,19 +89,16 @@ pub fn assess(
       == (result.admitted.counted.has(instant) or result.disputed.has(instant))
   }
 
-  entries = saved.incidents.values()
-  latest = incidents.latest(entries)
-  all_versions = entries.flat_map(versions => versions)
-  posted = terms.regions.map(
-    region => with_excuses(terms, saved, region, incidents.admitted(latest, region))
-  )
-  ever_posted = terms.regions.map(
-    region => with_excuses(terms, saved, region, incidents.admitted(all_versions, region))
-  )
-  probed = terms.regions.map(region => with_excuses(terms, saved, region, findings[region].down()))
+  claim every instant: Moment {
+    result.unconfirmed.has(instant)
+      == (case.counts(:all_versions, case.terms.minimum_outage(), true, instant)
+        and not result.admitted.counted.has(instant)
+        and not result.observed.counted.has(instant))
+  }
 
-  admitted = account(terms, period, posted)
-  observed = account(terms, period, probed)
+  admitted = account(case, :latest_versions)
+  ever_admitted = account(case, :all_versions)
+  observed = account(case, :probe_results)
 
   // A check can't say which part of its minute was down, so a minute that's partly admitted stands.
   disputed = observed.counted.without(admitted.counted.rounded_out())
@@ -94,59 +107,159 @@ pub fn assess(
     observed,
     disputed,
     claimed: admitted.counted.union(disputed),
-    disputes: classify(terms, disputed, posted, ever_posted),
-    unconfirmed: account(terms, period, ever_posted).counted
-      .without(admitted.counted.union(observed.counted)),
+    disputes: classify(disputed, admitted.unexcused, ever_admitted.unexcused),
+    unconfirmed: ever_admitted.counted.without(admitted.counted.union(observed.counted)),
   }
 }
 
-spec fn is_excused(terms: Contract, saved: History, region: Str, instant: Moment) -> Bool {
-  any versions in saved.maintenance.values() {
-    maintenance.excuses(versions, region, terms.maintenance_notice(), instant)
+// ## The rules, stated for one instant from the saved history and the checks
+
+spec fn Case.is_down(self, source: Source, region: Str, instant: Moment) -> Bool {
+  match source {
+    :latest_versions => any versions in @saved.incidents.values() {
+      incidents.admits(versions[versions.size - 1], region, instant)
+    }
+    :all_versions => any versions in @saved.incidents.values() {
+      any version in versions { incidents.admits(version, region, instant) }
+    }
+    :probe_results => @findings.get(region) is some(found) and found.shows_down(instant)
   }
 }
 
-fn with_excuses(
-  terms: Contract,
-  saved: History,
-  region: Str,
-  take down: TimeSet,
-) -> downtime.Region {
-  claim result.down == old down
-  claim every instant: Moment {
-    result.excused.has(instant) == is_excused(terms, saved, region, instant)
+spec fn Case.is_down_for(self, source: Source, region: Str, outage: Span) -> Bool {
+  every instant: Moment {
+    if outage.has(instant) { @is_down(source, region, instant) }
   }
+}
 
-  excused = maintenance.excused(saved.maintenance.values(), region, terms.maintenance_notice())
-  downtime.Region { down, excused }
+pub spec fn Case.is_excused(self, region: Str, instant: Moment) -> Bool {
+  any versions in @saved.maintenance.values() {
+    maintenance.excuses(versions, region, @terms.maintenance_notice(), instant)
+  }
+}
+
+// The instant is in this month and in an outage of at least `minimum`. If `heeds_excuses`, the
+// regions that it rests on also have no excuse.
+spec fn Case.counts(
+  self,
+  source: Source,
+  minimum: Duration,
+  heeds_excuses: Bool,
+  instant: Moment,
+) -> Bool {
+  @period.elapsed.has(instant) and any outage: Span {
+    outage.has(instant) and outage.length() >= minimum and match @terms.down_when {
+      :any_region => any region in @terms.regions {
+        @is_down_for(source, region, outage)
+          and not (heeds_excuses and @is_excused(region, instant))
+      }
+      :every_region => every region in @terms.regions {
+        @is_down_for(source, region, outage)
+          and not (heeds_excuses and @is_excused(region, instant))
+      }
+    }
+  }
+}
+
+spec fn Account.is_right(self, case: Case, source: Source) -> Bool {
+  minimum = case.terms.minimum_outage()
+  every instant: Moment {
+    @down.has(instant) == case.counts(source, 0s, heeds_excuses: false, instant: instant)
+      and @long_enough.has(instant)
+        == case.counts(source, minimum, heeds_excuses: false, instant: instant)
+      and @counted.has(instant)
+        == case.counts(source, minimum, heeds_excuses: true, instant: instant)
+      and @unexcused.has(instant) == case.counts(source, 0s, heeds_excuses: true, instant: instant)
+  }
+}
+
+// ## Working them out
+
+fn Case.down(self, source: Source, region: Str) -> TimeSet {
+  require @findings.has(region)
+
+  claim every instant: Moment { result.has(instant) == @is_down(source, region, instant) }
+
+  match source {
+    :latest_versions => incidents.admitted(incidents.latest(@saved.incidents.values()), region)
+    :all_versions => incidents.admitted(@saved.incidents.values().flat_map(all => all), region)
+    :probe_results => @findings[region].down()
+  }
+}
+
+pub fn Case.excused(self, region: Str) -> TimeSet {
+  claim every instant: Moment { result.has(instant) == @is_excused(region, instant) }
+
+  maintenance.excused(@saved.maintenance.values(), region, @terms.maintenance_notice())
 }
 
 // An outage is measured whole, and only then cut at the edges of the month.
-fn account(terms: Contract, period: Period, regions: [downtime.Region]) -> Account {
+fn account(case: Case, source: Source) -> Account {
+  require every region in case.terms.regions { case.findings.has(region) }
+
+  claim result.is_right(case, source)
   claim every instant: Moment {
     if result.counted.has(instant) {
-      period.elapsed.has(instant)
-        and any region in regions { region.down.has(instant) and not region.excused.has(instant) }
+      case.period.elapsed.has(instant) and any region in case.terms.regions {
+        case.is_down(source, region, instant) and not case.is_excused(region, instant)
+      }
     }
   }
 
-  unexcused = regions.map(region => downtime.Region { down: region.down, excused: TimeSet.empty() })
-  minimum = terms.minimum_outage()
+  regions = case.terms.regions.map(region => downtime.Region {
+    down: case.down(source, region),
+    excused: case.excused(region),
+  })
+
+  no_excuses =
+    regions.map(region => downtime.Region { down: region.down, excused: TimeSet.empty() })
+  proof agrees_with_case(case, source, regions, heeds_excuses: true)
+  proof agrees_with_case(case, source, no_excuses, heeds_excuses: false)
+
+  rule = case.terms.down_when
+  minimum = case.terms.minimum_outage()
+  elapsed = case.period.elapsed
   Account {
-    down: downtime.counted(unexcused, terms.down_when, 0s).within(period.elapsed),
-    long_enough: downtime.counted(unexcused, terms.down_when, minimum).within(period.elapsed),
-    counted: downtime.counted(regions, terms.down_when, minimum).within(period.elapsed),
+    down: downtime.counted(no_excuses, rule, 0s).within(elapsed),
+    long_enough: downtime.counted(no_excuses, rule, minimum).within(elapsed),
+    counted: downtime.counted(regions, rule, minimum).within(elapsed),
+    unexcused: downtime.counted(regions, rule, 0s).within(elapsed),
   }
 }
 
-fn classify(
-  terms: Contract,
-  disputed: TimeSet,
-  posted: [downtime.Region],
-  ever_posted: [downtime.Region],
-) -> List<Dispute> {
-  shown_now = downtime.counted(posted, terms.down_when, 0s).rounded_out()
-  shown_once = downtime.counted(ever_posted, terms.down_when, 0s).rounded_out()
+// Given each region's times, the rule in downtime.stet comes to the same as the one above.
+proof fn agrees_with_case(
+  case: Case,
+  source: Source,
+  regions: [downtime.Region],
+  heeds_excuses: Bool,
+) {
+  require regions.size == case.terms.regions.size
+  require every at, name in case.terms.regions {
+    every instant: Moment {
+      regions[at].down.has(instant) == case.is_down(source, name, instant)
+        and regions[at].excused.has(instant) == (heeds_excuses and case.is_excused(name, instant))
+    }
+  }
+
+  claim every minimum: Duration {
+    every instant: Moment {
+      case.counts(source, minimum, heeds_excuses, instant)
+        == (case.period.elapsed.has(instant)
+          and downtime.counts(regions, case.terms.down_when, minimum, instant))
+    }
+  }
+
+  prove every at, name in case.terms.regions {
+    every outage: Span {
+      regions[at].down.has_all(outage) == case.is_down_for(source, name, outage)
+    }
+  }
+}
+
+fn classify(disputed: TimeSet, posted: TimeSet, ever_posted: TimeSet) -> List<Dispute> {
+  shown_now = posted.rounded_out()
+  shown_once = ever_posted.rounded_out()
   all = labeled(disputed.intersection(shown_now), :posted_too_short)
     + labeled(disputed.intersection(shown_once).without(shown_now), :edited_out)
     + labeled(disputed.without(shown_once), :never_admitted)

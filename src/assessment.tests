@@ -1,3 +1,4 @@
+import ./history { Incident }
 import ./probes { Check }
 import ./samples { checks, contract_json, history_of, incident, listing, minute, minutes, planned }
 
@@ -11,7 +12,7 @@ fn assess_february(terms: Contract, saved: History, all: [Check]) -> Assessment 
     if edit findings.get(check.region) is some(found) { found.record(check) }
   }
 
-  assess(terms, period, saved, findings)
+  assess(Case { terms, period, saved, findings })
 }
 
 fn assessed(saved: History, all: [Check] = []) -> Assessment {
@@ -105,31 +106,31 @@ fn Story.probed(self) -> List<Probed> {
   @failures.map(stretch => Probed { stretch, outcome: :down }) + @other_checks
 }
 
-type Source = supplier | probe
+type Side = supplier | probe
 
-fn Story.is_down(self, source: Source, region: Place, n: Int) -> Bool {
+fn Story.is_down(self, side: Side, region: Place, n: Int) -> Bool {
   outcomes = @probed().filter(run => run.stretch.has(region, n)).map(run => run.outcome)
-  match source {
+  match side {
     :supplier => @posted.any(entry => entry.edited.has(region, n))
     :probe => outcomes.has(:down) and not outcomes.has(:up)
   }
 }
 
 // Whether these regions were all in one long enough outage in this minute, and none was excused.
-fn Story.is_charged(self, source: Source, regions: [Place], n: Int) -> Bool {
+fn Story.is_charged(self, side: Side, regions: [Place], n: Int) -> Bool {
   var first = n, after = n
-  while regions.all(region => @is_down(source, region, after)) { after += 1 }
-  while regions.all(region => @is_down(source, region, first - 1)) { first -= 1 }
+  while regions.all(region => @is_down(side, region, after)) { after += 1 }
+  while regions.all(region => @is_down(side, region, first - 1)) { first -= 1 }
   is_excused = @notices.any(
     notice => notice.minutes_ahead >= 60 and regions.any(region => notice.window.has(region, n))
   )
   after > n and after - first >= @minimum and not is_excused
 }
 
-fn Story.downtime(self, source: Source) -> List<Int> {
+fn Story.downtime(self, side: Side) -> List<Int> {
   List.filled_by(30, n => n).filter(n => match @down_when {
-    :any_region => @is_charged(source, [:eu], n) or @is_charged(source, [:us], n)
-    :every_region => @is_charged(source, [:eu, :us], n)
+    :any_region => @is_charged(side, [:eu], n) or @is_charged(side, [:us], n)
+    :every_region => @is_charged(side, [:eu, :us], n)
   })
 }
 

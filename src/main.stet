@@ -9,7 +9,7 @@ import io
 import json
 import time
 import ./archive
-import ./assessment { Period }
+import ./assessment { Case, Period }
 import ./contract { Contract }
 import ./history { History }
 import ./pages
@@ -101,7 +101,7 @@ fn report_on(month: time.YearMonth, options: Report) -> Text {
     fail Failure.server("can't read the probe results: {e}")
   }
 
-  report.text(report.Case { terms, period, saved, findings })
+  report.text(Case { terms, period, saved, findings })
 }
 
 fn run(command: Command) {

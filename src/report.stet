@@ -1,22 +1,17 @@
 // Writes a month's assessment for people to read.
 import time
 import unicode
-import ./assessment { Account, Assessment, Period }
+import ./assessment { Assessment, Case }
 import ./chronicle
-import ./contract { Contract, Name }
+import ./contract { Contract }
 import ./credit { Money, Percent, Uptime }
 import ./evidence { Evidence }
-import ./history { History }
 import ./maintenance
-import ./probes { Findings }
 import ./spans { TimeSet }
 import ./wording
 
-// All that a report is made from.
-pub data Case { terms: Contract, period: Period, saved: History, findings: Map<Name, Findings> }
-
 pub fn text(case: Case) -> Text {
-  result = assessment.assess(case.terms, case.period, case.saved, case.findings)
+  result = assessment.assess(case)
   entries = chronicle.entries(case.saved, case.period.month, case.terms.maintenance_notice())
   sections: List<Text> = [
     heading(case),
