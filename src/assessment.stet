@@ -96,6 +96,23 @@ pub fn assess(case: Case) -> Assessment {
         and not result.observed.counted.has(instant))
   }
 
+  // The stretches are the disputed time, in order and each once, and their labels are true of it.
+  claim splits(result.disputes, result.disputed)
+  claim every dispute in result.disputes {
+    every instant: Moment {
+      if dispute.span.has(instant) { dispute.admission == case.admission_at(instant) }
+    }
+  }
+
+  // The supplier isn't accused of hiding time that it posted, and that would have counted.
+  claim every dispute in result.disputes {
+    every instant: Moment {
+      if dispute.span.has(instant) and dispute.admission == :never_admitted {
+        not case.counts(:all_versions, case.terms.minimum_outage(), true, instant)
+      }
+    }
+  }
+
   admitted = account(case, :latest_versions)
   ever_admitted = account(case, :all_versions)
   observed = account(case, :probe_results)
@@ -171,6 +188,26 @@ spec fn Account.is_right(self, case: Case, source: Source) -> Bool {
         == case.counts(source, minimum, heeds_excuses: true, instant: instant)
       and @unexcused.has(instant) == case.counts(source, 0s, heeds_excuses: true, instant: instant)
   }
+}
+
+spec fn Case.admission_at(self, instant: Moment) -> Admission {
+  if @shows_part_of_minute(:latest_versions, instant) { return :posted_too_short }
+  if @shows_part_of_minute(:all_versions, instant) { :edited_out } else { :never_admitted }
+}
+
+spec fn Case.shows_part_of_minute(self, source: Source, instant: Moment) -> Bool {
+  any other: Moment {
+    @counts(source, 0s, true, other) and other.round_down(1m) == instant.round_down(1m)
+  }
+}
+
+spec fn splits(disputes: [Dispute], disputed: TimeSet) -> Bool {
+  (every instant: Moment {
+    disputed.has(instant) == any dispute in disputes { dispute.span.has(instant) }
+  })
+    and every later in 0..disputes.size {
+      every earlier in 0..later { disputes[earlier].span.end <= disputes[later].span.start }
+    }
 }
 
 // ## Working them out
@@ -258,14 +295,45 @@ proof fn agrees_with_case(
 }
 
 fn classify(disputed: TimeSet, posted: TimeSet, ever_posted: TimeSet) -> List<Dispute> {
+  claim splits(result, disputed)
+  claim every dispute in result {
+    every instant: Moment {
+      if dispute.span.has(instant) {
+        dispute.admission
+          == if posted.has_part_of_minute(instant) {
+            Admission.posted_too_short
+          } else if ever_posted.has_part_of_minute(instant) {
+            Admission.edited_out
+          } else {
+            Admission.never_admitted
+          }
+      }
+    }
+  }
+
   shown_now = posted.rounded_out()
   shown_once = ever_posted.rounded_out()
+  not_shown = disputed.without(shown_now)
   all = labeled(disputed.intersection(shown_now), :posted_too_short)
-    + labeled(disputed.intersection(shown_once).without(shown_now), :edited_out)
-    + labeled(disputed.without(shown_once), :never_admitted)
-  all.sorted_by(dispute => dispute.span.start)
+    + labeled(not_shown.intersection(shown_once), :edited_out)
+    + labeled(not_shown.without(shown_once), :never_admitted)
+  prove are_apart(all)
+  in_order = all.sorted_by(dispute => dispute.span.start)
+  prove are_apart(in_order)
+  in_order
+}
+
+spec fn are_apart(disputes: [Dispute]) -> Bool {
+  every later in 0..disputes.size {
+    every earlier in 0..later {
+      disputes[earlier].span.end <= disputes[later].span.start
+        or disputes[later].span.end <= disputes[earlier].span.start
+    }
+  }
 }
 
 fn labeled(set: TimeSet, admission: Admission) -> List<Dispute> {
+  claim splits(result, set) and every dispute in result { dispute.admission == admission }
+
   set.spans.map(span => Dispute { span, admission })
 }
