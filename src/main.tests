@@ -240,6 +240,28 @@ test "the claim has evidence for each disputed stretch, including one that was e
   })
 }
 
+test "each column has its own figures, and only the extra credit rests on the dispute" {
+  with_servers(() => {
+    tiers = `{"below": 99.9, "percent": 10}, {"below": 99.8, "percent": 12}`
+    write_file("contract.json", contract_json.replace(`{"below": 99.9, "percent": 10}`, tiers))
+
+    // The probes missed the first 20 admitted minutes, and found 350 more.
+    Peers.publish([incident(100, 160)])
+    Peers.observe(checks(120, 510, :down))
+    output = run_command(report_command).stdout
+    expect output.contains("""
+      Downtime                    60 min       390 min       410 min
+      Availability              99.8511%      99.0327%      98.9831%
+      Share of the fee               10%           12%           25%
+      Credit                USD 1,200.00  USD 1,440.00  USD 3,000.00
+      """)
+    expect output.contains("""
+      We claim USD 3,000.00 for 410 min of downtime: 60 min admitted and 350 min disputed.
+      USD 1,800.00 of that rests on the disputed minutes.
+      """)
+  })
+}
+
 test "an admitted outage earns its credit to the second, with no help from the probes" {
   (seconds, opening) =
     each((19s, "No credit is due for 40 min 19 s"), (20s, "We claim USD 1,200.00 for 40 min 20 s"))

@@ -2,9 +2,10 @@
 import time
 import unicode
 import ./assessment { Assessment, Case }
+import ./bill { Bill }
 import ./chronicle
 import ./contract { Contract }
-import ./credit { Money, Percent, Uptime }
+import ./credit { Money }
 import ./evidence { Evidence }
 import ./maintenance
 import ./spans { TimeSet }
@@ -12,12 +13,13 @@ import ./wording
 
 pub fn text(case: Case) -> Text {
   result = assessment.assess(case)
+  bill = Bill.of(case, result)
   entries = chronicle.entries(case.saved, case.period.month, case.terms.maintenance_notice())
   sections: List<Text> = [
     heading(case),
-    comparison(case, result),
+    comparison(case, result, bill),
     silence(case),
-    demand(case, result),
+    demand(case, result, bill),
   ]
   (sections + disputes(case, result, entries) + [status_history(entries)]).join("\n")
 }
@@ -45,25 +47,15 @@ fn heading(case: Case) -> Text {
   lines
 }
 
-// What one total of downtime would earn.
-data Earned { uptime: Uptime, share: Percent, amount: Money }
-
-fn earned(case: Case, down: TimeSet) -> Earned {
-  uptime = Uptime.of(case.period.month.length(), down.length())
-  share = credit.share_earned(case.terms.credits, uptime)
-  Earned { uptime, share, amount: credit.amount(case.terms.monthly_fee, share) }
-}
-
-fn comparison(case: Case, result: Assessment) -> Text {
+fn comparison(case: Case, result: Assessment, bill: Bill) -> Text {
   accounts = [result.admitted, result.observed]
-  totals = [result.admitted.counted, result.observed.counted, result.claimed]
-  credits = totals.map(total => earned(case, total))
+  credits = [bill.admitted, bill.observed, bill.claimed]
   rows: List<List<Text>> = [
     ["", "Admitted", "Observed", "Claimed"],
     row("Down", accounts.map(side => wording.length(side.down.length()))),
     row("  less short outages", accounts.map(side => difference(side.down, side.long_enough))),
     row("  less maintenance", accounts.map(side => difference(side.long_enough, side.counted))),
-    row("Downtime", totals.map(total => wording.length(total.length()))),
+    row("Downtime", credits.map(one => wording.length(one.downtime))),
     row("Availability", credits.map(one => "{one.uptime.shown()}%")),
     row("Share of the fee", credits.map(one => "{one.share.text().without_trailing_zeros()}%")),
     row("Credit", credits.map(one => money(case.terms, one.amount))),
@@ -92,18 +84,17 @@ fn silence(case: Case) -> Text {
   lines
 }
 
-fn demand(case: Case, result: Assessment) -> Text {
-  owed = earned(case, result.claimed).amount
-  conceded = earned(case, result.admitted.counted).amount
-  total = wording.length(result.claimed.length())
-  admitted = wording.length(result.admitted.counted.length())
-  disputed = wording.length(result.disputed.length())
+fn demand(case: Case, result: Assessment, bill: Bill) -> Text {
+  owed = bill.claimed.amount
+  total = wording.length(bill.claimed.downtime)
+  admitted = wording.length(bill.admitted.downtime)
+  disputed = wording.length(bill.disputed)
 
   opening = if owed > 0 { "We claim {money(case.terms, owed)}" } else { "No credit is due" }
   var lines =
     "CLAIM\n{opening} for {total} of downtime: {admitted} admitted and {disputed} disputed.\n"
-  if owed > conceded {
-    lines += "{money(case.terms, owed - conceded)} of that rests on the disputed minutes.\n"
+  if bill.at_stake > 0 {
+    lines += "{money(case.terms, bill.at_stake)} of that rests on the disputed minutes.\n"
   }
 
   edges = result.observed.counted.without(result.claimed).length()

@@ -225,6 +225,32 @@ pub fn TimeSet.length(self) -> Duration {
   total
 }
 
+// The two parts have no instant in common, and together they're the whole set.
+pub spec fn TimeSet.is_made_of(self, one: TimeSet, other: TimeSet) -> Bool {
+  every instant: Moment {
+    @has(instant) == (one.has(instant) or other.has(instant))
+      and not (one.has(instant) and other.has(instant))
+  }
+}
+
+pub proof fn lengths_of_parts(whole: TimeSet, one: TimeSet, other: TimeSet) {
+  require whole.is_made_of(one, other)
+
+  claim whole.length().micros() == one.length().micros() + other.length().micros()
+
+  prove every micro in -(1 << 59)..1 << 59 {
+    covers_micro(whole.spans, micro)
+        == (covers_micro(one.spans, micro) or covers_micro(other.spans, micro))
+      and not (covers_micro(one.spans, micro) and covers_micro(other.spans, micro))
+  } by {
+    if Moment.checked_from_micros(micro) is some(instant) {
+      prove whole.has(instant) == covers_micro(whole.spans, micro)
+      prove one.has(instant) == covers_micro(one.spans, micro)
+      prove other.has(instant) == covers_micro(other.spans, micro)
+    }
+  }
+}
+
 spec fn covers_micro(spans: [Span], micro: Int) -> Bool {
   any span in spans { span.start.micros() <= micro < span.end.micros() }
 }
