@@ -12,16 +12,16 @@ import ./spans { TimeSet }
 import ./wording
 
 pub fn text(case: Case) -> Text {
-  result = assessment.assess(case)
-  bill = Bill.of(case, result)
+  assessed = assessment.assess(case)
+  bill = Bill.of(case, assessed)
   entries = chronicle.entries(case.saved, case.period.month, case.terms.maintenance_notice())
   sections: List<Text> = [
     heading(case),
-    comparison(case, result, bill),
+    comparison(case, assessed, bill),
     silence(case),
-    demand(case, result, bill),
+    demand(case, assessed, bill),
   ]
-  (sections + disputes(case, result, entries) + [status_history(entries)]).join("\n")
+  (sections + disputes(case, assessed, entries) + [status_history(entries)]).join("\n")
 }
 
 fn heading(case: Case) -> Text {
@@ -47,8 +47,19 @@ fn heading(case: Case) -> Text {
   lines
 }
 
-fn comparison(case: Case, result: Assessment, bill: Bill) -> Text {
-  accounts = [result.admitted, result.observed]
+fn comparison(case: Case, assessed: Assessment, bill: Bill) -> Text {
+  // Each heading has its own credit at the foot of its column.
+  claim before unicode.format_table(cells, _) {
+    cells[0] == ["", "Admitted", "Observed", "Claimed"]
+      and cells[cells.size - 1] == [
+        "Credit",
+        money(case.terms, bill.admitted.amount),
+        money(case.terms, bill.observed.amount),
+        money(case.terms, bill.claimed.amount),
+      ]
+  }
+
+  accounts = [assessed.admitted, assessed.observed]
   credits = [bill.admitted, bill.observed, bill.claimed]
   rows: List<List<Text>> = [
     ["", "Admitted", "Observed", "Claimed"],
@@ -84,7 +95,19 @@ fn silence(case: Case) -> Text {
   lines
 }
 
-fn demand(case: Case, result: Assessment, bill: Bill) -> Text {
+fn demand(case: Case, assessed: Assessment, bill: Bill) -> Text {
+  claim if bill.claimed.amount > 0 {
+    result.starts_with("CLAIM\nWe claim {money(case.terms, bill.claimed.amount)} for ")
+  } else {
+    result.starts_with("CLAIM\nNo credit is due for ")
+  }
+
+  claim if bill.at_stake > 0 {
+    result.contains(
+      ".\n{money(case.terms, bill.at_stake)} of that rests on the disputed minutes.\n"
+    )
+  }
+
   owed = bill.claimed.amount
   total = wording.length(bill.claimed.downtime)
   admitted = wording.length(bill.admitted.downtime)
@@ -97,12 +120,12 @@ fn demand(case: Case, result: Assessment, bill: Bill) -> Text {
     lines += "{money(case.terms, bill.at_stake)} of that rests on the disputed minutes.\n"
   }
 
-  edges = result.observed.counted.without(result.claimed).length()
+  edges = assessed.observed.counted.without(assessed.claimed).length()
   if edges > 0s {
     lines += "Not claimed: {wording.length(edges)} observed in minutes that are partly admitted.\n"
   }
 
-  withdrawn = result.unconfirmed.length()
+  withdrawn = assessed.unconfirmed.length()
   if withdrawn > 0s {
     lines += "Not claimed: {wording.length(withdrawn)} edited out of incidents, which the probes don't confirm.\n"
   }
@@ -111,13 +134,13 @@ fn demand(case: Case, result: Assessment, bill: Bill) -> Text {
 }
 
 // Returns a paragraph for each disputed stretch.
-fn disputes(case: Case, result: Assessment, entries: [chronicle.Entry]) -> List<Text> {
+fn disputes(case: Case, assessed: Assessment, entries: [chronicle.Entry]) -> List<Text> {
   notices = case.saved.maintenance.values()
   by_region = case.findings.map((region, found) => {
     Evidence.of(found, maintenance.excused(notices, region, case.terms.maintenance_notice()))
   })
 
-  result.disputes.map(dispute => {
+  assessed.disputes.map(dispute => {
     span = dispute.span
     var lines = "Disputed: {wording.span(span)}, {wording.length(span.length())}, {dispute.admission.description}\n"
     for line in by_region.flat_map(failures => failures.lines(span)) { lines += "  {line}\n" }
