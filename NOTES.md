@@ -29,6 +29,7 @@ SPEC.md is a brief, so these were decided here. Each should be checked against t
 - Incidents and maintenance windows keep their exact times, while probes count whole minutes. A minute that's partly counted as admitted isn't disputed, so a little less may be claimed than was observed.
 - An incident admits nothing after we last saw it listed. One that ends before it starts is saved and shown, and admits nothing.
 - A disputed minute is "admitted, but as too short to count" if the latest versions admit an unexcused part of it, "later edited out" if only earlier ones do, and otherwise "never admitted". With `every_region`, each region has to have been admitted, though not in the same version.
+- A stretch cites every failed check in its minutes that no passed check outweighs, unless that region was excused for all of the stretch's part of the minute. That includes a region whose own outage was too short to count.
 - Time that was edited out of an incident is claimed only where the probes confirm it.
 - A sync is dated when it began to read, however long it takes.
 - A notice's own date is believed, unless a later sync of ours didn't find that version. So the first sync believes every date, and so does the first after our clock is set back.

@@ -240,6 +240,23 @@ test "the claim has evidence for each disputed stretch, including one that was e
   })
 }
 
+test "the evidence leaves out a region that was excused throughout the stretch" {
+  // From 01:40:30, eu is excused and us no longer is. Each has a failed check in that minute.
+  handover = minute(100) + 30s
+  eu = Maintenance { ..planned(100, 200, announced: -9000), start: handover }
+  us = Maintenance { ..planned(0, 100, -9000, ["us"]), id: "MNT-2", end: handover }
+  eu_failures = each(checks(101, 110, :down), checks(100, 101, :down))
+  with_servers(() => {
+    Peers.publish([], [eu, us])
+    Peers.observe(checks(90, 110, :down, "us") + eu_failures)
+    expect run_command(report_command).stdout.contains("""
+      Disputed: 2027-02-01T01:40:30Z to 2027-02-01T01:50:00Z, 9 min 30 s, never admitted
+        Probe oslo in us: 10 failed checks from 2027-02-01T01:40:10Z to 2027-02-01T01:49:10Z, starting with "HTTP 503"
+        See MNT-2, MNT-1 below.
+      """)
+  })
+}
+
 test "each column has its own figures, and only the extra credit rests on the dispute" {
   with_servers(() => {
     tiers = `{"below": 99.9, "percent": 10}, {"below": 99.8, "percent": 12}`

@@ -7,7 +7,6 @@ import ./chronicle
 import ./contract { Contract }
 import ./credit { Money }
 import ./evidence { Evidence }
-import ./maintenance
 import ./spans { TimeSet }
 import ./wording
 
@@ -135,15 +134,11 @@ fn demand(case: Case, assessed: Assessment, bill: Bill) -> Text {
 
 // Returns a paragraph for each disputed stretch.
 fn disputes(case: Case, assessed: Assessment, entries: [chronicle.Entry]) -> List<Text> {
-  notices = case.saved.maintenance.values()
-  by_region = case.findings.map((region, found) => {
-    Evidence.of(found, maintenance.excused(notices, region, case.terms.maintenance_notice()))
-  })
-
+  failures = Evidence.of(case)
   assessed.disputes.map(dispute => {
     span = dispute.span
     var lines = "Disputed: {wording.span(span)}, {wording.length(span.length())}, {dispute.admission.description}\n"
-    for line in by_region.flat_map(failures => failures.lines(span)) { lines += "  {line}\n" }
+    for line in failures.lines(span) { lines += "  {line}\n" }
 
     related = entries.filter_map(entry => if entry.touches(span) { entry.id[..] } else { none })
     if not related.is_empty() { lines += "  See {wording.names(related)} below.\n" }
