@@ -16,6 +16,20 @@ pub data Period {
 
 // Returns none if the month's first minute isn't over.
 pub fn Period.of(month: time.YearMonth, terms: Contract, now: Moment) -> Period? {
+  claim (result is none) == (now < month.first_day().start_of_day() + 1m)
+
+  // Every minute of the month that's over is counted, and nothing else.
+  claim if result is some(period) {
+    every instant: Moment {
+      period.elapsed.has(instant) == (period.month.has(instant) and instant < now.round_down(1m))
+        and period.watched.has(instant)
+          == (instant < now.round_down(1m)
+            and period.month.start - terms.minimum_outage()
+              <= instant
+              < period.month.end + terms.minimum_outage())
+    }
+  }
+
   start = month.first_day().start_of_day()
   end = month.last_day().start_of_day() + 24h
   latest = now.round_down(1m)

@@ -78,6 +78,18 @@ fn sync(options: Sync) -> Text {
 }
 
 fn report_on(month: time.YearMonth, options: Report) -> Text {
+  // The report is for the month that was asked for, up to the last reading, and the probes were
+  // asked about all of that time in every covered region.
+  claim before report.text(case) {
+    case.saved.supplier == case.terms.supplier
+      and case.saved.read_at is some(reading)
+      and Period.of(month, case.terms, reading) == case.period
+      and last ProbeApi.findings(_, regions, asked) returned found
+      and regions == case.terms.regions
+      and asked == case.period.watched
+      and identical(found, case.findings)
+  }
+
   terms = Contract.parse(io.read(options.contract.path())) catch e {
     fail Failure.usage("can't read the contract: {e}")
   }

@@ -30,16 +30,26 @@ pub fn ProbeApi.findings(self, regions: [Name], period: Span) -> Map<Name, Findi
     @api,
     cursor => "/checks?from={period.start}&to={period.end}&cursor={cursor}",
     page => {
-      for check in page.checks {
-        if period.start <= check.at < period.end
-            and edit by_region.get(check.region) is some(found) {
-          found.record(check)
-        }
-      }
-
+      for check in page.checks { record(edit by_region, check, period) }
       page.next
     },
   )
 
   by_region
+}
+
+// A check only ever speaks for its own region.
+fn record(edit by_region: Map<Name, Findings>, check: Check, period: Span) {
+  claim every region: Name { by_region.has(region) == (old by_region).has(region) }
+  claim every region, before in old by_region {
+    if check.region == region and period.has(check.at) {
+      by_region[region].adds(before, check)
+    } else {
+      identical(by_region[region], before)
+    }
+  }
+
+  if period.start <= check.at < period.end and edit by_region.get(check.region) is some(found) {
+    found.record(check)
+  }
 }

@@ -19,21 +19,25 @@ pub fn Findings.new() -> Findings { Findings { passed: Set(), failures: Set() } 
 
 pub fn Findings.record(edit self, check: Check) {
   claim if check.outcome == :silent { identical(self, old self) }
-  claim every other: Check {
-    @failures.has(other)
-      == ((old @failures).has(other) or (other == check and check.outcome == :down))
-  }
-
-  claim every minute: Moment {
-    @passed.has(minute)
-      == ((old @passed).has(minute) or (minute == check.at.round_down(1m) and check.outcome == :up))
-  }
+  claim @adds(old self, check)
 
   match check.outcome {
     :up => @passed.add(check.at.round_down(1m))
     :down => @failures.add(check)
     :silent => {}
   }
+}
+
+pub spec fn Findings.adds(self, before: Findings, check: Check) -> Bool {
+  (every other: Check {
+    @failures.has(other)
+      == (before.failures.has(other) or (other == check and check.outcome == :down))
+  })
+    and every minute: Moment {
+      @passed.has(minute)
+        == (before.passed.has(minute)
+          or (minute == check.at.round_down(1m) and check.outcome == :up))
+    }
 }
 
 // Returns the minutes in which a check failed and none passed.
