@@ -1,0 +1,249 @@
+// A slow model of a month, written from NOTES.md. It asks about each tick of 30 seconds in turn,
+// and knows nothing of spans or versions. Tick 0 is the start of February.
+import time
+import ./assessment { Admission, Case, Period }
+import ./contract { Contract, RegionRule }
+import ./history { Incident, Listing, Maintenance }
+import ./probes { Findings, Outcome }
+import ./samples { checks, contract_json, incident, listing, minute, planned }
+
+pub fn tick(n: Int) -> Moment { minute(0) + 30s * n }
+
+// The contract covers eu and us.
+pub table Place | listed: Str {
+  eu            | "eu"
+  us            | "us"
+  asia          | "asia"
+  everywhere    | "*"
+}
+
+// These are near the start of the month, and some cross it.
+pub data Stretch { place: Place, start: Int where -16 <= it < 32, ticks: Int where 1 <= it <= 28 }
+pub data Posted { stretch: Stretch, is_open: Bool }
+pub data Notice { window: Stretch, ticks_ahead: Int where 118 <= it <= 122 }  // 120 is in time
+pub data Probed { stretch: Stretch, outcome: Outcome }
+
+// What the supplier does to an entry before one of the readings.
+pub type Edit<T> = write(T) | leave | delete
+
+pub data Story {
+  down_when: RegionRule,
+  minimum: Int where 0 <= it <= 6,
+  third_reading: Int where 0 <= it < 30,
+  ticks_cut_short: Int where 0 <= it <= 50,  // how long before tick 80 the last reading is
+  incidents: List<[Edit<Posted>; 4]> where it.size <= 5,
+  notices: List<[Edit<Notice>; 4]> where it.size <= 3,
+  failures: List<Stretch> where it.size <= 5,
+  other_checks: List<Probed> where it.size <= 3,
+}
+
+// The second reading is more than an hour before some windows, and less before others.
+fn Story.readings(self) -> [Int; 4] { [-140, -115, @third_reading, 80 - @ticks_cut_short] }
+
+// What the entry says at this reading, if it's listed.
+fn wording_at<T: Copy + Owned>(edits: [Edit<T>], reading: Int) -> T? {
+  var wording: T? = none
+  for change in edits[..reading + 1] {
+    match change {
+      :write(new) => wording = new
+      :leave => {}
+      :delete => wording = none
+    }
+  }
+
+  wording
+}
+
+fn Stretch.end(self) -> Int { @start + @ticks }
+
+fn Stretch.names(self, region: Place) -> Bool { @place == region or @place == :everywhere }
+
+fn Stretch.has(self, region: Place, n: Int) -> Bool { @names(region) and @start <= n < @end() }
+
+fn minute_start(n: Int) -> Int { n - n.floor_mod(2) }
+
+// ## The rules
+
+pub type Side = supplier | supplier_ever | probe
+
+// The ticks of the month's whole minutes, up to the last reading.
+pub fn Story.elapsed(self) -> List<Int> { List.filled_by(minute_start(@readings()[3]), n => n) }
+
+fn Story.probed(self) -> List<Probed> {
+  @failures.map(stretch => Probed { stretch, outcome: :down }) + @other_checks
+}
+
+// A run of checks has one in each minute that begins during it.
+pub fn Story.outcomes(self, region: Place, n: Int) -> List<Outcome> {
+  if n >= minute_start(@readings()[3]) { return [] }
+  @probed().filter(run => run.stretch.has(region, minute_start(n))).map(run => run.outcome)
+}
+
+fn Story.admits(self, edits: [Edit<Posted>], side: Side, region: Place, n: Int) -> Bool {
+  var admits = false
+  for reading, at in @readings() {
+    posted = wording_at(edits, reading) else continue
+    stretch = posted.stretch
+    says_so =
+      stretch.names(region) and stretch.start <= n < at and (posted.is_open or n < stretch.end())
+    admits = says_so or (admits and side == :supplier_ever)
+  }
+
+  admits
+}
+
+pub fn Story.is_down(self, side: Side, region: Place, n: Int) -> Bool {
+  if side != :probe {
+    return @incidents.any(edits => @admits(edits, side, region, n))
+  }
+
+  outcomes = @outcomes(region, n)
+  outcomes.has(:down) and not outcomes.has(:up)
+}
+
+fn Story.excuses(self, edits: [Edit<Notice>], region: Place, n: Int) -> Bool {
+  readings = @readings()
+  var is_excused = false
+  for reading, at in readings {
+    if wording_at(edits, reading) is some(notice) {
+      dated = notice.window.start - notice.ticks_ahead
+      published = max(dated, readings.get(reading - 1) else dated)
+      is_timely = notice.window.start - published >= 120
+      if n >= min(published, at) {
+        is_excused = notice.window.has(region, n) and (is_timely or is_excused)
+      }
+    } else if n >= at {
+      is_excused = false
+    }
+  }
+
+  is_excused
+}
+
+pub fn Story.is_excused(self, region: Place, n: Int) -> Bool {
+  @notices.any(edits => @excuses(edits, region, n))
+}
+
+// Returns the ticks of the month that are in an outage of at least `minimum` minutes.
+pub fn Story.outages(self, side: Side, minimum: Int, heeds_excuses: Bool) -> List<Int> {
+  groups: List<List<Place>> = match @down_when {
+    :any_region => [[:eu], [:us]]
+    :every_region => [[:eu, :us]]
+  }
+
+  var found = Set<Int>()
+  for regions in groups {
+    var run = List<Int>()
+    for n in -16..=80 {
+      if regions.all(region => @is_down(side, region, n)) {
+        run.push(n)
+        continue
+      }
+
+      if run.size >= 2 * minimum {
+        found.extend(
+          run.filter(at => not (heeds_excuses and regions.any(region => @is_excused(region, at))))
+        )
+      }
+
+      run.clear()
+    }
+  }
+
+  @elapsed().filter(n => found.has(n))
+}
+
+pub fn Story.downtime(self, side: Side) -> List<Int> { @outages(side, @minimum, true) }
+
+fn shares_minute(ticks: [Int], n: Int) -> Bool {
+  ticks.any(other => minute_start(other) == minute_start(n))
+}
+
+pub fn Story.disputed(self) -> List<Int> {
+  admitted = @downtime(:supplier)
+  @downtime(:probe).filter(n => not shares_minute(admitted, n))
+}
+
+pub fn Story.unconfirmed(self) -> List<Int> {
+  known = @downtime(:supplier) + @downtime(:probe)
+  @downtime(:supplier_ever).filter(n => not known.has(n))
+}
+
+pub data Labeled { start: Int, end: Int, admission: Admission }
+
+pub fn Story.disputes(self) -> List<Labeled> {
+  shown = @outages(:supplier, 0, true)
+  once_shown = @outages(:supplier_ever, 0, true)
+  var all = List<Labeled>()
+  for n in @disputed() {
+    var admission = Admission.never_admitted
+    if shares_minute(once_shown, n) { admission = :edited_out }
+    if shares_minute(shown, n) { admission = :posted_too_short }
+    if all.last() is some(last) and last.end == n and last.admission == admission {
+      all[all.size - 1].end += 1
+    } else {
+      all.push(Labeled { start: n, end: n + 1, admission })
+    }
+  }
+
+  all
+}
+
+// ## The same story, as the program gets it
+
+fn Story.listing_at(self, reading: Int) -> Listing {
+  var entries = List<Incident>(), windows = List<Maintenance>()
+  for number, edits in @incidents {
+    Posted { stretch, is_open } = wording_at(edits, reading) else continue
+    entries.push(Incident {
+      ..incident(0, 0, [stretch.place.listed], "INC-{number}"),
+      start: tick(stretch.start),
+      end: if is_open { none } else { tick(stretch.end()) },
+    })
+  }
+
+  for number, edits in @notices {
+    Notice { window, ticks_ahead } = wording_at(edits, reading) else continue
+    windows.push(Maintenance {
+      ..planned(0, 0, 0, [window.place.listed]),
+      id: "MNT-{number}",
+      start: tick(window.start),
+      end: tick(window.end()),
+      announced_at: tick(window.start - ticks_ahead),
+    })
+  }
+
+  listing(entries, windows)
+}
+
+pub fn Story.case(self) -> Case {
+  terms = Contract {
+    ..Contract.parse(contract_json),
+    down_when: @down_when,
+    minimum_outage_minutes: @minimum,
+    maintenance_notice_hours: 1,
+  }
+
+  var saved = history.History.new("Acme")
+  for reading, at in @readings() { saved.record(@listing_at(reading), tick(at)) }
+
+  february = time.YearMonth { year: 2027, month: 2 }
+  period = Period.of(february, terms, tick(@readings()[3])) else panic("February has begun")
+  var findings = Map.of(terms.regions, region => (region, Findings.new()))
+  for region in [Place.eu, :us] {
+    for run in @probed().filter(run => run.stretch.names(region)) {
+      for check in checks(
+        run.stretch.start.ceil_div(2),
+        run.stretch.end().ceil_div(2),
+        run.outcome,
+        region.listed,
+      ) {
+        if period.watched.start <= check.at < period.watched.end {
+          findings[region.listed].record(check)
+        }
+      }
+    }
+  }
+
+  Case { terms, period, saved, findings }
+}
