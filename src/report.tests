@@ -1,0 +1,125 @@
+// These compare every figure that's printed with the slow model's.
+import ./credit { Tier }
+import ./model { Place, Side, Story, tick }
+
+// February has 80,640 ticks, so these are reached by 9, 17 and 33 of them.
+const tiers: List<Tier> = [
+  Tier { below: 99.99, percent: 5 },
+  Tier { below: 99.98, percent: 12 },
+  Tier { below: 99.96, percent: 30 },
+]
+
+table percent_for(ticks: Int) -> Int {
+  0..=8   => 0
+  9..=16  => 5
+  17..=32 => 12
+  else    => 30
+}
+
+// The fee is USD 100, so a percent is a dollar. Spaces that only line things up are left out.
+fn printed(story: Story) -> List<Text> {
+  var case = story.case()
+  case.terms.monthly_fee = 100
+  case.terms.credits = tiers
+  text(case).lines().map(line => line.words().list().join(" "))
+}
+
+fn lasting(ticks: Int) -> Text { "{ticks / 2} min{if ticks % 2 == 1 { " 30 s" } else { "" }}" }
+
+fn availability(ticks: Int) -> Text {
+  parts = (80_640 - ticks) * 1_000_000 / 80_640
+  "{parts / 10_000}.{(parts % 10_000).zero_pad(4)}%"
+}
+
+// Returns the lines from the one that's given up to the next blank one.
+fn paragraph(lines: [Text], first: Str) -> List<Text> {
+  start = lines.find_where(line => line == first) else return []
+  copy lines[start..].split_where(line => line.is_empty())[0]
+}
+
+test "each cell of the table is the model's" (story: Story) {
+  sides = [Side.supplier, :probe]
+  down = sides.map(side => story.outages(side, 0, false).size)
+  long = sides.map(side => story.outages(side, story.minimum, false).size)
+  counted = sides.map(side => story.downtime(side).size)
+  totals = counted + [counted[0] + story.disputed().size]
+  expect paragraph(printed(story), "Admitted Observed Claimed")[1..] == [
+    "Down {lasting(down[0])} {lasting(down[1])}",
+    "less short outages {lasting(down[0] - long[0])} {lasting(down[1] - long[1])}",
+    "less maintenance {lasting(long[0] - counted[0])} {lasting(long[1] - counted[1])}",
+    "Downtime {totals.map(lasting).join(" ")}",
+    "Availability {totals.map(availability).join(" ")}",
+    "Share of the fee {totals.map(total => "{percent_for(total)}%").join(" ")}",
+    "Credit {totals.map(total => "USD {percent_for(total)}.00").join(" ")}",
+  ]
+}
+
+test "the claim asks for the model's credit, and says what it leaves out" (story: Story) {
+  admitted = story.downtime(:supplier)
+  disputed = story.disputed()
+  total = admitted.size + disputed.size
+  owed = percent_for(total)
+  opening = if owed == 0 { "No credit is due" } else { "We claim USD {owed}.00" }
+  var expected: List<Text> = [
+    "CLAIM",
+    "{opening} for {lasting(total)} of downtime: {lasting(admitted.size)} admitted and {lasting(disputed.size)} disputed.",
+  ]
+
+  extra = owed - percent_for(admitted.size)
+  if extra > 0 {
+    expected.push("USD {extra}.00 of that rests on the disputed minutes.")
+  }
+
+  edges = story.downtime(:probe).count(n => not admitted.has(n) and not disputed.has(n))
+  if edges > 0 {
+    expected.push("Not claimed: {lasting(edges)} observed in minutes that are partly admitted.")
+  }
+
+  withdrawn = story.unconfirmed().size
+  if withdrawn > 0 {
+    expected.push(
+      "Not claimed: {lasting(withdrawn)} edited out of incidents, which the probes don't confirm."
+    )
+  }
+
+  expect paragraph(printed(story), "CLAIM") == expected
+}
+
+test "silence is the time in which no check passed or failed" (story: Story) {
+  elapsed = story.elapsed()
+  expect paragraph(printed(story), "Time with no probe result, which is evidence of nothing:")[1..]
+    == [Place.eu, :us].map(region => {
+      silent = elapsed.count(n => story.outcomes(region, n).all(outcome => outcome == :silent))
+      "{region.listed}: {lasting(silent)}{if silent == elapsed.size { " (all of it)" } else { "" }}"
+    })
+}
+
+test "each stretch is printed with its label, and cites the failures with no excuse" (
+  story: Story,
+) {
+  lines = printed(story)
+  disputes = story.disputes()
+  expect lines.count(line => line.starts_with("Disputed:")) == disputes.size
+  for one in disputes {
+    label = match one.admission {
+      :never_admitted => "never admitted"
+      :edited_out => "admitted, and later edited out"
+      :posted_too_short => "admitted, but as too short to count"
+    }
+
+    times = "{wording.moment(tick(one.start))} to {wording.moment(tick(one.end))}"
+    cited = paragraph(lines, "Disputed: {times}, {lasting(one.end - one.start)}, {label}")
+    expect cited.size > 1
+
+    // There's one check in each minute.
+    for region in [Place.eu, :us] {
+      failed = List
+        .filled_by(one.end - one.start, n => one.start + n)
+        .filter(n => story.is_down(:probe, region, n) and not story.is_excused(region, n))
+      count = Set.of(failed.map(n => n / 2)).size
+      counts = cited.filter_map(line => line.strip_prefix("Probe oslo in {region.listed}: "))
+      expect counts.map(rest => rest.cut(' ').0).join(",")
+        == if count == 0 { "" } else { "{count}" }
+    }
+  }
+}
