@@ -367,6 +367,19 @@ test "with the status page down, --no-sync reports up to the last sync" {
   })
 }
 
+test "--no-sync makes no report from an archive that's cut off, or was never read into" {
+  with_servers(() => {
+    have_a_bad_month()
+    expect run_command(sync_command).exit_code == 0
+    whole = read_file("acme/history.json") else panic("it wasn't saved")
+    (contents, exit_code) =
+      each((Text(whole.first_bytes(whole.size - 9)), 3), (json.encode(History.new("Acme")), 2))
+    write_file("acme/history.json", contents)
+    result = run_command("{report_command} --no-sync")
+    expect result.exit_code == exit_code and result.stdout == ""
+  })
+}
+
 test "a contract that needs every region down isn't met by one" {
   with_servers(() => {
     have_a_bad_month()
