@@ -300,12 +300,6 @@ proof fn agrees_with_case(
           and downtime.counts(regions, case.terms.down_when, minimum, instant))
     }
   }
-
-  prove every at, name in case.terms.regions {
-    every outage: Span {
-      regions[at].down.has_all(outage) == case.is_down_for(source, name, outage)
-    }
-  }
 }
 
 fn classify(disputed: TimeSet, posted: TimeSet, ever_posted: TimeSet) -> List<Dispute> {

@@ -60,8 +60,6 @@ pub fn TimeSet.overlaps(self, other: Span) -> Bool {
   claim result == any instant: Moment { @has(instant) and other.has(instant) }
 
   next = @spans.get(@spans.partition_point(span => span.end <= other.start)) else return false
-  spec first = max(next.start, other.start)
-  prove if next.start < other.end { @has(first) and other.has(first) }
   next.start < other.end
 }
 
@@ -174,7 +172,6 @@ pub spec fn TimeSet.has_part_of_minute(self, instant: Moment) -> Bool {
 pub fn TimeSet.lasting(self, minimum: Duration) -> TimeSet {
   claim every instant: Moment { result.has(instant) == @has_for(instant, minimum) }
 
-  prove every span in @spans { @has_all(span) }
   prove every stretch: Span {
     if @has_all(stretch) {
       any span in @spans { span.start <= stretch.start and stretch.end <= span.end }
@@ -245,8 +242,6 @@ pub proof fn lengths_of_parts(whole: TimeSet, one: TimeSet, other: TimeSet) {
   } by {
     if Moment.checked_from_micros(micro) is some(instant) {
       prove whole.has(instant) == covers_micro(whole.spans, micro)
-      prove one.has(instant) == covers_micro(one.spans, micro)
-      prove other.has(instant) == covers_micro(other.spans, micro)
     }
   }
 }
