@@ -50,15 +50,33 @@ Both send JSON pages of up to 16 MiB, with times in RFC 3339. `cursor` is empty 
 NOTES.md has the finer rules, and the questions to check against your contract.
 
 ## What's proved
-- A total of downtime counts each instant once, however its outages overlap.
-- Given when each region was down and excused, the time that counts is exactly what the rules on regions and minimum length say.
-- Maintenance excuses nothing outside a window that was announced for that region early enough, by its own date and by our saved readings.
-- A silent check changes nothing. A region is found down in exactly the minutes when a check failed and none passed.
-- Disputed time isn't already counted as admitted, and was found down in a covered region that had no excuse. That nothing is left out of the dispute is only tested.
-- Given the downtime, the credit is that of the largest tier which the unrounded availability is under. It's rounded once, to the nearest cent, and is never more than the fee.
-- Adding a reading to the history keeps every earlier version, and makes what was listed the latest.
+Downtime
+- A total of downtime counts each instant once, however its outages overlap. The claimed total is the admitted plus the disputed.
+- Given the saved history, the checks and the month's edges, admitted and observed downtime are exactly what the rules on regions, minimum length and maintenance say.
+- Maintenance excuses nothing outside a window that was announced for that region early enough, by its own date and by our saved readings. From when an edit to a notice takes effect is only tested.
+- A silent check changes nothing, and a check speaks only for its own region. A region is found down in exactly the minutes when a check failed and none passed.
+
+The dispute
+- Disputed time is all of the observed downtime, apart from the minutes of which some part is counted as admitted. It was found down in a covered region that had no excuse.
+- The disputed stretches cover that time once and in order, and each has the label that NOTES.md defines.
+- The checks that are picked as a stretch's evidence are exactly those that NOTES.md describes, and there's at least one. Summing them up in lines is only tested.
+
+The money
+- Each credit is worked out from its own total. It's that of the largest tier which the unrounded availability is under, is rounded once, to the nearest cent, and is never more than the fee.
+- The part that rests on the disputed minutes is the claimed credit less the admitted one, and is never negative.
+- The table's Credit row has each of the three credits under its own heading, and the claim states the claimed credit and the part that rests on the dispute. How an amount is spelled, and the rest of the text, are only tested.
+
+The archive and the servers
+- A reading records exactly what was listed, and when. It changes no saved version, except to move the latest one's last sighting forward or to find it gone.
+- Only a sync writes files, and the history that it saves keeps all that it loaded. That the file reads back the same is only tested.
+- A reading is dated before the status history is asked.
+- A page is only accepted with status 200, no `Content-Range` and a body that isn't known to be cut off. Nothing is printed after a list has failed to arrive. Following the cursors, and refusing JSON that's wrong or unfinished, are only tested.
+
+## What's checked as it runs
+- That every covered region has its probe results, and that no total is longer than the month. If either were false, the command would stop without a report.
 
 ## What's only tested
-- Reading the contract and both servers, the month's edges, passing the right totals to the credit, choosing the evidence and printing. The admitted, observed and disputed minutes are compared with a slow model.
-- That the archive's file survives crashes, disk faults and syncs that overlap, and that a failing server gives an error and never a partial report. These run in simulation.
+- Reading the contract and both servers' JSON, turning the contract's minutes and hours into lengths, and the calendar.
+- Printing. On generated months, the table, the silent time, the claim, the stretches and their counts of checks are compared with a slow model. That has half minutes, open, edited and deleted incidents, and edited notices. The heading and the status history are tested on examples.
+- That the archive's file survives crashes, disk faults and syncs that overlap, and that a failing server gives an error and never a partial report. These run in simulation. A server that leaves something out and still answers as if its list were whole can't be caught.
 - A month of 2.7 million checks and 5,000 edited incidents, which takes a few seconds. With half of those checks failing it needs about 500 MB, since failures are kept as evidence.
