@@ -56,3 +56,12 @@ test "a window that has passed stays excused when its entry is removed or reused
   expect excused_after([(10, [first]), (700, [planned(900, 960, announced: 600)])])
     == [minutes(500, 560), minutes(900, 960)]
 }
+
+test "a window that we saw listed after it had passed stays excused, though our clock goes back" {
+  first = planned(500, 560, announced: 0)
+  reused = planned(1900, 1960, announced: 0)
+  both = [minutes(500, 560), minutes(1900, 1960)]
+  expect excused_after([(900, [first]), (899, [reused])]) == both
+  expect excused_after([(900, [first]), (100, [first]), (905, [reused])]) == both
+  expect excused_after([(900, [first]), (100, [reused]), (105, [])]) == [minutes(500, 560)]
+}
