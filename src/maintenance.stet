@@ -37,6 +37,21 @@ pub fn excused(entries: [Versions<Maintenance>], region: Str, notice: Duration) 
     }
   }
 
+  // Whatever is edited later, and whatever our clock does, we never charge for time that had
+  // already passed while a timely notice for it was still listed.
+  claim every versions in entries {
+    every version in versions {
+      every instant: Moment {
+        if is_timely(version, notice)
+            and announces(version.content, region, instant)
+            and instant < version.last_seen
+            and (if version.gone_at is some(removed) { instant < removed }) {
+          result.has(instant)
+        }
+      }
+    }
+  }
+
   TimeSet.union_of(entries.map(versions => excused_by(versions, region, notice)))
 }
 
