@@ -62,11 +62,17 @@ pub fn excused_by(versions: [Version<Maintenance>], region: Str, notice: Duratio
     result.has(instant) == excuses(versions, region, notice, instant)
   }
 
-  var so_far = TimeSet.empty()
+  var so_far = TimeSet.empty(), settled = TimeSet.empty()
   for at, version in versions {
     // This is what would be excused if the entry had never been edited again.
     invariant every instant: Moment {
-      so_far.has(instant) == excuses(versions[..at], region, notice, instant)
+      so_far.has(instant) == stands(versions[..at], region, notice, instant)
+    }
+
+    // This had passed when we saw it excused. No later edit reaches it, though one may seem older
+    // if our clock was set back.
+    invariant every instant: Moment {
+      settled.has(instant) == is_settled(versions[..at], region, notice, instant)
     }
 
     announced = window(version.content, region)
@@ -75,9 +81,10 @@ pub fn excused_by(versions: [Version<Maintenance>], region: Str, notice: Duratio
       if is_timely(version, notice) { announced } else { so_far.intersection(announced) }
     )
     if version.gone_at is some(removed) { so_far = so_far.before(removed) }
+    settled = TimeSet.union_of([settled, so_far.before(version.last_seen)])
   }
 
-  so_far
+  so_far.union(settled)
 }
 
 fn edited_at(version: Version<Maintenance>) -> Moment {
@@ -95,8 +102,29 @@ spec fn announces(entry: Maintenance, region: Str, instant: Moment) -> Bool {
   names_region(entry.regions, region) and entry.start <= instant < entry.end
 }
 
-// Some version announced the instant early enough, and nothing called it off before it came.
 pub spec fn excuses(
+  versions: [Version<Maintenance>],
+  region: Str,
+  notice: Duration,
+  instant: Moment,
+) -> Bool {
+  stands(versions, region, notice, instant) or is_settled(versions, region, notice, instant)
+}
+
+// A reading after the instant found it still excused.
+spec fn is_settled(
+  versions: [Version<Maintenance>],
+  region: Str,
+  notice: Duration,
+  instant: Moment,
+) -> Bool {
+  any at, version in versions {
+    instant < version.last_seen and stands(versions[..at + 1], region, notice, instant)
+  }
+}
+
+// Some version announced the instant early enough, and nothing called it off before it came.
+spec fn stands(
   versions: [Version<Maintenance>],
   region: Str,
   notice: Duration,
