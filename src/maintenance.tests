@@ -65,3 +65,7 @@ test "a window that we saw listed after it had passed stays excused, though our 
   expect excused_after([(900, [first]), (100, [first]), (905, [reused])]) == both
   expect excused_after([(900, [first]), (100, [reused]), (105, [])]) == [minutes(500, 560)]
 }
+
+test "a backdated notice is still caught if our clock goes back a minute" {
+  expect excused_after([(900, []), (899, [planned(500, 560, announced: 0)])]) == []
+}
