@@ -69,3 +69,21 @@ test "a window that we saw listed after it had passed stays excused, though our 
 test "a backdated notice is still caught if our clock goes back a minute" {
   expect excused_after([(900, []), (899, [planned(500, 560, announced: 0)])]) == []
 }
+
+// What our clock says at each sync, in any order. Notice of the window below is due by minute 400.
+type Clocks = List<Reading> where it.size <= 3
+type Reading = Int where 390 <= it <= 410
+
+test "a notice's date is doubted just when the syncs on both sides of it are past the deadline" (
+  before: Clocks,
+  after: Clocks,
+  is_edit: Bool,
+) {
+  listed: List<Maintenance> = [planned(500, 560, announced: 0)]
+  earlier: List<Maintenance> = if is_edit { [planned(500, 560, 0, ["us"])] } else { [] }
+  readings: List<(Int, List<Maintenance>)> =
+    before.map(at => (at, earlier)) + after.map(at => (at, listed))
+  found_at = after.first() else return
+  is_late = before.last() is some(missed_at) and missed_at > 400 and found_at > 400
+  expect excused_after(readings) == if is_late { [] } else { [minutes(500, 560)] }
+}
