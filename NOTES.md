@@ -32,7 +32,7 @@ SPEC.md is a brief, so these were decided here. Each should be checked against t
 - A stretch cites every failed check in its minutes that no passed check outweighs, unless that region was excused for all of the stretch's part of the minute. That includes a region whose own outage was too short to count.
 - Time that was edited out of an incident is claimed only where the probes confirm it.
 - A sync is dated when it began to read, however long it takes.
-- A notice's own date is believed, unless a later sync of ours didn't find that version. So the first sync believes every date, and so does the first after our clock is set back.
+- A notice's own date is believed, unless the sync before the one that found that version came later. So the first sync believes every date. If our clock went back between the two syncs, the earlier of their times is used.
 - A late edit to a notice can't add time or regions to what's excused. Moving, shortening or removing it takes away only time that may still have been to come, and never time that had passed when a sync last found it excused.
 - A month that isn't over is reported as provisional, up to the last whole minute before the sync, and the rest of it counts as up.
 - Availability is printed rounded down, to four places. Half a cent of credit is rounded up.

@@ -30,7 +30,8 @@ pub data Listing {
 // them.
 pub data Version<T> {
   content: T,
-  absent_at: Moment?,  // the reading before `first_seen`, if there was one
+  // the reading before, if there was one, but not after `first_seen`
+  absent_at: Moment?,
   first_seen: Moment,
   last_seen: Moment,  // the latest time at which it was listed
   // the first reading that didn't list the entry at all, but not before `last_seen`
@@ -62,7 +63,7 @@ pub fn History.record(edit self, listing: Listing, now: Moment) {
   claim if fails { identical(self, old self) }
 
   // It records exactly what the reading found, and when.
-  spec earlier = if (old @read_at) is some(latest) and latest <= now { old @read_at } else { none }
+  spec earlier = (old @read_at).map(latest => min(latest, now))
   claim if succeeds {
     @read_at == now
       and records_all(old @incidents, @incidents, listing.incidents, earlier, now)
@@ -73,8 +74,8 @@ pub fn History.record(edit self, listing: Listing, now: Moment) {
     fail OtherSupplier { saved: @supplier, listed: listing.supplier }
   }
 
-  // If the clock has been set back, the last reading's time can't be held against the supplier.
-  previous = if @read_at is some(latest) and latest <= now { @read_at } else { none }
+  // If the clock has been set back, only the earlier of its two times is held against the supplier.
+  previous = @read_at.map(latest => min(latest, now))
   record_entries(edit @incidents, listing.incidents, previous, now)
   record_entries(edit @maintenance, listing.maintenance, previous, now)
   @read_at = now

@@ -44,9 +44,9 @@ test "another supplier's history is refused" {
   expect saved == before
 }
 
-test "after the clock is set back, a reading is still saved, but isn't dated by the one before" {
+test "after the clock is set back, a reading is still saved, and the one before is dated no later" {
   saved = history_of([(900, listing()), (100, listing([incident(0, 60)]))])
-  expect saved.incidents["INC-1"][0].absent_at is none and saved.read_at == minute(100)
+  expect saved.incidents["INC-1"][0].absent_at == minute(100) and saved.read_at == minute(100)
 }
 
 test "setting the clock back doesn't undo the time for which a version was listed" {
