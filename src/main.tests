@@ -403,3 +403,18 @@ test "a wrong month or contract is refused" {
     expect result.exit_code == 2 and result.stdout == "" and result.stderr.contains(reason)
   })
 }
+
+test "time isn't called edited out and unconfirmed if it's still posted, or the probes failed in it" {
+  (edited, failures, minutes) =
+    each((incident(10, 13), List<Check>(), 27), (incident(10, 30), checks(32, 36, :down), 6))
+  with_servers(() => {
+    Peers.publish([incident(10, 40)])
+    expect run_command(sync_command).exit_code == 0
+
+    Peers.publish([edited])
+    Peers.observe(failures)
+    expect run_command(report_command).stdout.contains(
+      "Not claimed: {minutes} min edited out of incidents, which the probes don't confirm."
+    )
+  })
+}
