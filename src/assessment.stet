@@ -143,6 +143,26 @@ pub fn assess(case: Case) -> Assessment {
   }
 }
 
+// We never tell the supplier that it took back time which it still shows, or that our probes don't
+// confirm time which they do, however short those outages are.
+pub proof fn unconfirmed_time_is_shown_by_neither(case: Case, source: Source, instant: Moment) {
+  require every region in case.terms.regions { case.findings.has(region) }
+  require source != :all_versions and assess(case).unconfirmed.has(instant)
+
+  claim match case.terms.down_when {
+    :any_region => every region in case.terms.regions {
+      case.is_excused(region, instant) or not case.is_down(source, region, instant)
+    }
+    :every_region => any region in case.terms.regions { not case.is_down(source, region, instant) }
+  }
+
+  // An instant is an outage by itself.
+  spec shortest = Span { start: instant, end: instant + 1us }
+  prove shortest.has(instant) and every region in case.terms.regions {
+    case.is_down_for(source, region, shortest) == case.is_down(source, region, instant)
+  }
+}
+
 // ## The rules, stated for one instant from the saved history and the checks
 
 spec fn Case.is_down(self, source: Source, region: Str, instant: Moment) -> Bool {
