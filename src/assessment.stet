@@ -106,8 +106,8 @@ pub fn assess(case: Case) -> Assessment {
   claim every instant: Moment {
     result.unconfirmed.has(instant)
       == (case.counts(:all_versions, case.terms.minimum_outage(), true, instant)
-        and not result.admitted.counted.has(instant)
-        and not result.observed.counted.has(instant))
+        and not result.admitted.unexcused.has(instant)
+        and not result.observed.unexcused.has(instant))
   }
 
   // The stretches are the disputed time, in order and each once, and their labels are true of it.
@@ -139,7 +139,7 @@ pub fn assess(case: Case) -> Assessment {
     disputed,
     claimed: admitted.counted.union(disputed),
     disputes: classify(disputed, admitted.unexcused, ever_admitted.unexcused),
-    unconfirmed: ever_admitted.counted.without(admitted.counted.union(observed.counted)),
+    unconfirmed: ever_admitted.counted.without(admitted.unexcused.union(observed.unexcused)),
   }
 }
 

@@ -165,7 +165,7 @@ pub fn Story.disputed(self) -> List<Int> {
 }
 
 pub fn Story.unconfirmed(self) -> List<Int> {
-  known = @downtime(:supplier) + @downtime(:probe)
+  known = @outages(:supplier, 0, true) + @outages(:probe, 0, true)
   @downtime(:supplier_ever).filter(n => not known.has(n))
 }
 
