@@ -27,6 +27,11 @@ pub fn sync(folder: Path, status: StatusApi) -> History {
     last save(_, updated) returned _ and identical(result, updated)
   }
 
+  // The history that the supplier listed is recorded, as it came, before anything is saved.
+  claim before save(_, _) {
+    last StatusApi.listing returned listed and History.record(_, listed, _) returned _
+  }
+
   claim never uses files except [files.read, io.make_folders, io.lock, save]
 
   // The time that's recorded was taken with the lock held, before the status history was asked.
