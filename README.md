@@ -53,13 +53,15 @@ NOTES.md has the finer rules, and the questions to check against your contract.
 Downtime
 - A total of downtime counts each instant once, however its outages overlap. The claimed total is the admitted plus the disputed.
 - Given the saved history, the checks and the month's edges, admitted and observed downtime are exactly what the rules on regions, minimum length and maintenance say.
-- Maintenance excuses nothing outside a window that was announced for that region early enough, by its own date and by our saved readings. From when an edit to a notice takes effect is only tested.
+- A region is excused only inside a window that was announced for it early enough, by the notice's own date and by the sync before we first saw it.
+- Time that had passed while such a notice was still listed stays excused, whatever is edited later. Apart from that, from when an edit takes effect is only tested.
 - A silent check changes nothing, and a check speaks only for its own region. A region is found down in exactly the minutes when a check failed and none passed.
 
 The dispute
 - Disputed time is all of the observed downtime, apart from the minutes of which some part is counted as admitted. It was found down in a covered region that had no excuse.
 - The disputed stretches cover that time once and in order, and each has the label that NOTES.md defines.
 - The checks that are picked as a stretch's evidence are exactly those that NOTES.md describes, and there's at least one. Summing them up in lines is only tested.
+- Time that's set aside as edited out and unconfirmed is neither still posted as an unexcused outage, nor found to be one by the probes.
 
 The money
 - Each credit is worked out from its own total. It's that of the largest tier which the unrounded availability is under, is rounded once, to the nearest cent, and is never more than the fee.
@@ -70,10 +72,10 @@ The archive and the servers
 - A reading records exactly what was listed, and when. It changes no saved version, except to move the latest one's last sighting forward or to find it gone.
 - Only a sync writes files, and the history that it saves keeps all that it loaded. That the file reads back the same is only tested.
 - A reading is dated before the status history is asked.
-- A page is only accepted with status 200, no `Content-Range` and a body that isn't known to be cut off. Nothing is printed after a list has failed to arrive. Following the cursors, and refusing JSON that's wrong or unfinished, are only tested.
+- A page is only accepted with status 200, no `Content-Range` and a body that isn't known to be cut off. Nothing is printed after a list has failed to arrive. Following the cursors, using every entry on each page, and refusing JSON that's wrong or unfinished are only tested.
 
 ## What's checked as it runs
-- That every covered region has its probe results, and that no total is longer than the month. If either were false, the command would stop without a report.
+- That no covered region was left out of the working, and that no total is longer than the month. If either were false, the command would stop without a report. A region with no checks at all doesn't stop it: the report shows that region as silent for all of the time.
 
 ## What's only tested
 - Reading the contract and both servers' JSON, turning the contract's minutes and hours into lengths, and the calendar.
