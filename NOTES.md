@@ -8,7 +8,15 @@ SPEC.md is a brief, so these were decided here. Each should be checked against t
 - **Is an incident that disappears from the history still admitted?** Yes, as it last stood, and the report says that it's gone. A deletion can't be told from an old entry dropping off the list.
 - **Does a short overrun of maintenance count?** Yes. An outage's length is measured before its excused part is taken out, or the window would excuse time outside itself.
 - **What if probes disagree?** One passed check in a minute means that the region wasn't down in that minute.
-- **Which of two readings has the right time, if our clock goes back?** Nothing can tell, so rule 5 decides: a version stays last seen at the later time, and can't have gone before that. The cost is that an open incident which was seen by a fast clock, and then deleted, admits up to that clock's time. The report shows that time.
+- **Which of two readings has the right time, if our clock goes back?** Nothing can tell, so rule 5 decides: a version stays last seen at the later time, and can't have gone or been edited before that. The cost is that an open incident which was seen by a fast clock, and then deleted, admits up to that clock's time, and a window that was seen by one can't be called off. A notice's date is tested against the earlier time, so a clock that's far behind can let a backdated notice through.
+- **Should one silent minute end an outage?** It does. So a probe that misses every fifth minute of a five-hour outage earns nothing under a five-minute minimum. Short gaps could instead be bridged when an outage is measured, and still not be charged.
+- **Should one reading that misses a notice cancel it?** It does, and a notice that comes back after its deadline is too late. So a status page that's briefly empty, stale or shifting between pages can make us claim for maintenance that was announced in time. An unchanged notice could instead keep its first date.
+- **Does a notice count from when we saw it, if it dates itself later?** No. One that we saved 75 hours ahead, but that says 67, is too late for 72. Our own sighting could count instead.
+- **Should the rest of a partly admitted minute be claimed?** It isn't. That's up to two minutes an incident, which can cost a tier. With no minimum, a one-second incident in each minute cuts an hour's claim to one minute. The report says how much was left out.
+- **Should the rest of a partly excused minute be claimed?** It is. If a window closes at 01:00:30, a check that failed at 01:00:10 puts the next 30 seconds in dispute. Such minutes could be left out too.
+- **Should a sync give up on a list that never ends?** It only notices a cursor that repeats. A server that keeps sending new ones holds up that sync, and all others on its archive. A limit on pages or time would have to fit the real servers.
+- **Is an incident with no `end` always open?** Yes, and unknown fields are ignored. So a server that calls it `resolved_at` admits every incident up to now. Requiring `"end": null` would catch that.
+- **Does the report overstate what was edited?** No credit changes, but the supplier may object to three things. A notice that's only retitled after its deadline is shown as a version that came "too late", though its window stays excused. Regions in a new order are a new version. And with `every_region`, moving an incident from one region to the other counts as an outage that was edited out.
 - **Which month?** The calendar month in UTC. Excused maintenance counts as time up, and doesn't shorten the month.
 
 ## Rules that must always hold
