@@ -5,9 +5,9 @@ import server/scenarios {
   Behavior, CommandResult, FakeResponse, PeerRequest, Peers, peer_address, read_file, run_command,
   set_peer_behavior, wait, write_file,
 }
-import ./history { Incident, Maintenance }
+import ./history { Incident, Listing, Maintenance }
 import ./probes { Check }
-import ./samples { checks, contract_json, incident, minute, planned }
+import ./samples { checks, contract_json, history_of, incident, listing, minute, planned }
 import ./wording
 
 with scenarios
@@ -416,5 +416,87 @@ test "time isn't called edited out and unconfirmed if it's still posted, or the 
     expect run_command(report_command).stdout.contains(
       "Not claimed: {minutes} min edited out of incidents, which the probes don't confirm."
     )
+  })
+}
+
+// ## Histories that change from one sync to the next
+
+// The sample minute for a time in November 2026, which began 92 days before February.
+fn november(day: Int, hour: Int = 0, minutes: Int = 0) -> Int {
+  ((day - 93) * 24 + hour) * 60 + minutes
+}
+
+fn november_report() -> Text {
+  full_credit = `[{"below": 95, "percent": 100}, `
+  write_file("contract.json", contract_json.replace(`[{"below"`, full_credit + `{"below"`))
+  result = run_command(report_command.replace("2027-02", "2026-11"))
+  expect result.exit_code == 0
+  result.stdout
+}
+
+// Reports from an archive that has these syncs. The history is still as the last one found it.
+fn november_report_after(syncs: [(Int, Listing)]) -> Text {
+  write_file("acme/history.json", json.encode(history_of(syncs)))
+  (_, latest) = syncs[syncs.size - 1]
+  Peers.publish(latest.incidents.values(), latest.maintenance.values())
+  november_report()
+}
+
+fn upgrade(hours: Int = 2) -> Maintenance {
+  planned(november(5), november(5, hours), announced: november(1))
+}
+
+// A sync saves the notice in time, and eu is down for this long from when its window opens.
+fn report_on_upgrade(later_syncs: [(Int, List<Maintenance>)], hours_down: Int = 2) -> Text {
+  Peers.observe(checks(november(5), november(5, hours_down), :down))
+  november_report_after(
+    [(november(1, 0, 5), listing([], [upgrade()]))]
+      + later_syncs.map(((at, notices)) => (at, listing([], notices)))
+  )
+}
+
+test "a notice that one sync missed still excuses its window" {
+  returned = each(upgrade(), Maintenance { ..upgrade(), title: "Upgrade" })
+  with_servers(() => {
+    output = report_on_upgrade([(november(4), []), (november(4, 0, 5), [returned])])
+    expect output.contains("No credit is due for 0 min of downtime")
+    expect output.contains("  Version 1, first seen 2026-11-01T00:05:00Z\n")
+    expect output.contains("""
+        No longer listed at 2026-11-04T00:00:00Z
+        Version 2, first seen 2026-11-04T00:05:00Z
+      """)
+  })
+}
+
+test "a notice that comes back longer doesn't excuse the time that it adds" {
+  with_servers(() => {
+    output = report_on_upgrade([(november(4), []), (november(4, 0, 5), [upgrade(3)])], 3)
+    expect output.contains("We claim USD 1,200.00 for 60 min of downtime")
+    expect output.contains("Disputed: 2026-11-05T02:00:00Z to 2026-11-05T03:00:00Z")
+    expect output.ends_with("but not yet published at 2026-11-04T00:00:00Z: too late\n")
+  })
+}
+
+test "a notice that never comes back is called off" {
+  with_servers(() => {
+    output = report_on_upgrade([(november(4), [])])
+    expect output.contains("We claim USD 1,200.00 for 120 min of downtime")
+  })
+}
+
+test "a notice doesn't excuse the time from the first sync that missed it to the last" {
+  (first, last, expected) = each(
+    (november(4), november(5, 1), "Disputed: 2026-11-05T00:00:00Z to 2026-11-05T01:00:00Z, 60 min"),
+    (november(4), november(5, 3), "We claim USD 1,200.00 for 120 min of downtime"),
+    (november(5, 1), november(5, 1), "No credit is due for 0 min of downtime"),
+  )
+  with_servers(() => {
+    misses: List<(Int, List<Maintenance>)> = if first == last {
+      [(first, [])]
+    } else {
+      [(first, []), (last, [])]
+    }
+
+    expect report_on_upgrade(misses + [(last + 5, [upgrade()])]).contains(expected)
   })
 }
