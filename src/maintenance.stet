@@ -52,6 +52,23 @@ pub fn excused(entries: [Versions<Maintenance>], region: Str, notice: Duration) 
     }
   }
 
+  // We never charge for time that a notice announced early enough, and has announced in every
+  // version up to the one that's listed now, unless the notice was missing at that time.
+  claim every versions in entries {
+    every first in 0..versions.size {
+      every instant: Moment {
+        if gives_notice(versions, first, notice)
+            and (every later in first..versions.size {
+              announces(versions[later].content, region, instant)
+            })
+            and versions[versions.size - 1].gone_at is none
+            and not was_missing(versions, instant) {
+          result.has(instant)
+        }
+      }
+    }
+  }
+
   TimeSet.union_of(entries.map(versions => excused_by(versions, region, notice)))
 }
 
@@ -100,6 +117,26 @@ fn window(entry: Maintenance, region: Str) -> TimeSet {
 
 spec fn announces(entry: Maintenance, region: Str, instant: Moment) -> Bool {
   names_region(entry.regions, region) and entry.start <= instant < entry.end
+}
+
+// A version that only puts the one before back, unchanged, isn't a new announcement.
+spec fn gives_notice(versions: [Version<Maintenance>], at: Int, notice: Duration) -> Bool {
+  0 <= at < versions.size
+    and is_timely(versions[at], notice)
+    and (at == 0 or versions[at - 1].content != versions[at].content)
+}
+
+spec fn was_missing(versions: [Version<Maintenance>], instant: Moment) -> Bool {
+  any at in 1..versions.size { is_between_misses(versions[at - 1], versions[at], instant) }
+}
+
+// The instant is from the first sync that missed the notice to the last, before it came back.
+spec fn is_between_misses(
+  went: Version<Maintenance>,
+  came_back: Version<Maintenance>,
+  instant: Moment,
+) -> Bool {
+  went.gone_at is some(first) and came_back.absent_at is some(last) and first <= instant < last
 }
 
 pub spec fn excuses(

@@ -87,3 +87,62 @@ test "a notice's date is doubted just when the syncs on both sides of it are pas
   is_late = before.last() is some(missed_at) and missed_at > 400 and found_at > 400
   expect excused_after(readings) == if is_late { [] } else { [minutes(500, 560)] }
 }
+
+// ## A notice that's taken down and put back
+
+// Minutes are drawn in hundreds, so that syncs, deadlines and windows often meet.
+type Hundreds = Int where 0 <= it <= 8
+
+data Wording { start: Hundreds, length: Int where 1 <= it <= 4, dated: Hundreds, is_eu: Bool }
+data Sync { at: Hundreds, finds: Wording? }
+
+// Among other syncs, one finds the notice, the next few miss it, and then one finds it again.
+data Absence {
+  earlier: List<Sync> where it.size <= 3,
+  notice: Wording,
+  seen_at: Hundreds,
+  missed_at: List<Hundreds> where 1 <= it.size <= 3,
+  back_at: Hundreds,
+  later: List<Sync> where it.size <= 3,
+}
+
+fn Absence.syncs(self, meanwhile: Wording?) -> List<Sync> {
+  @earlier
+    + [Sync { at: @seen_at, finds: @notice }]
+    + @missed_at.map(at => Sync { at, finds: meanwhile })
+    + [Sync { at: @back_at, finds: @notice }]
+    + @later
+}
+
+fn excused_through(syncs: [Sync]) -> TimeSet {
+  TimeSet.of(excused_after(syncs.map(sync => {
+    var entries = List<Maintenance>()
+    if sync.finds is some(Wording { start, length, dated, is_eu }) {
+      region: Text = if is_eu { "eu" } else { "us" }
+      entries.push(planned(100 * start, 100 * (start + length), 100 * dated, [region]))
+    }
+
+    (100 * sync.at, entries)
+  })))
+}
+
+fn with_forward_clock(syncs: [Sync]) -> List<Sync> {
+  times = syncs.map(sync => sync.at).sorted()
+  List.filled_by(syncs.size, n => Sync { ..syncs[n], at: times[n] })
+}
+
+test "a notice that's put back unchanged loses just the time between its misses" (
+  absence: Absence,
+) {
+  left_up = with_forward_clock(absence.syncs(absence.notice))
+  taken_down = with_forward_clock(absence.syncs(none))
+  first = taken_down[absence.earlier.size + 1].at
+  last = taken_down[absence.earlier.size + absence.missed_at.size].at
+  missing = TimeSet.of(if first < last { [minutes(100 * first, 100 * last)] } else { List() })
+  expect excused_through(taken_down) == excused_through(left_up).without(missing)
+}
+
+test "whatever our clock does, that never excuses more than leaving it up" (absence: Absence) {
+  left_up = excused_through(absence.syncs(absence.notice))
+  expect excused_through(absence.syncs(none)).without(left_up).spans == []
+}

@@ -103,17 +103,26 @@ pub fn Story.is_down(self, side: Side, region: Place, n: Int) -> Bool {
 
 fn Story.excuses(self, edits: [Edit<Notice>], region: Place, n: Int) -> Bool {
   readings = @readings()
-  var is_excused = false
+  var is_excused = false, was_excused = false, was_listed = false, first_miss: Int? = none
   for reading, at in readings {
     if wording_at(edits, reading) is some(notice) {
+      if first_miss.take() is some(from) {
+        if from <= n < readings[reading - 1] { return false }
+        if was_excused and notice.window.has(region, n) { is_excused = true }
+      }
+
       dated = notice.window.start - notice.ticks_ahead
       published = max(dated, readings.get(reading - 1) else dated)
       is_timely = notice.window.start - published >= 120
       if n >= min(published, at) {
         is_excused = notice.window.has(region, n) and (is_timely or is_excused)
       }
-    } else if n >= at {
-      is_excused = false
+
+      was_listed = true
+      was_excused = is_excused
+    } else {
+      if was_listed and first_miss is none { first_miss = at }
+      if n >= at { is_excused = false }
     }
   }
 
