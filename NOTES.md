@@ -10,7 +10,6 @@ SPEC.md is a brief, so these were decided here. Each should be checked against t
 - **What if probes disagree?** One passed check in a minute means that the region wasn't down in that minute.
 - **Which of two readings has the right time, if our clock goes back?** Nothing can tell, so rule 5 decides: a version stays last seen at the later time, and can't have gone or been edited before that. The cost is that an open incident which was seen by a fast clock, and then deleted, admits up to that clock's time, and a window that was seen by one can't be called off. A notice's date is tested against the earlier time, so a clock that's far behind can let a backdated notice through.
 - **Should one silent minute end an outage?** It does. So a probe that misses every fifth minute of a five-hour outage earns nothing under a five-minute minimum. Short gaps could instead be bridged when an outage is measured, and still not be charged.
-- **Should one reading that misses a notice cancel it?** It does, and a notice that comes back after its deadline is too late. So a status page that's briefly empty, stale or shifting between pages can make us claim for maintenance that was announced in time. An unchanged notice could instead keep its first date.
 - **Does a notice count from when we saw it, if it dates itself later?** No. One that we saved 75 hours ahead, but that says 67, is too late for 72. Our own sighting could count instead.
 - **Should the rest of a partly admitted minute be claimed?** It isn't. That's up to two minutes an incident, which can cost a tier. With no minimum, a one-second incident in each minute cuts an hour's claim to one minute. The report says how much was left out.
 - **Should the rest of a partly excused minute be claimed?** It is. If a window closes at 01:00:30, a check that failed at 01:00:10 puts the next 30 seconds in dispute. Such minutes could be left out too.
@@ -21,7 +20,7 @@ SPEC.md is a brief, so these were decided here. Each should be checked against t
 
 ## Rules that must always hold
 1. No minute is counted twice, however incidents, regions and probes overlap.
-2. Maintenance is excused only within its announced window, and only when notice came early enough.
+2. Maintenance is excused only within its announced window, and only when notice came early enough. Taking a notice down and putting it back unchanged never excuses more than leaving it up would have.
 3. A silent probe is evidence of nothing: it shows neither that the service was down nor that it was up.
 4. Credit thresholds are tested before any rounding, and a credit is never more than the fee.
 5. A version of an incident that we've saved is never lost or rewritten, whatever the supplier does later. Nor is a notice's. A later reading can only lengthen the time for which the latest version was listed, or find it gone.
@@ -42,6 +41,8 @@ SPEC.md is a brief, so these were decided here. Each should be checked against t
 - A sync is dated when it began to read, however long it takes.
 - A notice's own date is believed, unless the sync before the one that found that version came later. So the first sync believes every date. If our clock went back between the two syncs, the earlier of their times is used.
 - A late edit to a notice can't add time or regions to what's excused. Moving, shortening or removing it takes away only time that may still have been to come, and never time that had passed when a sync last found it excused.
+- A notice that comes back under its id excuses again the time and regions that it did before it went, so far as it still announces them. Whatever it adds needs timely notice, and one that never comes back is called off.
+- A notice that came back never excuses the time from the first sync that missed it to the last. The exception needs a clock that went back: time that an earlier sync had found excused and past stays excused.
 - A month that isn't over is reported as provisional, up to the last whole minute before the sync, and the rest of it counts as up.
 - Availability is printed rounded down, to four places. Half a cent of credit is rounded up.
 - Names of regions and suppliers are compared exactly. An archive refuses a status history or a contract with another supplier's name.

@@ -38,33 +38,27 @@ pub fn excused(entries: [Versions<Maintenance>], region: Str, notice: Duration) 
   }
 
   // Whatever is edited later, and whatever our clock does, we never charge for time that had
-  // already passed while a timely notice for it was still listed.
+  // already passed while a timely notice for it was still listed, and hadn't been missing.
   claim every versions in entries {
-    every version in versions {
+    every at, version in versions {
       every instant: Moment {
-        if is_timely(version, notice)
-            and announces(version.content, region, instant)
+        if has_announced(versions[..at + 1], region, notice, instant)
             and instant < version.last_seen
-            and (if version.gone_at is some(removed) { instant < removed }) {
+            and (if version.gone_at is some(removed) { instant < removed })
+            and not was_missing(versions[..at + 1], instant) {
           result.has(instant)
         }
       }
     }
   }
 
-  // We never charge for time that a notice announced early enough, and has announced in every
-  // version up to the one that's listed now, unless the notice was missing at that time.
+  // Nor do we for time that a timely notice still announces, unless it was missing at that time.
   claim every versions in entries {
-    every first in 0..versions.size {
-      every instant: Moment {
-        if gives_notice(versions, first, notice)
-            and (every later in first..versions.size {
-              announces(versions[later].content, region, instant)
-            })
-            and versions[versions.size - 1].gone_at is none
-            and not was_missing(versions, instant) {
-          result.has(instant)
-        }
+    every instant: Moment {
+      if has_announced(versions, region, notice, instant)
+          and versions[versions.size - 1].gone_at is none
+          and not was_missing(versions, instant) {
+        result.has(instant)
       }
     }
   }
@@ -73,17 +67,33 @@ pub fn excused(entries: [Versions<Maintenance>], region: Str, notice: Duration) 
 }
 
 // An edit with too little notice can't add to what's excused. Any edit can take away from it, but
-// only time that was still to come.
+// only time that was still to come. A notice that comes back takes up where it left off.
 pub fn excused_by(versions: [Version<Maintenance>], region: Str, notice: Duration) -> TimeSet {
   claim every instant: Moment {
     result.has(instant) == excuses(versions, region, notice, instant)
   }
 
-  var so_far = TimeSet.empty(), settled = TimeSet.empty()
+  // A notice never excuses the time for which it was missing, whatever it says later. Only a clock
+  // that went back can have seen it listed after that time.
+  claim every back in 1..versions.size {
+    every instant: Moment {
+      if is_between_misses(versions[back - 1], versions[back], instant) and result.has(instant) {
+        any earlier in versions[..back] { instant < earlier.last_seen }
+      }
+    }
+  }
+
+  var so_far = TimeSet.empty(), while_listed = TimeSet.empty(), settled = TimeSet.empty()
+  var forfeited = List<TimeSet>()
   for at, version in versions {
     // This is what would be excused if the entry had never been edited again.
     invariant every instant: Moment {
       so_far.has(instant) == stands(versions[..at], region, notice, instant)
+    }
+
+    // And this is what would be, if the latest version hadn't gone either.
+    invariant every instant: Moment {
+      while_listed.has(instant) == stands_while_listed(versions[..at], region, notice, instant)
     }
 
     // This had passed when we saw it excused. No later edit reaches it, though one may seem older
@@ -92,16 +102,36 @@ pub fn excused_by(versions: [Version<Maintenance>], region: Str, notice: Duratio
       settled.has(instant) == is_settled(versions[..at], region, notice, instant)
     }
 
+    invariant every instant: Moment {
+      (any set in forfeited { set.has(instant) })
+        == is_forfeited(versions[..at], region, notice, instant)
+    }
+
+    if at > 0 and absence(versions[at - 1], version) is some(missing) {
+      forfeited.push(settled.gaps(missing))
+    }
+
     announced = window(version.content, region)
+    is_unchanged = at > 0 and versions[at - 1].content == version.content
+    is_in_time = is_timely(version, notice) and not is_unchanged
     past = so_far.before(edited_at(version))
-    so_far = past.union(
-      if is_timely(version, notice) { announced } else { so_far.intersection(announced) }
-    )
-    if version.gone_at is some(removed) { so_far = so_far.before(removed) }
+    while_listed =
+      past.union(if is_in_time { announced } else { while_listed.intersection(announced) })
+    so_far = if version.gone_at is some(removed) {
+      while_listed.before(removed)
+    } else {
+      while_listed
+    }
+
     settled = TimeSet.union_of([settled, so_far.before(version.last_seen)])
   }
 
-  so_far.union(settled)
+  so_far.union(settled).without(TimeSet.union_of(forfeited))
+}
+
+// Returns the time from the first sync that missed a notice to the last, if there was any.
+fn absence(went: Version<Maintenance>, came_back: Version<Maintenance>) -> Span? {
+  Span.between(try went.gone_at, try came_back.absent_at)
 }
 
 fn edited_at(version: Version<Maintenance>) -> Moment {
@@ -126,6 +156,20 @@ spec fn gives_notice(versions: [Version<Maintenance>], at: Int, notice: Duration
     and (at == 0 or versions[at - 1].content != versions[at].content)
 }
 
+// Some version announced the instant early enough, and so has every version since.
+spec fn has_announced(
+  versions: [Version<Maintenance>],
+  region: Str,
+  notice: Duration,
+  instant: Moment,
+) -> Bool {
+  any first in 0..versions.size {
+    gives_notice(versions, first, notice) and every later in first..versions.size {
+      announces(versions[later].content, region, instant)
+    }
+  }
+}
+
 spec fn was_missing(versions: [Version<Maintenance>], instant: Moment) -> Bool {
   any at in 1..versions.size { is_between_misses(versions[at - 1], versions[at], instant) }
 }
@@ -145,7 +189,21 @@ pub spec fn excuses(
   notice: Duration,
   instant: Moment,
 ) -> Bool {
-  stands(versions, region, notice, instant) or is_settled(versions, region, notice, instant)
+  (stands(versions, region, notice, instant) or is_settled(versions, region, notice, instant))
+    and not is_forfeited(versions, region, notice, instant)
+}
+
+// The notice was missing at the instant, which hadn't been settled before it went.
+spec fn is_forfeited(
+  versions: [Version<Maintenance>],
+  region: Str,
+  notice: Duration,
+  instant: Moment,
+) -> Bool {
+  any back in 1..versions.size {
+    is_between_misses(versions[back - 1], versions[back], instant)
+      and not is_settled(versions[..back], region, notice, instant)
+  }
 }
 
 // A reading after the instant found it still excused.
@@ -167,14 +225,37 @@ spec fn stands(
   notice: Duration,
   instant: Moment,
 ) -> Bool {
+  stands_while_listed(versions, region, notice, instant)
+    and not (versions.last() is some(latest) and is_gone(latest, instant))
+}
+
+// The same, but for the latest version's removal, which would be undone if the notice came back.
+spec fn stands_while_listed(
+  versions: [Version<Maintenance>],
+  region: Str,
+  notice: Duration,
+  instant: Moment,
+) -> Bool {
   any first in 0..versions.size {
-    is_timely(versions[first], notice)
+    gives_notice(versions, first, notice)
       and announces(versions[first].content, region, instant)
-      and every later in first..versions.size { not calls_off(versions[later], region, instant) }
+      and every later in first + 1..versions.size {
+        not calls_off(versions[later - 1], versions[later], region, instant)
+      }
   }
 }
 
-spec fn calls_off(version: Version<Maintenance>, region: Str, instant: Moment) -> Bool {
-  (edited_at(version) <= instant and not announces(version.content, region, instant))
-    or (version.gone_at is some(removed) and removed <= instant)
+// The version leaves out an instant that hadn't come when the one before was edited or removed.
+spec fn calls_off(
+  previous: Version<Maintenance>,
+  version: Version<Maintenance>,
+  region: Str,
+  instant: Moment,
+) -> Bool {
+  not announces(version.content, region, instant)
+    and (edited_at(version) <= instant or is_gone(previous, instant))
+}
+
+spec fn is_gone(version: Version<Maintenance>, instant: Moment) -> Bool {
+  version.gone_at is some(removed) and removed <= instant
 }

@@ -41,13 +41,36 @@ test "a late change of title costs the supplier nothing" {
   expect excused_after([(450, [first]), (510, [retitled])]) == [minutes(500, 560)]
 }
 
-test "a window that was moved or removed excuses nothing, even if it's put back afterward" {
+test "a window that was moved excuses nothing, even if it's moved back afterward" {
   first = planned(500, 560, announced: 0)
-  expect excused_after([(10, [first]), (450, []), (700, [first])]) == []
-
   moved = planned(900, 960, announced: 0)
   expect excused_after([(10, [first]), (450, [moved])]) == [minutes(900, 960)]
   expect excused_after([(10, [first]), (450, [moved]), (700, [first])]) == []
+}
+
+test "a notice that comes back excuses what it did before, so far as it still announces that" {
+  first = planned(500, 560, announced: 0)
+  expect excused_after([(10, [first]), (450, []), (700, [first])]) == [minutes(500, 560)]
+  expect excused_after([(10, [first]), (450, []), (700, [planned(520, 600, announced: 690)])])
+    == [minutes(520, 560)]
+  expect excused_after([(10, [first]), (450, []), (700, [planned(500, 560, 0, ["us"])])]) == []
+  expect excused_after([(10, [first]), (20, []), (30, [planned(490, 600, announced: 0)])])
+    == [minutes(490, 600)]
+}
+
+test "no later version excuses the time for which a notice was missing" {
+  first = planned(500, 560, announced: 0)
+  retitled = Maintenance { ..first, title: "Starting now" }
+  away: List<(Int, List<Maintenance>)> = [(10, [first]), (510, []), (520, []), (525, [first])]
+  expect excused_after(away + [(each(530, 20), [retitled])])
+    == [minutes(500, 510), minutes(520, 560)]
+  expect excused_after(away + [(530, []), (540, []), (545, [first])])
+    == [minutes(500, 510), minutes(520, 530), minutes(540, 560)]
+}
+
+test "a late notice that's put back is still late, though our clock goes back" {
+  backdated = planned(500, 560, announced: 0)
+  expect excused_after([(450, []), (460, [backdated]), (100, []), (105, [backdated])]) == []
 }
 
 test "a window that has passed stays excused when its entry is removed or reused" {
@@ -64,6 +87,8 @@ test "a window that we saw listed after it had passed stays excused, though our 
   expect excused_after([(900, [first]), (899, [reused])]) == both
   expect excused_after([(900, [first]), (100, [first]), (905, [reused])]) == both
   expect excused_after([(900, [first]), (100, [reused]), (105, [])]) == [minutes(500, 560)]
+  expect excused_after([(900, [first]), (100, [reused]), (510, []), (520, []), (530, [reused])])
+    == both
 }
 
 test "a backdated notice is still caught if our clock goes back a minute" {
