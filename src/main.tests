@@ -465,6 +465,7 @@ test "a notice that one sync missed still excuses its window" {
         No longer listed at 2026-11-04T00:00:00Z
         Version 2, first seen 2026-11-04T00:05:00Z
       """)
+    expect output.ends_with("    same window as before\n")
   })
 }
 
@@ -498,5 +499,21 @@ test "a notice doesn't excuse the time from the first sync that missed it to the
     }
 
     expect report_on_upgrade(misses + [(last + 5, [upgrade()])]).contains(expected)
+  })
+}
+
+test "a timely notice that's retitled after its deadline isn't called too late" {
+  retitled = Maintenance { ..upgrade(), title: "Upgrade" }
+  with_servers(() => {
+    output = report_on_upgrade([(november(4), [upgrade()]), (november(4, 0, 5), [retitled])])
+    expect output.contains("No credit is due") and not output.contains("too late")
+    expect output.ends_with("""
+          announced 2026-11-01T00:00:00Z: in time
+        Version 2, first seen 2026-11-04T00:05:00Z
+          "Upgrade" in eu
+          2026-11-05T00:00:00Z to 2026-11-05T02:00:00Z
+          same window as before
+
+      """)
   })
 }
