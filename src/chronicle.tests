@@ -1,4 +1,6 @@
-import ./samples { history_of, incident, listing, minutes, planned }
+import ./history { Listing }
+import ./model { Place }
+import ./samples { history_of, incident, listing, minute, minutes, planned }
 
 fn written(saved: History) -> Text {
   entries(saved, minutes(0, 1000), 100m).map(entry => entry.text).join("")
@@ -38,6 +40,56 @@ test "each version of a notice says whether it came in time" {
         dated 2027-02-01T00:00:00Z, but not yet published at 2027-02-01T01:00:00Z: too late
 
     """
+}
+
+// There are few choices, so that one version often has the window of the last.
+data Draft {
+  starts_later: Bool,
+  ends_later: Bool,
+  places: List<Place> where it.size <= 3,
+  is_dated_late: Bool,
+  comes_after_miss: Bool,
+}
+
+type NearDeadline = Int where 395 <= it <= 405
+
+fn Draft.has_window_of(self, other: Draft) -> Bool {
+  @starts_later == other.starts_later
+    and @ends_later == other.ends_later
+    and Place.all.all(place => @places.has(place) == other.places.has(place))
+}
+
+test "a version is only called too late if its window differs from the one before" (
+  drafts: List<Draft>,
+  first_sync: NearDeadline,
+) {
+  var readings = List<(Int, Listing)>(), expected = List<Text>()
+  for number, draft in drafts {
+    if draft.comes_after_miss { readings.push((first_sync + readings.size, listing())) }
+
+    start = if draft.starts_later { 502 } else { 500 }
+    end = if draft.ends_later { 570 } else { 560 }
+    dated = if draft.is_dated_late { 450 } else { 0 }
+    entry = planned(start, end, dated, draft.places.map(place => Text(place.listed)))
+    published = if readings.last() is some((at, _)) { max(dated, at) } else { dated }
+    readings.push(
+      (first_sync + readings.size, listing([], [Maintenance { ..entry, title: "Draft {number}" }]))
+    )
+
+    expected.push(
+      if start - published >= 100 {
+        "{moment(minute(published))}: in time"
+      } else if number > 0 and draft.has_window_of(drafts[number - 1]) {
+        "    same window as before"
+      } else {
+        "{moment(minute(published))}: too late"
+      }
+    )
+  }
+
+  lines = written(history_of(readings)).lines()
+  verdicts = lines.filter(line => not line.starts_with("  No longer listed"))
+  for number, verdict in expected { expect verdicts[4 * number + 4].ends_with(verdict) }
 }
 
 test "the supplier's text can't add a line or control the terminal" {
