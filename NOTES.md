@@ -15,7 +15,7 @@ SPEC.md is a brief, so these were decided here. Each should be checked against t
 - **Should the rest of a partly excused minute be claimed?** It is. If a window closes at 01:00:30, a check that failed at 01:00:10 puts the next 30 seconds in dispute. Such minutes could be left out too.
 - **Should a sync give up on a list that never ends?** It only notices a cursor that repeats. A server that keeps sending new ones holds up that sync, and all others on its archive. A limit on pages or time would have to fit the real servers.
 - **Is an incident with no `end` always open?** Yes, and unknown fields are ignored. So a server that calls it `resolved_at` admits every incident up to now. Requiring `"end": null` would catch that.
-- **Does the report overstate what was edited?** No credit changes, but the supplier may object to three things. A notice that's only retitled after its deadline is shown as a version that came "too late", though its window stays excused. Regions in a new order are a new version. And with `every_region`, moving an incident from one region to the other counts as an outage that was edited out.
+- **Does the report overstate what was edited?** No credit changes, but the supplier may object to two things. Regions in a new order are a new version. And with `every_region`, moving an incident from one region to the other counts as an outage that was edited out.
 - **Which month?** The calendar month in UTC. Excused maintenance counts as time up, and doesn't shorten the month.
 
 ## Rules that must always hold
@@ -43,6 +43,7 @@ SPEC.md is a brief, so these were decided here. Each should be checked against t
 - A late edit to a notice can't add time or regions to what's excused. Moving, shortening or removing it takes away only time that may still have been to come, and never time that had passed when a sync last found it excused.
 - A notice that comes back under its id excuses again the time and regions that it did before it went, so far as it still announces them. Whatever it adds needs timely notice, and one that never comes back is called off.
 - A notice that came back never excuses the time from the first sync that missed it to the last. The exception needs a clock that went back: time that an earlier sync had found excused and past stays excused.
+- A late version of a notice is shown as "same window as before", with no date or verdict, if it has the start, end and regions of the version just before it. The order of the regions doesn't matter, nor does naming one twice.
 - A month that isn't over is reported as provisional, up to the last whole minute before the sync, and the rest of it counts as up.
 - Availability is printed rounded down, to four places. Half a cent of credit is rounded up.
 - Names of regions and suppliers are compared exactly. An archive refuses a status history or a contract with another supplier's name.

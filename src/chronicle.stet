@@ -17,22 +17,23 @@ pub fn entries(saved: History, month: Span, notice: Duration) -> List<Entry> {
   incidents = saved.incidents.map((id, versions) => Entry {
     id,
     times: versions.map(one => (one.content.start, one.content.end else one.last_seen)),
-    text: entry_text("Incident {id}", versions, describe_incident),
+    text: entry_text("Incident {id}", versions, at => describe_incident(versions[at])),
   })
 
   notices = saved.maintenance.map((id, versions) => Entry {
     id,
     times: versions.map(one => (one.content.start, one.content.end)),
-    text: entry_text("Maintenance {id}", versions, one => describe_notice(one, notice)),
+    text: entry_text("Maintenance {id}", versions, at => describe_notice(versions, at, notice)),
   })
 
   (incidents + notices).filter(entry => entry.touches(month)).sorted_by(entry => entry.times[0].0)
 }
 
-fn entry_text<T>(name: Str, versions: [Version<T>], describe: fn(Version<T>) -> Text) -> Text {
+// `describe` is given each version's position.
+fn entry_text<T>(name: Str, versions: [Version<T>], describe: fn(Int) -> Text) -> Text {
   var text = "{wording.safe(name)}\n"
   for at, version in versions {
-    text += "  Version {at + 1}, first seen {moment(version.first_seen)}\n{describe(version)}"
+    text += "  Version {at + 1}, first seen {moment(version.first_seen)}\n{describe(at)}"
     if version.gone_at is some(gone) { text += "  No longer listed at {moment(gone)}\n" }
   }
 
@@ -50,18 +51,29 @@ fn describe_incident(version: Version<Incident>) -> Text {
   describe(entry.title, entry.regions, times)
 }
 
-fn describe_notice(version: Version<Maintenance>, notice: Duration) -> Text {
+fn describe_notice(versions: [Version<Maintenance>], at: Int, notice: Duration) -> Text {
+  version = versions[at]
   entry = version.content
-  verdict = if maintenance.is_timely(version, notice) { "in time" } else { "too late" }
-  earliest = maintenance.announced_at(version)
-  announcement = if earliest == entry.announced_at {
-    "announced {moment(earliest)}"
+  verdict = if maintenance.is_timely(version, notice) {
+    "{announcement(version)}: in time"
+  } else if at > 0 and have_same_window(versions[at - 1].content, entry) {
+    "same window as before"
   } else {
-    "dated {moment(entry.announced_at)}, but not yet published at {moment(earliest)}"
+    "{announcement(version)}: too late"
   }
 
-  describe(entry.title, entry.regions, stated_times(entry.start, entry.end))
-    + "    {announcement}: {verdict}\n"
+  describe(entry.title, entry.regions, stated_times(entry.start, entry.end)) + "    {verdict}\n"
+}
+
+fn announcement(version: Version<Maintenance>) -> Text {
+  dated = version.content.announced_at
+  earliest = maintenance.announced_at(version)
+  if earliest == dated { return "announced {moment(dated)}" }
+  "dated {moment(dated)}, but not yet published at {moment(earliest)}"
+}
+
+fn have_same_window(one: Maintenance, other: Maintenance) -> Bool {
+  one.start == other.start and one.end == other.end and Set.of(one.regions) == Set.of(other.regions)
 }
 
 fn stated_times(start: Moment, end: Moment) -> Text {
