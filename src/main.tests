@@ -517,3 +517,22 @@ test "a timely notice that's retitled after its deadline isn't called too late" 
       """)
   })
 }
+
+test "closing an incident doesn't edit time out of it, but moving its end does" {
+  start = november(3, 9)
+  closed = [
+    (november(3, 15), listing([incident(start, none)])),
+    (november(3, 15, 5), listing([incident(start, november(3, 11))])),
+  ]
+  with_servers(() => {
+    output = november_report_after(closed)
+    expect output.contains("We claim USD 1,200.00 for 120 min of downtime")
+    expect not output.contains("Not claimed")
+
+    moved = (november(4), listing([incident(start, november(3, 10))]))
+    expect november_report_after(closed + [moved]).contains("""
+      We claim USD 1,200.00 for 60 min of downtime: 60 min admitted and 0 min disputed.
+      Not claimed: 60 min edited out of incidents, which the probes don't confirm.
+      """)
+  })
+}
