@@ -163,6 +163,14 @@ pub proof fn unconfirmed_time_is_shown_by_neither(case: Case, source: Source, in
   }
 }
 
+// A supplier that only ever closes its incidents is never told that it edited time out of them.
+pub proof fn closing_edits_nothing_out(case: Case, instant: Moment) {
+  require every region in case.terms.regions { case.findings.has(region) }
+  require every versions in case.saved.incidents.values() { incidents.was_only_closed(versions) }
+
+  claim not assess(case).unconfirmed.has(instant)
+}
+
 // ## The rules, stated for one instant from the saved history and the checks
 
 spec fn Case.is_down(self, source: Source, region: Str, instant: Moment) -> Bool {

@@ -1,5 +1,5 @@
 import ./history { Incident }
-import ./model { Story, tick }
+import ./model { Posted, Story, Stretch, tick }
 import ./probes { Check }
 import ./samples { checks, contract_json, history_of, incident, listing, minute, minutes }
 
@@ -97,4 +97,15 @@ test "an assessment agrees with the model" (story: Story) {
     span: Span { start: tick(one.start), end: tick(one.end) },
     admission: one.admission,
   })
+}
+
+// A story seldom has such an incident by chance.
+test "it agrees on what's edited out of an incident that was open" (
+  story: Story,
+  begun: Stretch,
+  edited: Posted,
+) {
+  open = Posted { stretch: begun, is_open: true }
+  told = Story { ..story, incidents: [[:leave, :leave, :write(open), :write(edited)]] }
+  expect assess(told.case()).unconfirmed == as_set(told.unconfirmed())
 }

@@ -31,3 +31,14 @@ pub spec fn admits(version: Version<Incident>, region: Str, instant: Moment) -> 
     and version.content.start <= instant < version.last_seen
     and if version.content.end is some(end) { instant < end }
 }
+
+// No start or region was changed, nor an end once it was given, and we saw the latest version last.
+pub spec fn was_only_closed(versions: Versions<Incident>) -> Bool {
+  newest = versions[versions.size - 1]
+  every version in versions {
+    version.content.start == newest.content.start
+      and version.content.regions == newest.content.regions
+      and (version.content.end is none or version.content.end == newest.content.end)
+      and version.last_seen <= newest.last_seen
+  }
+}

@@ -64,7 +64,7 @@ fn minute_start(n: Int) -> Int { n - n.floor_mod(2) }
 
 // ## The rules
 
-pub type Side = supplier | supplier_ever | probe
+pub type Side = supplier | supplier_ever | supplier_until_closed | probe
 
 // The ticks of the month's whole minutes, up to the last reading.
 pub fn Story.elapsed(self) -> List<Int> { List.filled_by(minute_start(@readings()[3]), n => n) }
@@ -86,10 +86,21 @@ fn Story.admits(self, edits: [Edit<Posted>], side: Side, region: Place, n: Int) 
     stretch = posted.stretch
     says_so =
       stretch.names(region) and stretch.start <= n < at and (posted.is_open or n < stretch.end())
-    admits = says_so or (admits and side == :supplier_ever)
+    is_cut =
+      side == :supplier_until_closed and posted.is_open and is_closed_by(edits[reading + 1..], n)
+    admits = (says_so and not is_cut) or (admits and side != :supplier)
   }
 
   admits
+}
+
+// The first of these edits that gives an end puts it no later than the tick.
+fn is_closed_by(edits: [Edit<Posted>], n: Int) -> Bool {
+  for change in edits {
+    if change is :write(posted) and not posted.is_open { return posted.stretch.end() <= n }
+  }
+
+  false
 }
 
 pub fn Story.is_down(self, side: Side, region: Place, n: Int) -> Bool {
@@ -175,7 +186,7 @@ pub fn Story.disputed(self) -> List<Int> {
 
 pub fn Story.unconfirmed(self) -> List<Int> {
   known = @outages(:supplier, 0, true) + @outages(:probe, 0, true)
-  @downtime(:supplier_ever).filter(n => not known.has(n))
+  @downtime(:supplier_until_closed).filter(n => not known.has(n))
 }
 
 pub data Labeled { start: Int, end: Int, admission: Admission }
