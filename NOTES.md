@@ -38,6 +38,7 @@ SPEC.md is a brief, so these were decided here. Each should be checked against t
 - A disputed minute is "admitted, but as too short to count" if the latest versions admit an unexcused part of it, "later edited out" if only earlier ones do, and otherwise "never admitted". With `every_region`, each region has to have been admitted, though not in the same version.
 - A stretch cites every failed check in its minutes that no passed check outweighs, unless that region was excused for all of the stretch's part of the minute. That includes a region whose own outage was too short to count.
 - Time that was edited out of an incident is claimed only where the probes confirm it. The claim's total of such time that they don't confirm leaves out what's still posted or was found down, even in an outage too short to count.
+- Closing an incident doesn't edit time out. For that total alone, an open version stops at the first end that a later version gives, if that's sooner than its last sighting, and even if it's before the start. The labels of disputed minutes still go by its last sighting.
 - A sync is dated when it began to read, however long it takes.
 - A notice's own date is believed, unless the sync before the one that found that version came later. So the first sync believes every date. If our clock went back between the two syncs, the earlier of their times is used.
 - A late edit to a notice can't add time or regions to what's excused. Moving, shortening or removing it takes away only time that may still have been to come, and never time that had passed when a sync last found it excused.

@@ -45,7 +45,11 @@ pub fn Period.of(month: time.YearMonth, terms: Contract, now: Moment) -> Period?
 pub data Case { terms: Contract, period: Period, saved: History, findings: Map<Name, Findings> }
 
 // Whose word is taken for when a region was down.
-pub type Source = latest_versions | all_versions | probe_results
+pub type Source =
+  | latest_versions
+  | all_versions
+  | all_until_closed  // but an open version stops at the first end that a later one gives
+  | probe_results
 
 // One side's account of the month. Each of the first three sets is a part of the one before.
 pub data Account {
@@ -70,7 +74,7 @@ pub data Assessment {
   disputed: TimeSet,
   claimed: TimeSet,
   disputes: List<Dispute>,  // `disputed`, in order and split by what was admitted
-  unconfirmed: TimeSet,     // only admitted by earlier versions, and not observed, so not claimed
+  unconfirmed: TimeSet,     // edited out of incidents, and not observed, so not claimed
 }
 
 pub fn assess(case: Case) -> Assessment {
@@ -105,7 +109,7 @@ pub fn assess(case: Case) -> Assessment {
 
   claim every instant: Moment {
     result.unconfirmed.has(instant)
-      == (case.counts(:all_versions, case.terms.minimum_outage(), true, instant)
+      == (case.counts(:all_until_closed, case.terms.minimum_outage(), true, instant)
         and not result.admitted.unexcused.has(instant)
         and not result.observed.unexcused.has(instant))
   }
@@ -129,6 +133,7 @@ pub fn assess(case: Case) -> Assessment {
 
   admitted = account(case, :latest_versions)
   ever_admitted = account(case, :all_versions)
+  stated = account(case, :all_until_closed)
   observed = account(case, :probe_results)
 
   // A check can't say which part of its minute was down, so a minute that's partly admitted stands.
@@ -139,7 +144,7 @@ pub fn assess(case: Case) -> Assessment {
     disputed,
     claimed: admitted.counted.union(disputed),
     disputes: classify(disputed, admitted.unexcused, ever_admitted.unexcused),
-    unconfirmed: ever_admitted.counted.without(admitted.unexcused.union(observed.unexcused)),
+    unconfirmed: stated.counted.without(admitted.unexcused.union(observed.unexcused)),
   }
 }
 
@@ -147,7 +152,7 @@ pub fn assess(case: Case) -> Assessment {
 // confirm time which they do, however short those outages are.
 pub proof fn unconfirmed_time_is_shown_by_neither(case: Case, source: Source, instant: Moment) {
   require every region in case.terms.regions { case.findings.has(region) }
-  require source != :all_versions and assess(case).unconfirmed.has(instant)
+  require source is :latest_versions | :probe_results and assess(case).unconfirmed.has(instant)
 
   claim match case.terms.down_when {
     :any_region => every region in case.terms.regions {
@@ -169,6 +174,18 @@ pub proof fn closing_edits_nothing_out(case: Case, instant: Moment) {
   require every versions in case.saved.incidents.values() { incidents.was_only_closed(versions) }
 
   claim not assess(case).unconfirmed.has(instant)
+
+  prove every region in case.terms.regions {
+    every other: Moment {
+      if case.is_down(:all_until_closed, region, other) {
+        case.is_down(:latest_versions, region, other)
+      }
+    }
+  }
+
+  prove if case.counts(:all_until_closed, case.terms.minimum_outage(), true, instant) {
+    case.counts(:latest_versions, 0s, true, instant)
+  }
 }
 
 // ## The rules, stated for one instant from the saved history and the checks
@@ -180,6 +197,9 @@ spec fn Case.is_down(self, source: Source, region: Str, instant: Moment) -> Bool
     }
     :all_versions => any versions in @saved.incidents.values() {
       any version in versions { incidents.admits(version, region, instant) }
+    }
+    :all_until_closed => any versions in @saved.incidents.values() {
+      incidents.admits_until_closed(versions, region, instant)
     }
     :probe_results => @findings.get(region) is some(found) and found.shows_down(instant)
   }
@@ -262,6 +282,12 @@ fn Case.down(self, source: Source, region: Str) -> TimeSet {
   match source {
     :latest_versions => incidents.admitted(incidents.latest(@saved.incidents.values()), region)
     :all_versions => incidents.admitted(@saved.incidents.values().flat_map(all => all), region)
+    :all_until_closed => {
+      incidents.admitted(
+        @saved.incidents.values().flat_map(all => incidents.with_later_ends(all)),
+        region,
+      )
+    }
     :probe_results => @findings[region].down()
   }
 }

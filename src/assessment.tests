@@ -54,6 +54,18 @@ test "each disputed stretch says what the history admitted" {
   expect result.unconfirmed.spans == [minutes(30, 40)]
 }
 
+test "an open version is edited out only up to the first end given later, and keeps its label" {
+  saved = history_of([
+    (90, listing([incident(10, none)])),
+    (95, listing([incident(10, none, ["us"])])),
+    (100, listing([incident(10, 50, ["asia"])])),
+    (200, listing([incident(10, 20)])),
+  ])
+  result = assessed(saved, checks(60, 70, :down))
+  expect result.unconfirmed.spans == [minutes(20, 50)]
+  expect result.disputes == [Dispute { span: minutes(60, 70), admission: :edited_out }]
+}
+
 test "admitted time keeps its seconds, and the rest of such a minute isn't disputed" {
   entry = Incident { ..incident(0, 0), start: minute(0) + 30s, end: minute(9) + 20s }
   result = assessed(history_of([(99, listing([entry]))]), checks(0, 11, :down))

@@ -17,6 +17,30 @@ pub fn latest(entries: [Versions<Incident>]) -> List<Version<Incident>> {
   entries.map(versions => versions[versions.size - 1])
 }
 
+// Returns the versions of one incident, giving each open one the first end that a later one has.
+pub fn with_later_ends(versions: [Version<Incident>]) -> List<Version<Incident>> {
+  claim result.size == versions.size
+    and every at, version in versions { result[at] == with_end(version, first_end(versions[at..])) }
+
+  var closed = copy versions, end: Moment? = none
+  for at, version in reverse versions {
+    invariant end == first_end(versions[at..]) and closed.size == versions.size
+    invariant every other, given in versions {
+      closed[other]
+        == if other < at { given } else { with_end(given, first_end(versions[other..])) }
+    }
+
+    end = version.content.end else end
+    closed[at].content.end = end
+  }
+
+  closed
+}
+
+spec fn with_end(version: Version<Incident>, end: Moment?) -> Version<Incident> {
+  Version { ..version, content: Incident { ..version.content, end } }
+}
+
 pub fn admitted(versions: [Version<Incident>], region: Str) -> TimeSet {
   claim every instant: Moment {
     result.has(instant) == any version in versions { admits(version, region, instant) }
@@ -30,6 +54,21 @@ pub spec fn admits(version: Version<Incident>, region: Str, instant: Moment) -> 
   (version.content.regions.has(region) or version.content.regions.has("*"))
     and version.content.start <= instant < version.last_seen
     and if version.content.end is some(end) { instant < end }
+}
+
+// Some version admits the instant, and it's before that version's end, or else the next one given.
+pub spec fn admits_until_closed(
+  versions: [Version<Incident>],
+  region: Str,
+  instant: Moment,
+) -> Bool {
+  any at, version in versions {
+    admits(version, region, instant) and if first_end(versions[at..]) is some(end) { instant < end }
+  }
+}
+
+spec fn first_end(versions: [Version<Incident>]) -> Moment? {
+  (try versions.first_where(version => version.content.end is not none)).content.end
 }
 
 // No start or region was changed, nor an end once it was given, and we saw the latest version last.
