@@ -536,3 +536,40 @@ test "closing an incident doesn't edit time out of it, but moving its end does" 
       """)
   })
 }
+
+test "the claim names an incident that has no end, since that may explain its size" {
+  body = `
+    {"supplier": "Acme", "maintenance": [], "incidents": [
+      {"id": "I", "title": "", "regions": ["eu"], "start": "2026-11-03T09:00:00Z",
+       "resolved_at": "2026-11-03T09:20:00Z"},
+      {"id": "J", "title": "", "regions": ["asia"], "start": "2026-11-03T09:00:00Z"},
+      {"id": "K", "title": "", "regions": ["eu"], "start": "2026-12-01T00:00:00Z"}]}
+    `
+  with_servers(() => {
+    set_peer_behavior("status", Behavior { body })
+    expect november_report().contains("""
+      We claim USD 12,000.00 for 39,780 min of downtime: 39,780 min admitted and 0 min disputed.
+      Still open: I
+
+      STATUS HISTORY
+      """)
+  })
+}
+
+test "open incidents are named last and in order of id, even if they're short or deleted" {
+  start = november(3, 9)
+  open = [incident(start + 59, none, ["*"], "B"), incident(start, none, ["us"], "A\nCLAIM")]
+  with_servers(() => {
+    output = november_report_after([
+      (start + 60, listing([incident(start - 60, start - 30)] + open)),
+      (start + 65, listing([incident(start - 60, start - 40)])),
+    ])
+    expect output.contains("""
+      Not claimed: 10 min edited out of incidents, which the probes don't confirm.
+      Still open: {wording.safe("A\nCLAIM")}
+      Still open: B
+
+      STATUS HISTORY
+      """)
+  })
+}
