@@ -189,6 +189,16 @@ pub fn Story.unconfirmed(self) -> List<Int> {
   @downtime(:supplier_until_closed).filter(n => not known.has(n))
 }
 
+// Returns the number of each incident that was open when last listed, and admits any reported time.
+pub fn Story.still_open(self) -> List<Int> {
+  List.filled_by(@incidents.size, number => number).filter(number => {
+    edits = @incidents[number]
+    edits.last_where(change => change is :write(_)) is some(:write(posted))
+      and posted.is_open
+      and [Place.eu, :us].any(region => @elapsed().any(n => @admits(edits, :supplier, region, n)))
+  })
+}
+
 pub data Labeled { start: Int, end: Int, admission: Admission }
 
 pub fn Story.disputes(self) -> List<Labeled> {

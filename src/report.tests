@@ -54,7 +54,7 @@ test "each cell of the table is the model's" (story: Story) {
   ]
 }
 
-test "the claim asks for the model's credit, and says what it leaves out" (story: Story) {
+test "the claim asks for the model's credit, and says what's left out or open" (story: Story) {
   admitted = story.downtime(:supplier)
   disputed = story.disputed()
   total = admitted.size + disputed.size
@@ -81,6 +81,8 @@ test "the claim asks for the model's credit, and says what it leaves out" (story
       "Not claimed: {lasting(withdrawn)} edited out of incidents, which the probes don't confirm."
     )
   }
+
+  for number in story.still_open() { expected.push("Still open: INC-{number}") }
 
   expect paragraph(printed(story), "CLAIM") == expected
 }
