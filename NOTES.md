@@ -14,7 +14,6 @@ SPEC.md is a brief, so these were decided here. Each should be checked against t
 - **Should the rest of a partly admitted minute be claimed?** It isn't. That's up to two minutes an incident, which can cost a tier. With no minimum, a one-second incident in each minute cuts an hour's claim to one minute. The report says how much was left out.
 - **Should the rest of a partly excused minute be claimed?** It is. If a window closes at 01:00:30, a check that failed at 01:00:10 puts the next 30 seconds in dispute. Such minutes could be left out too.
 - **Should a sync give up on a list that never ends?** It only notices a cursor that repeats. A server that keeps sending new ones holds up that sync, and all others on its archive. A limit on pages or time would have to fit the real servers.
-- **Is an incident with no `end` always open?** Yes, and unknown fields are ignored. So a server that calls it `resolved_at` admits every incident up to now. Requiring `"end": null` would catch that.
 - **Does the report overstate what was edited?** No credit changes, but the supplier may object to two things. Regions in a new order are a new version. And with `every_region`, moving an incident from one region to the other counts as an outage that was edited out.
 - **Which month?** The calendar month in UTC. Excused maintenance counts as time up, and doesn't shorten the month.
 
@@ -34,6 +33,7 @@ SPEC.md is a brief, so these were decided here. Each should be checked against t
 - An outage that crosses the month's edge is measured whole, and each month is charged its own part.
 - Every incident is downtime, with no grades of severity. A maintenance window never is, even an unexcused one, unless an incident or the probes show an outage in it.
 - Incidents and maintenance windows keep their exact times, while probes count whole minutes. A minute that's partly counted as admitted isn't disputed, so a little less may be claimed than was observed.
+- An incident with no `end` is open, and unknown fields such as `resolved_at` are ignored. The claim's opening ends with a line "Still open: ID" for each incident whose latest version is open and admits some of the reported time in a covered region, even if that's excused or too short, or the incident is no longer listed. They're in order of id, byte by byte, so INC-10 comes before INC-9.
 - An incident admits nothing after we last saw it listed. One that ends before it starts is saved and shown, and admits nothing.
 - A disputed minute is "admitted, but as too short to count" if the latest versions admit an unexcused part of it, "later edited out" if only earlier ones do, and otherwise "never admitted". With `every_region`, each region has to have been admitted, though not in the same version.
 - A stretch cites every failed check in its minutes that no passed check outweighs, unless that region was excused for all of the stretch's part of the minute. That includes a region whose own outage was too short to count.

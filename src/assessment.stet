@@ -2,7 +2,7 @@
 import time
 import ./contract { Contract, Name }
 import ./downtime
-import ./history { History }
+import ./history { History, Incident, Versions }
 import ./incidents
 import ./maintenance
 import ./probes { Findings }
@@ -186,6 +186,31 @@ pub proof fn closing_edits_nothing_out(case: Case, instant: Moment) {
   prove if case.counts(:all_until_closed, case.terms.minimum_outage(), true, instant) {
     case.counts(:latest_versions, 0s, true, instant)
   }
+}
+
+// Returns the ids, in order, of the incidents that have no end and admit some of the reported time
+// in a covered region, whether or not that time counts.
+pub fn Case.still_open(self) -> List<Text> {
+  claim result.is_sorted()
+  claim every id: Text {
+    result.has(id) == (@saved.incidents.get(id) is some(versions) and @is_open(versions))
+  }
+
+  @saved.incidents.keys().filter(id => @is_open(@saved.incidents[id])).sorted()
+}
+
+fn Case.is_open(self, versions: Versions<Incident>) -> Bool {
+  spec newest = versions[versions.size - 1]
+  claim result
+    == (newest.content.end is none and any region in @terms.regions {
+      any instant: Moment {
+        @period.elapsed.has(instant) and incidents.admits(newest, region, instant)
+      }
+    })
+
+  latest = versions.last_items(1)
+  latest[0].content.end is none
+    and @terms.regions.any(region => incidents.admitted(latest, region).overlaps(@period.elapsed))
 }
 
 // ## The rules, stated for one instant from the saved history and the checks

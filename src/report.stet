@@ -129,6 +129,8 @@ fn demand(case: Case, assessed: Assessment, bill: Bill) -> Text {
     lines += "Not claimed: {wording.length(withdrawn)} edited out of incidents, which the probes don't confirm.\n"
   }
 
+  for id in case.still_open() { lines += "Still open: {wording.safe(id)}\n" }
+
   lines
 }
 
