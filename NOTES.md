@@ -13,7 +13,6 @@ SPEC.md is a brief, so these were decided here. Each should be checked against t
 - **Does a notice count from when we saw it, if it dates itself later?** No. One that we saved 75 hours ahead, but that says 67, is too late for 72. Our own sighting could count instead.
 - **Should the rest of a partly admitted minute be claimed?** It isn't. That's up to two minutes an incident, which can cost a tier. With no minimum, a one-second incident in each minute cuts an hour's claim to one minute. The report says how much was left out.
 - **Should the rest of a partly excused minute be claimed?** It is. If a window closes at 01:00:30, a check that failed at 01:00:10 puts the next 30 seconds in dispute. Such minutes could be left out too.
-- **Should a sync give up on a list that never ends?** It only notices a cursor that repeats. A server that keeps sending new ones holds up that sync, and all others on its archive. A limit on pages or time would have to fit the real servers.
 - **Does the report overstate what was edited?** No credit changes, but the supplier may object to two things. Regions in a new order are a new version. And with `every_region`, moving an incident from one region to the other counts as an outage that was edited out.
 - **Which month?** The calendar month in UTC. Excused maintenance counts as time up, and doesn't shorten the month.
 

@@ -32,7 +32,7 @@ With your own servers:
 ## The servers
 Both send JSON pages of up to 16 MiB, with times in RFC 3339. `cursor` is empty for the first page, and then it's the last page's `next`, until that's null, empty or missing. Each page has to come with status 200 and no `Content-Range`. Anything else, even another 2xx, is a failure of that server.
 
-`GET $STATUS_URL/history?cursor=` lists the whole history as it stands. An open incident has no `end`, and the region `*` means all of them.
+`GET $STATUS_URL/history?cursor=` lists the whole history as it stands, in up to 10,000 pages. If the 10,000th names another, the sync fails and saves nothing. An open incident has no `end`, and the region `*` means all of them.
 
     {"supplier": "Acme Cloud", "next": null,
      "incidents": [{"id": "INC-101", "title": "API errors", "regions": ["eu-west"],
@@ -41,7 +41,7 @@ Both send JSON pages of up to 16 MiB, with times in RFC 3339. `cursor` is empty 
                       "start": "2026-11-14T02:00:00Z", "end": "2026-11-14T03:00:00Z",
                       "announced_at": "2026-11-02T12:00:00Z"}]}
 
-`GET $PROBES_URL/checks?from=&to=&cursor=` lists checks in any order. `outcome` is `up`, `down` or `silent`, and `detail` is optional. A check speaks only for its own minute, so **probe each region at least once a minute.**
+`GET $PROBES_URL/checks?from=&to=&cursor=` lists checks in any order, in any number of pages. `outcome` is `up`, `down` or `silent`, and `detail` is optional. A check speaks only for its own minute, so **probe each region at least once a minute.**
 
     {"next": null,
      "checks": [{"at": "2026-11-03T09:20:00Z", "region": "eu-west", "probe": "oslo",

@@ -9,18 +9,28 @@ pub fn client(url: Url, take auth: web.Auth? = none) -> web.Client {
 }
 
 // Passes each page to `handle`, which returns the cursor of the next. Fails unless it reaches the
-// last page, since half of a list would give a wrong answer.
+// last page, within any `max_pages`, since half of a list would give a wrong answer.
 pub fn read_all<Page: Json + Owned>(
   api: web.Client,
+  max_pages: Size?,
   path: fn(Str) -> Url,
   handle: fn(take Page) -> Text? fails error.Error,
 ) {
   // No page that failed is skipped, and the last one that was read said that there are no more.
   claim if succeeds { fetch never failed }
   claim if succeeds { last follow<Page> returned none }
+  claim if max_pages is some(limit) { web.Client.request.calls.size <= limit }
 
   var cursor = "", used = Set<Text>()
-  while used.add(cursor) {
+  loop {
+    invariant web.Client.request.calls.size == used.size
+
+    if max_pages is some(limit) and used.size >= limit {
+      fail error.other("there are too many pages, since the limit is {limit.with_commas()}")
+    }
+
+    if not used.add(cursor) { fail error.other("the pages go round in a circle") }
+
     // A lenient reader would take a count of seconds for a time, and misplace it in silence.
     body = fetch(api, path(cursor))
     page = json.decode_strict<Page>(body, ignores_unknown_names: true) catch e {
@@ -29,8 +39,6 @@ pub fn read_all<Page: Json + Owned>(
 
     cursor = follow(page, handle) else return
   }
-
-  fail error.other("the pages go round in a circle")
 }
 
 // Returns the cursor of the next page, or none after the last.

@@ -28,8 +28,9 @@ pub fn ProbeApi.findings(self, regions: [Name], period: Span) -> Map<Name, Findi
   var by_region = Map.of(regions, region => (region, Findings.new()))
   pages.read_all<Page>(
     @api,
-    cursor => "/checks?from={period.start}&to={period.end}&cursor={cursor}",
-    page => {
+    max_pages: none,
+    path: cursor => "/checks?from={period.start}&to={period.end}&cursor={cursor}",
+    handle: page => {
       for check in page.checks { record(edit by_region, check, period) }
       page.next
     },

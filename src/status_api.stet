@@ -6,6 +6,8 @@ import web
 import ./history { Incident, Listing, Maintenance }
 import ./pages
 
+const max_pages = 10_000
+
 pub type StatusApi { api: web.Client }
 
 pub fn StatusApi.configured() -> StatusApi {
@@ -28,6 +30,7 @@ pub fn StatusApi.listing(self) -> Listing {
   var incidents = Map<Text, Incident>(), maintenance = Map<Text, Maintenance>()
   pages.read_all<Page>(
     @api,
+    max_pages,
     cursor => "/history?cursor={cursor}",
     page => {
       suppliers.add(page.supplier)
