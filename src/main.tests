@@ -348,6 +348,26 @@ test "a page that may not be whole stops the report, though its JSON is valid" {
   })
 }
 
+test "a redirect isn't followed, and the error names the setting to correct" {
+  with_servers(() => {
+    headers: List<(Text, Text)> = [("location", "/history?cursor=0")]
+    Peers.suffer(Mishap { peer: "status", is_first_page: true, status: 301, headers })
+    result = run_command(report_command)
+    expect result.exit_code == 1 and result.stdout == ""
+    expect ["redirect", "301", "STATUS_URL"].all(word => result.stderr.contains(word))
+    expect not result.stderr.contains("max_redirects")
+  })
+}
+
+test "the error for an oversized page gives the limit" {
+  with_servers(() => {
+    set_peer_behavior("probes", Behavior { body: `{"checks": []}` + " ".repeat(17 << 20) })
+    result = run_command(report_command)
+    expect result.exit_code == 1 and result.stdout == ""
+    expect result.stderr.contains("16 MiB") and not result.stderr.contains("max_body")
+  })
+}
+
 test "with the status page down, --no-sync reports up to the last sync" {
   with_servers(() => {
     march = "report 2027-03 --contract contract.json --archive acme"
