@@ -30,7 +30,7 @@ With your own servers:
 | `credits` | Availability under `below` percent earns `percent` of the fee. The largest that applies wins |
 
 ## The servers
-Both send JSON pages of up to 16 MiB, with times in RFC 3339. `cursor` is empty for the first page, and then it's the last page's `next`, until that's null, empty or missing. Each page has to come with status 200 and no `Content-Range`. Anything else, even another 2xx, is a failure of that server.
+Both send JSON pages of up to 16 MiB, with times in RFC 3339. `cursor` is empty for the first page, and then it's the last page's `next`, until that's null, empty or missing. Each page has to come with status 200 and no `Content-Range`. Anything else, even another 2xx, is a failure of that server. Redirects aren't followed, so if one comes, correct `STATUS_URL` or `PROBES_URL`.
 
 `GET $STATUS_URL/history?cursor=` lists the whole history as it stands, in up to 10,000 pages. If the 10,000th names another, the sync fails and saves nothing. An open incident has no `end`, and the region `*` means all of them.
 

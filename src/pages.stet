@@ -3,15 +3,19 @@ import error
 import json { Json }
 import web
 
+const max_page_mib = 16
+
 // Every call only reads, so one that fails can simply be made again.
 pub fn client(url: Url, take auth: web.Auth? = none) -> web.Client {
   web.Client { site: web.site(url), auth, timeout: 30s, retry: web.Retry {} }
 }
 
 // Passes each page to `handle`, which returns the cursor of the next. Fails unless it reaches the
-// last page, within any `max_pages`, since half of a list would give a wrong answer.
+// last page, within any `max_pages`, since half of a list would give a wrong answer. `setting`
+// is the name under which the user gave the server's address.
 pub fn read_all<Page: Json + Owned>(
   api: web.Client,
+  setting: Literal,
   max_pages: Size?,
   path: fn(Str) -> Url,
   handle: fn(take Page) -> Text? fails error.Error,
@@ -19,11 +23,11 @@ pub fn read_all<Page: Json + Owned>(
   // No page that failed is skipped, and the last one that was read said that there are no more.
   claim if succeeds { fetch never failed }
   claim if succeeds { last follow<Page> returned none }
-  claim if max_pages is some(limit) { web.Client.request.calls.size <= limit }
+  claim if max_pages is some(limit) { web.Client.send.calls.size <= limit }
 
   var cursor = "", used = Set<Text>()
   loop {
-    invariant web.Client.request.calls.size == used.size
+    invariant web.Client.send.calls.size == used.size
 
     if max_pages is some(limit) and used.size >= limit {
       fail error.other("there are too many pages, since the limit is {limit.with_commas()}")
@@ -32,7 +36,7 @@ pub fn read_all<Page: Json + Owned>(
     if not used.add(cursor) { fail error.other("the pages go round in a circle") }
 
     // A lenient reader would take a count of seconds for a time, and misplace it in silence.
-    body = fetch(api, path(cursor))
+    body = fetch(api, setting, path(cursor))
     page = json.decode_strict<Page>(body, ignores_unknown_names: true) catch e {
       fail error.other("a page isn't valid: {e}")
     }
@@ -48,16 +52,26 @@ fn follow<Page: Owned>(take page: Page, handle: fn(take Page) -> Text? fails err
 }
 
 // Returns a page's body. A 2xx other than 200 may be valid JSON and still not be the whole answer.
-fn fetch(api: web.Client, path: Url) -> List<u8> {
+fn fetch(api: web.Client, setting: Literal, path: Url) -> List<u8> {
   claim if succeeds {
-    last web.Client.request returned response
+    last web.Client.send returned :response(response)
       and response.status == 200
       and response.header("content-range") is none
       and not response.truncated
       and result == response.body
   }
 
-  response = api.request(path, web.Request { decompress: true })
+  // A body that's too long is cut, and refused below, or the library would log its own setting.
+  call = web.Request { decompress: true, max_body: max_page_mib << 20, truncate_body: true }
+  answer = api.send(path, call)
+  if answer.status() is some(status) and status is 301 | 302 | 303 | 307 | 308 {
+    fail error.other("the server answered with a redirect (status {status}), so correct {setting}")
+  }
+
+  if answer is :too_large(200..=299, :headers) { fail error.other("a page's headers are too long") }
+
+  response = answer.require_success(call)
+  if response.truncated { fail error.other("a page is over {max_page_mib} MiB") }
   if response.status != 200 {
     fail error.other("a page came with status {response.status}, so it may not be whole")
   }
@@ -66,5 +80,5 @@ fn fetch(api: web.Client, path: Url) -> List<u8> {
     fail error.other("a page came with a Content-Range, so it may not be whole")
   }
 
-  copy response.full_body()
+  response.body
 }

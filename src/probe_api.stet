@@ -28,6 +28,7 @@ pub fn ProbeApi.findings(self, regions: [Name], period: Span) -> Map<Name, Findi
   var by_region = Map.of(regions, region => (region, Findings.new()))
   pages.read_all<Page>(
     @api,
+    "PROBES_URL",
     max_pages: none,
     path: cursor => "/checks?from={period.start}&to={period.end}&cursor={cursor}",
     handle: page => {

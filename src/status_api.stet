@@ -24,12 +24,13 @@ data Page is Json {
 
 pub fn StatusApi.listing(self) -> Listing {
   // Whatever the server sends, a reading comes to an end, and the archive's lock is let go.
-  claim web.Client.request.calls.size <= 10_000
+  claim web.Client.send.calls.size <= 10_000
 
   var suppliers = Set<Text>()
   var incidents = Map<Text, Incident>(), maintenance = Map<Text, Maintenance>()
   pages.read_all<Page>(
     @api,
+    "STATUS_URL",
     max_pages,
     cursor => "/history?cursor={cursor}",
     page => {
