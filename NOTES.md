@@ -1,20 +1,7 @@
 # Notes
 
 ## Open questions
-SPEC.md is a brief, so these were decided here. Each should be checked against the real contract and servers.
-
-- **What do the two servers send?** The spec names no API, so README.md defines a small JSON one for each. A real status page or monitoring system needs an adapter.
-- **What is claimed?** The admitted downtime plus the disputed minutes. So an admitted outage still counts while the probes were silent, or even found the service up.
-- **Is an incident that disappears from the history still admitted?** Yes, as it last stood, and the report says that it's gone. A deletion can't be told from an old entry dropping off the list.
-- **Does a short overrun of maintenance count?** Yes. An outage's length is measured before its excused part is taken out, or the window would excuse time outside itself.
-- **What if probes disagree?** One passed check in a minute means that the region wasn't down in that minute.
-- **Which of two readings has the right time, if our clock goes back?** Nothing can tell, so rule 5 decides: a version stays last seen at the later time, and can't have gone or been edited before that. The cost is that an open incident which was seen by a fast clock, and then deleted, admits up to that clock's time, and a window that was seen by one can't be called off. A notice's date is tested against the earlier time, so a clock that's far behind can let a backdated notice through.
-- **Should one silent minute end an outage?** It does. So a probe that misses every fifth minute of a five-hour outage earns nothing under a five-minute minimum. Short gaps could instead be bridged when an outage is measured, and still not be charged.
-- **Does a notice count from when we saw it, if it dates itself later?** No. One that we saved 75 hours ahead, but that says 67, is too late for 72. Our own sighting could count instead.
-- **Should the rest of a partly admitted minute be claimed?** It isn't. That's up to two minutes an incident, which can cost a tier. With no minimum, a one-second incident in each minute cuts an hour's claim to one minute. The report says how much was left out.
-- **Should the rest of a partly excused minute be claimed?** It is. If a window closes at 01:00:30, a check that failed at 01:00:10 puts the next 30 seconds in dispute. Such minutes could be left out too.
-- **Does the report overstate what was edited?** No credit changes, but the supplier may object to two things. Regions in a new order are a new version. And with `every_region`, moving an incident from one region to the other counts as an outage that was edited out.
-- **Which month?** The calendar month in UTC. Excused maintenance counts as time up, and doesn't shorten the month.
+None.
 
 ## Rules that must always hold
 1. No minute is counted twice, however incidents, regions and probes overlap.
@@ -26,20 +13,30 @@ SPEC.md is a brief, so these were decided here. Each should be checked against t
 7. No figure is ever printed from a history or probe results that arrived only in part.
 
 ## Other rules
+- The month is the calendar month in UTC. Excused maintenance counts as time up, and doesn't shorten the month.
+- We claim the admitted downtime plus the disputed minutes. So an admitted outage counts while the probes were silent, or even found the service up.
+- One passed check in a minute means that the region wasn't down in that minute, whatever other probes say.
 - An outage of exactly the minimum length counts, and notice of exactly the agreed length is in time. Availability exactly at a threshold earns nothing.
 - With `any_region`, each region's outage has to reach the minimum by itself. With `every_region`, their overlap has to, and maintenance in any one of them excuses it.
-- Admitted and observed outages each have to reach the minimum by themselves. Incidents that touch or overlap are one outage, and a silent minute ends an observed one.
+- Admitted and observed outages each have to reach the minimum by themselves. Incidents that touch or overlap are one outage, and one silent minute ends an observed one.
+- An outage's length is measured before its excused part is taken out, so a short overrun of maintenance counts.
 - An outage that crosses the month's edge is measured whole, and each month is charged its own part.
 - Every incident is downtime, with no grades of severity. A maintenance window never is, even an unexcused one, unless an incident or the probes show an outage in it.
-- Incidents and maintenance windows keep their exact times, while probes count whole minutes. A minute that's partly counted as admitted isn't disputed, so a little less may be claimed than was observed.
+- Incidents and maintenance windows keep their exact times, while probes count whole minutes. A minute that's partly counted as admitted isn't disputed, so less may be claimed than was observed, even if that costs a tier. The report says how much.
+- The rest of a partly excused minute is claimed. If a window closes at 01:00:30, a check that failed at 01:00:10 puts the next 30 seconds in dispute.
 - An incident with no `end` is open, and unknown fields such as `resolved_at` are ignored. The claim's opening ends with a line "Still open: ID" for each incident whose latest version is open and admits some of the reported time in a covered region, even if that's excused or too short, or the incident is no longer listed. They're in order of id, byte by byte, so INC-10 comes before INC-9.
+- An incident that disappears from the history is still admitted as it last stood, and the report says that it's gone.
 - An incident admits nothing after we last saw it listed. One that ends before it starts is saved and shown, and admits nothing.
 - A disputed minute is "admitted, but as too short to count" if the latest versions admit an unexcused part of it, "later edited out" if only earlier ones do, and otherwise "never admitted". With `every_region`, each region has to have been admitted, though not in the same version.
 - A stretch cites every failed check in its minutes that no passed check outweighs, unless that region was excused for all of the stretch's part of the minute. That includes a region whose own outage was too short to count.
 - Time that was edited out of an incident is claimed only where the probes confirm it. The claim's total of such time that they don't confirm leaves out what's still posted or was found down, even in an outage too short to count.
-- Closing an incident doesn't edit time out. For that total alone, an open version stops at the first end that a later version gives, if that's sooner than its last sighting, and even if it's before the start. The labels of disputed minutes still go by its last sighting.
+- Closing an incident doesn't edit time out. For the total that's called edited out, and nothing else, an open version stops at the first end that a later version gives, if that's sooner than its last sighting, and even if it's before the start. The labels of disputed minutes still go by its last sighting.
+- With `every_region`, moving an incident from one region to the other counts as editing an outage out.
+- Any change to an entry is a new version, even putting its regions in a new order.
 - A sync is dated when it began to read, however long it takes.
-- A notice's own date is believed, unless the sync before the one that found that version came later. So the first sync believes every date. If our clock went back between the two syncs, the earlier of their times is used.
+- If our clock goes back, a version stays last seen at the later time, and can't have gone or been edited before that. So an open incident that a fast clock saw, and that's then deleted, admits up to that clock's time, and a window that such a clock saw as past can't be called off.
+- A notice's own date is believed, unless the sync before the one that found that version came later. So the first sync believes every date. If our clock went back between the two syncs, the earlier of their times is used, so a clock that's far behind can let a backdated notice through.
+- A notice never counts from before its own date, even if we saw it sooner. One that we saved 75 hours ahead, but that says 67, is too late for 72.
 - A late edit to a notice can't add time or regions to what's excused. Moving, shortening or removing it takes away only time that may still have been to come, and never time that had passed when a sync last found it excused.
 - A notice that comes back under its id excuses again the time and regions that it did before it went, so far as it still announces them. Whatever it adds needs timely notice, and one that never comes back is called off.
 - A notice that came back never excuses the time from the first sync that missed it to the last. The exception needs a clock that went back: time that an earlier sync had found excused and past stays excused.

@@ -12,6 +12,7 @@ With your own servers:
     tmp/main report 2026-11 --contract demo/contract.json --archive acme
 
 - **Run `sync` often,** such as every few minutes. It saves what's new in the status history, and an edit or a backdated notice can only be caught if an earlier sync saw what was there before. Give each supplier its own archive folder.
+- **Keep this machine's clock right.** Syncs are dated by it, so a wrong clock can misdate a notice: a backdated one can pass as timely, or a timely one be called late.
 - `report` syncs too. If the status page is down, `--no-sync` reports up to the last sync.
 - If `PROBES_TOKEN` is set, it's sent to the probe server as a bearer token. That server then has to be https, or on this machine.
 - The exit code is 1 if a server fails, 2 for a wrong argument, setting or contract, and 3 if the archive or the output fails.
@@ -32,7 +33,7 @@ With your own servers:
 ## The servers
 Both send JSON pages of up to 16 MiB, with times in RFC 3339. `cursor` is empty for the first page, and then it's the last page's `next`, until that's null, empty or missing. Each page has to come with status 200 and no `Content-Range`. Anything else, even another 2xx, is a failure of that server. Redirects aren't followed, so if one comes, correct `STATUS_URL` or `PROBES_URL`.
 
-`GET $STATUS_URL/history?cursor=` lists the whole history as it stands, in up to 10,000 pages. If the 10,000th names another, the sync fails and saves nothing. An open incident has no `end`, and the region `*` means all of them.
+`GET $STATUS_URL/history?cursor=` lists the whole history as it stands, in up to 10,000 pages. If the 10,000th names another, the sync fails and saves nothing. An open incident has no `end`, and the claim names it as still open. The region `*` means all of them.
 
     {"supplier": "Acme Cloud", "next": null,
      "incidents": [{"id": "INC-101", "title": "API errors", "regions": ["eu-west"],
@@ -41,20 +42,22 @@ Both send JSON pages of up to 16 MiB, with times in RFC 3339. `cursor` is empty 
                       "start": "2026-11-14T02:00:00Z", "end": "2026-11-14T03:00:00Z",
                       "announced_at": "2026-11-02T12:00:00Z"}]}
 
-`GET $PROBES_URL/checks?from=&to=&cursor=` lists checks in any order, in any number of pages. `outcome` is `up`, `down` or `silent`, and `detail` is optional. A check speaks only for its own minute, so **probe each region at least once a minute.**
+`GET $PROBES_URL/checks?from=&to=&cursor=` lists checks in any order, in any number of pages. `outcome` is `up`, `down` or `silent`, and `detail` is optional. A check speaks only for its own minute, so **probe each region at least once a minute.** One silent minute ends an observed outage, so a probe that misses every fifth minute shows none that reaches a five-minute minimum.
 
     {"next": null,
      "checks": [{"at": "2026-11-03T09:20:00Z", "region": "eu-west", "probe": "oslo",
                  "outcome": "down", "detail": "HTTP 503"}]}
 
-NOTES.md has the finer rules, and the questions to check against your contract.
+A real status page or monitoring system needs an adapter to these. NOTES.md has the finer rules.
 
 ## What's proved
 Downtime
 - A total of downtime counts each instant once, however its outages overlap. The claimed total is the admitted plus the disputed.
 - Given the saved history, the checks and the month's edges, admitted and observed downtime are exactly what the rules on regions, minimum length and maintenance say.
 - A region is excused only inside a window that was announced for it early enough, by the notice's own date and by the sync before we first saw it.
-- Time that had passed while such a notice was still listed stays excused, whatever is edited later. Apart from that, from when an edit takes effect is only tested.
+- Time that such a notice has announced in every version since is excused if the notice is listed now, or was still listed once that time had passed. That leaves out the time for which it was missing.
+- A notice that came back doesn't excuse the time from the first sync that missed it to the last, unless our clock went back after seeing it later than that.
+- Apart from those, from when an edit takes effect is only tested. So is that putting a notice back unchanged never excuses more than leaving it up.
 - A silent check changes nothing, and a check speaks only for its own region. A region is found down in exactly the minutes when a check failed and none passed.
 
 The dispute
@@ -62,6 +65,8 @@ The dispute
 - The disputed stretches cover that time once and in order, and each has the label that NOTES.md defines.
 - The checks that are picked as a stretch's evidence are exactly those that NOTES.md describes, and there's at least one. Summing them up in lines is only tested.
 - Time that's set aside as edited out and unconfirmed is neither still posted as an unexcused outage, nor found to be one by the probes.
+- There's no such time if the supplier only closed its incidents, changing no start, region or end that it had given, and our clock didn't go back.
+- The incidents that are picked as still open are exactly those that NOTES.md describes, in order of id. Printing their lines is only tested.
 
 The money
 - Each credit is worked out from its own total. It's that of the largest tier which the unrounded availability is under, is rounded once, to the nearest cent, and is never more than the fee.
@@ -72,6 +77,7 @@ The archive and the servers
 - A reading records exactly what was listed, and when. It changes no saved version, except to move the latest one's last sighting forward or to find it gone.
 - Only a sync writes files, and the history that it saves keeps all that it loaded. That the file reads back the same is only tested.
 - A reading is dated before the status history is asked.
+- A reading asks for at most 10,000 pages, not counting retries. That it accepts that many is only tested.
 - A page is only accepted with status 200, no `Content-Range` and a body that isn't known to be cut off. Nothing is printed after a list has failed to arrive. Following the cursors, using every entry on each page, and refusing JSON that's wrong or unfinished are only tested.
 
 ## What's checked as it runs
@@ -79,6 +85,6 @@ The archive and the servers
 
 ## What's only tested
 - Reading the contract and both servers' JSON, turning the contract's minutes and hours into lengths, and the calendar.
-- Printing. On generated months, the table, the silent time, the claim, the stretches and their counts of checks are compared with a slow model. That has half minutes, open, edited and deleted incidents, and edited notices. The heading and the status history are tested on examples.
+- Printing. On generated months, the table, the silent time, the claim, the stretches and their counts of checks are compared with a slow model. That has half minutes, open, edited and deleted incidents, and notices that are edited, or go and come back. Each notice's verdict is tested on generated versions. The heading, the rest of the status history and the wording of errors are tested on examples.
 - That the archive's file survives crashes, disk faults and syncs that overlap, and that a failing server gives an error and never a partial report. These run in simulation. A server that leaves something out and still answers as if its list were whole can't be caught.
 - A month of 2.7 million checks and 5,000 edited incidents, which takes a few seconds. With half of those checks failing it needs about 500 MB, since failures are kept as evidence.
