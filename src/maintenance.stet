@@ -111,9 +111,11 @@ pub fn excused_by(versions: [Version<Maintenance>], region: Str, notice: Duratio
       forfeited.push(settled.gaps(missing))
     }
 
-    announced = window(version.content, region)
+    // If our clock went back, a late notice that's only put back could otherwise seem timely.
     is_unchanged = at > 0 and versions[at - 1].content == version.content
     is_in_time = is_timely(version, notice) and not is_unchanged
+
+    announced = window(version.content, region)
     past = so_far.before(edited_at(version))
     while_listed =
       past.union(if is_in_time { announced } else { while_listed.intersection(announced) })
