@@ -9,16 +9,21 @@ None.
 3. A silent probe is evidence of nothing: it shows neither that the service was down nor that it was up.
 4. Credit thresholds are tested before any rounding, and a credit is never more than the fee.
 5. A version of an incident that we've saved is never lost or rewritten, whatever the supplier does later. Nor is a notice's. A later reading can only lengthen the time for which the latest version was listed, or find it gone.
-6. We only dispute minutes in which our probes failed, and which aren't already counted as admitted.
+6. We only dispute observed minutes that aren't already counted as admitted. Every observed minute rests on enough different probes, each of which failed in it, or on both sides of it within the agreed interval. A probe has one vote, however often it checks.
 7. No figure is ever printed from a history or probe results that arrived only in part.
+8. A gap never counts as observed downtime, nor toward the minimum, and no failure is carried past a probe's last failing minute.
+9. Repeating a check, reordering the checks or adding a silent one changes no figure.
 
 ## Other rules
 - The month is the calendar month in UTC. Excused maintenance counts as time up, and doesn't shorten the month.
 - We claim the admitted downtime plus the disputed minutes. So an admitted outage counts while the probes were silent, or even found the service up.
-- One passed check in a minute means that the region wasn't down in that minute, whatever other probes say.
+- A probe is known by its name and region. In a minute it passes if any of its checks passed, and otherwise fails if any failed. If two successive such minutes agree, and start at most `interval_minutes` apart, their verdict also holds between them. Elsewhere the probe has no verdict.
+- A region is down in a minute if at least `minimum_failing` probes fail, and none passes (`unanimous`) or more fail than pass (`majority`). Otherwise it's up if some probe passes, and else unknown. With `every_region`, the service is down if all regions are, up if any is, and else unknown.
+- An up minute ends an observed outage, and so does a run of more than `gap_minutes` unknown ones. Its length is its down minutes alone.
+- `"probes": {}` has every default, and the heading then gives them. `null` is refused, for `probes` or any of its terms.
 - An outage of exactly the minimum length counts, and notice of exactly the agreed length is in time. Availability exactly at a threshold earns nothing.
 - With `any_region`, each region's outage has to reach the minimum by itself. With `every_region`, their overlap has to, and maintenance in any one of them excuses it.
-- Admitted and observed outages each have to reach the minimum by themselves. Incidents that touch or overlap are one outage, and one silent minute ends an observed one.
+- Admitted and observed outages each have to reach the minimum by themselves. Incidents that touch or overlap are one outage, and any break ends it.
 - An outage's length is measured before its excused part is taken out, so a short overrun of maintenance counts.
 - An outage that crosses the month's edge is measured whole, and each month is charged its own part.
 - Every incident is downtime, with no grades of severity. A maintenance window never is, even an unexcused one, unless an incident or the probes show an outage in it.
@@ -28,7 +33,9 @@ None.
 - An incident that disappears from the history is still admitted as it last stood, and the report says that it's gone.
 - An incident admits nothing after we last saw it listed. One that ends before it starts is saved and shown, and admits nothing.
 - A disputed minute is "admitted, but as too short to count" if the latest versions admit an unexcused part of it, "later edited out" if only earlier ones do, and otherwise "never admitted". With `every_region`, each region has to have been admitted, though not in the same version.
-- A stretch cites every failed check in its minutes that no passed check outweighs, unless that region was excused for all of the stretch's part of the minute. That includes a region whose own outage was too short to count.
+- A stretch cites the failed checks behind each failing verdict in it, in regions that were then down and unexcused. That includes a region whose own outage was too short to count. For a verdict that holds between two minutes, those are the checks in both, even outside the stretch. No check is counted twice in a stretch.
+- After those, an "Outvoted" line gives how much of the stretch a probe passed while its region was down and unexcused. They're in the contract's order of regions, and then by name, byte by byte.
+- "Time with no probe result" is the time in which no probe has a verdict. If a covered region had a failing probe in a reported minute and wasn't down, the next paragraph gives every covered region's total of such minutes, excused or not.
 - Time that was edited out of an incident is claimed only where the probes confirm it. The claim's total of such time that they don't confirm leaves out what's still posted or was found down, even in an outage too short to count.
 - Closing an incident doesn't edit time out. For the total that's called edited out, and nothing else, an open version stops at the first end that a later version gives, if that's sooner than its last sighting, and even if it's before the start. The labels of disputed minutes still go by its last sighting.
 - With `every_region`, moving an incident from one region to the other counts as editing an outage out.
@@ -41,7 +48,7 @@ None.
 - A notice that comes back under its id excuses again the time and regions that it did before it went, so far as it still announces them. Whatever it adds needs timely notice, and one that never comes back is called off.
 - A notice that came back never excuses the time from the first sync that missed it to the last. The exception needs a clock that went back: time that an earlier sync had found excused and past stays excused.
 - A late version of a notice is shown as "same window as before", with no date or verdict, if it has the start, end and regions of the version just before it. The order of the regions doesn't matter, nor does naming one twice.
-- A month that isn't over is reported as provisional, up to the last whole minute before the sync, and the rest of it counts as up.
+- A report is provisional until `minimum_outage_minutes` × (`gap_minutes` + 1) + `interval_minutes` − 1 minutes after the month ends. It goes up to the last whole minute before the sync, and the rest of the month counts as up. Checks from then on are ignored, so a later report may find more downtime in its last minutes, or less.
 - Availability is printed rounded down, to four places. Half a cent of credit is rounded up.
 - Names of regions and suppliers are compared exactly. An archive refuses a status history or a contract with another supplier's name.
 - A sync saves nothing if the history lists one id twice with different contents.
