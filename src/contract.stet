@@ -2,7 +2,7 @@
 import json { Json }
 import ./credit
 
-pub data Contract is Json {
+pub data Contract {
   supplier: Name,
   currency: Name,
   monthly_fee: credit.Amount,
@@ -11,7 +11,21 @@ pub data Contract is Json {
   minimum_outage_minutes: Int where 0 <= it <= 31 * 24 * 60,  // No month could hold a longer one.
   maintenance_notice_hours: Int where it >= 0,
   credits: Tiers,
+  probes: ProbeTerms?,
 }
+
+pub Contract is Json { null_is_none = false }
+
+// How the probes' checks are read.
+pub data ProbeTerms {
+  interval_minutes: Int where 1 <= it <= 60 = 1,
+  vote: Vote = :unanimous,
+  minimum_failing: Int where it >= 1 = 1,
+  gap_minutes: Int where 0 <= it <= 60 = 0,
+}
+
+// Whether a region is down only when no probe passes, or whenever more fail than pass.
+pub type Vote = unanimous | majority
 
 // Whether the service is down when one covered region is, or only when all are at once.
 pub type RegionRule = any_region | every_region
@@ -42,3 +56,5 @@ pub fn Contract.parse(source: [u8]) -> Contract { json.decode_strict<Contract>(s
 pub fn Contract.minimum_outage(self) -> Duration { 1m * @minimum_outage_minutes }
 
 pub fn Contract.maintenance_notice(self) -> Duration { 1h * @maintenance_notice_hours }
+
+pub fn Contract.probe_terms(self) -> ProbeTerms { @probes else ProbeTerms {} }

@@ -1,4 +1,4 @@
-import ./samples { contract_json }
+import ./samples { contract_json, contract_with_probes }
 
 test "a contract is read exactly" {
   terms = Contract.parse(contract_json)
@@ -25,4 +25,19 @@ test "a term that's misspelled, out of range or too precise to keep is refused" 
     (": 25", ": 125"),
   )
   expect Contract.parse(contract_json.replace(right, wrong)) fails json.Error { .. }
+}
+
+test "each term for the probes has a default, and may be at either end of its range" {
+  usual = ProbeTerms { interval_minutes: 1, vote: :unanimous, minimum_failing: 1, gap_minutes: 0 }
+  expect Contract.parse(contract_json).probe_terms() == usual
+
+  (written, read) = each(
+    (`{}`, usual),
+    (`{"interval_minutes": 1, "vote": "unanimous", "minimum_failing": 1, "gap_minutes": 0}`, usual),
+    (`{"interval_minutes": 60}`, ProbeTerms { ..usual, interval_minutes: 60 }),
+    (`{"vote": "majority"}`, ProbeTerms { ..usual, vote: :majority }),
+    (`{"minimum_failing": 1000000}`, ProbeTerms { ..usual, minimum_failing: 1_000_000 }),
+    (`{"gap_minutes": 60}`, ProbeTerms { ..usual, gap_minutes: 60 }),
+  )
+  expect Contract.parse(contract_with_probes(written)).probes == read
 }

@@ -7,7 +7,9 @@ import server/scenarios {
 }
 import ./history { Incident, Listing, Maintenance }
 import ./probes { Check }
-import ./samples { checks, contract_json, history_of, incident, listing, minute, planned }
+import ./samples {
+  checks, contract_json, contract_with_probes, history_of, incident, listing, minute, planned,
+}
 import ./wording
 
 with scenarios
@@ -591,5 +593,32 @@ test "open incidents are named last and in order of id, even if they're short or
 
       STATUS HISTORY
       """)
+  })
+}
+
+// ## Contracts that say how probes are read
+
+test "an unknown term for the probes is refused, and a wrong value by its name" {
+  (written, term) = each(
+    (`{"interval_minutes": 61}`, "interval_minutes"),
+    (`{"interval_minutes": 5, "vote": "most"}`, "vote"),
+    (`{"vote": "majority", "minimum_failing": 0}`, "minimum_failing"),
+    (`{"gap_minutes": -1}`, "gap_minutes"),
+    (`{"interval_minutes": 0}`, "interval_minutes"),
+    (`{"interval_minutes": 1.5}`, "interval_minutes"),
+    (`{"interval_minutes": "5"}`, "interval_minutes"),
+    (`{"vote": null}`, "vote"),
+    (`{"vote": {"majority": []}}`, "vote"),
+    (`{"minimum_failing": true}`, "minimum_failing"),
+    (`{"gap_minutes": 61}`, "gap_minutes"),
+    (`{"gap_minutes": null}`, "gap_minutes"),
+    (`{"quorum": 2}`, "isn't allowed"),
+    ("[]", "probes"),
+    ("null", "probes"),
+  )
+  with_servers(() => {
+    write_file("contract.json", contract_with_probes(written))
+    result = run_command(report_command)
+    expect result.exit_code == 2 and result.stdout == "" and result.stderr.contains(term)
   })
 }

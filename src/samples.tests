@@ -21,6 +21,11 @@ pub const contract_json = `
   }
   `
 
+// Returns the contract with this JSON as its `probes`.
+pub fn contract_with_probes(probes: Str) -> Text {
+  contract_json.replace(`"credits"`, `"probes": ` + probes + `, "credits"`)
+}
+
 pub fn incident(
   start: Int,
   end: Int?,
