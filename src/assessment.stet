@@ -7,6 +7,7 @@ import ./incidents
 import ./maintenance
 import ./probes { Findings }
 import ./spans { Span, TimeSet }
+import ./vote { Standing }
 
 pub data Period {
   month: Span,
@@ -24,16 +25,14 @@ pub fn Period.of(month: time.YearMonth, terms: Contract, now: Moment) -> Period?
       period.elapsed.has(instant) == (period.month.has(instant) and instant < now.round_down(1m))
         and period.watched.has(instant)
           == (instant < now.round_down(1m)
-            and period.month.start - terms.minimum_outage()
-              <= instant
-              < period.month.end + terms.minimum_outage())
+            and period.month.start - terms.margin() <= instant < period.month.end + terms.margin())
     }
   }
 
   start = month.first_day().start_of_day()
   end = month.last_day().start_of_day() + 24h
   latest = now.round_down(1m)
-  margin = terms.minimum_outage()
+  margin = terms.margin()
   Period {
     month: Span { start, end },
     elapsed: try Span.between(start, min(end, latest)),
@@ -90,14 +89,14 @@ pub fn assess(case: Case) -> Assessment {
         and not result.admitted.counted.has_part_of_minute(instant))
   }
 
-  // Whatever is disputed was in this month, isn't admitted already, and has a failed check behind
-  // it in a covered region that had no excuse.
+  // Whatever is disputed was in this month, isn't admitted already, and was found down in a
+  // covered region that had no excuse.
   claim every instant: Moment {
     if result.disputed.has(instant) {
       case.period.elapsed.has(instant)
         and not result.admitted.counted.has(instant)
         and any region in case.terms.regions {
-          case.findings[region].shows_down(instant) and not case.is_excused(region, instant)
+          case.is_down(:probe_results, region, instant) and not case.is_excused(region, instant)
         }
     }
   }
@@ -215,7 +214,7 @@ fn Case.is_open(self, versions: Versions<Incident>) -> Bool {
 
 // ## The rules, stated for one instant from the saved history and the checks
 
-spec fn Case.is_down(self, source: Source, region: Str, instant: Moment) -> Bool {
+pub spec fn Case.is_down(self, source: Source, region: Str, instant: Moment) -> Bool {
   match source {
     :latest_versions => any versions in @saved.incidents.values() {
       incidents.admits(versions[versions.size - 1], region, instant)
@@ -226,7 +225,8 @@ spec fn Case.is_down(self, source: Source, region: Str, instant: Moment) -> Bool
     :all_until_closed => any versions in @saved.incidents.values() {
       incidents.admits_until_closed(versions, region, instant)
     }
-    :probe_results => @findings.get(region) is some(found) and found.shows_down(instant)
+    :probe_results =>
+      @findings.get(region) is some(found) and vote.shows_down(found, @terms.probe_terms(), instant)
   }
 }
 
@@ -313,8 +313,14 @@ fn Case.down(self, source: Source, region: Str) -> TimeSet {
         region,
       )
     }
-    :probe_results => @findings[region].down()
+    :probe_results => @standing(region).down
   }
+}
+
+pub fn Case.standing(self, region: Str) -> Standing {
+  require @findings.has(region)
+
+  Standing.of(@findings[region], @terms.probe_terms())
 }
 
 pub fn Case.excused(self, region: Str) -> TimeSet {

@@ -58,3 +58,8 @@ pub fn Contract.minimum_outage(self) -> Duration { 1m * @minimum_outage_minutes 
 pub fn Contract.maintenance_notice(self) -> Duration { 1h * @maintenance_notice_hours }
 
 pub fn Contract.probe_terms(self) -> ProbeTerms { @probes else ProbeTerms {} }
+
+pub fn ProbeTerms.interval(self) -> Duration { 1m * @interval_minutes }
+
+// How far past a month's edge a check may be, and still bear on an outage inside it.
+pub fn Contract.margin(self) -> Duration { @minimum_outage() + @probe_terms().interval() - 1m }

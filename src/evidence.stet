@@ -1,7 +1,8 @@
 // Finds the failed checks that support a disputed stretch.
 import ./assessment { Case }
-import ./probes { Check }
+import ./probes { Check, Probe }
 import ./spans { Span, TimeSet }
+import ./verdicts
 import ./wording { moment }
 
 // The failed checks of every covered region, in the contract's order.
@@ -9,10 +10,19 @@ pub type Evidence { regions: List<Failures> }
 
 // One region's failed checks, earliest first, and the time in which they count against the
 // supplier.
-type Failures { checks: List<Check>, unexcused: TimeSet }
+type Failures { checks: List<Failure>, interval: Duration, unexcused: TimeSet }
   claim every later in 0..@checks.size {
-    every earlier in 0..later { @checks[earlier].at <= @checks[later].at }
+    every earlier in 0..later { @checks[earlier].check.at <= @checks[later].check.at }
   }
+
+  claim every failure in @checks { is_near(failure.reach, failure.check.at, @interval) }
+
+// A failed check, and the reach of the failing verdict that it's behind.
+data Failure { check: Check, reach: Span }
+
+spec fn is_near(reach: Span, at: Moment, interval: Duration) -> Bool {
+  at - interval <= reach.start and reach.end <= at + interval
+}
 
 // A check is cited exactly when it supports the stretch.
 pub proof fn cites_what_supports(case: Case, stretch: Span, check: Check) {
@@ -28,27 +38,26 @@ pub proof fn every_dispute_has_evidence(case: Case, stretch: Span, instant: Mome
   require stretch.has(instant) and assessment.assess(case).disputed.has(instant)
 
   claim not Evidence.of(case).cited(stretch).is_empty()
+}
 
-  prove every region in case.terms.regions {
-    every check in case.findings[region].failures {
-      if supports(case, region, check, stretch) { Evidence.of(case).cited(stretch).has(check) }
-    }
-  }
-
-  prove any region in case.terms.regions {
-    any check in case.findings[region].failures { supports(case, region, check, stretch) }
+// The check is behind a failing verdict at some time in the stretch when its region was down, with
+// no excuse.
+spec fn supports(case: Case, region: Str, check: Check, stretch: Span) -> Bool {
+  case.findings.get(region) is some(found) and any instant: Moment {
+    stretch.has(instant)
+      and case.is_down(:probe_results, region, instant)
+      and not case.is_excused(region, instant)
+      and any probe in found.probes.values() {
+        is_behind(probe, case.terms.probe_terms().interval(), check, instant)
+      }
   }
 }
 
-// The check failed in a minute when none passed, and in some of that minute the region was in the
-// stretch with no excuse.
-spec fn supports(case: Case, region: Str, check: Check, stretch: Span) -> Bool {
-  case.findings.get(region) is some(found) and found.failures.has(check) and any instant: Moment {
-    stretch.has(instant)
-      and instant.round_down(1m) == check.at.round_down(1m)
-      and found.shows_down(instant)
-      and not case.is_excused(region, instant)
-  }
+spec fn is_behind(probe: Probe, interval: Duration, check: Check, instant: Moment) -> Bool {
+  minute = check.at.round_down(1m)
+  probe.failures.has(check)
+    and probe.outcome_in(minute) == :down
+    and verdicts.speaks_for(probe, interval, minute, instant)
 }
 
 pub fn Evidence.of(case: Case) -> Evidence {
@@ -73,11 +82,21 @@ fn Failures.of(case: Case, region: Str) -> Failures {
     }
   }
 
-  found = case.findings[region]
-  Failures {
-    checks: found.failures.keys().sorted_by(check => (check.at, check.probe[..])),
-    unexcused: found.down().without(case.excused(region)),
-  }
+  interval = case.terms.probe_terms().interval()
+  var checks = List<Failure>()
+  for _, probe in case.findings[region].probes { checks.append(failures_of(probe, interval)) }
+
+  checks.sort_by(failure => (failure.check.at, failure.check.probe[..]))
+  Failures { checks, interval, unexcused: case.standing(region).down.without(case.excused(region)) }
+}
+
+// Leaves out any check that failed in a minute when the probe passed another.
+fn failures_of(probe: Probe, interval: Duration) -> List<Failure> {
+  all = verdicts.of(probe, interval)
+  probe.failures.filter_map(check => {
+    verdict = all[all.partition_point(verdict => verdict.minute < check.at.round_down(1m))]
+    if verdict.outcome == :down { Failure { check, reach: verdict.reach } } else { none }
+  })
 }
 
 spec fn Evidence.cites(self, check: Check, stretch: Span) -> Bool {
@@ -85,10 +104,10 @@ spec fn Evidence.cites(self, check: Check, stretch: Span) -> Bool {
 }
 
 spec fn Failures.cites(self, check: Check, stretch: Span) -> Bool {
-  @checks.has(check) and any instant: Moment {
-    stretch.has(instant)
-      and instant.round_down(1m) == check.at.round_down(1m)
-      and @unexcused.has(instant)
+  any failure in @checks {
+    failure.check == check and any instant: Moment {
+      stretch.has(instant) and failure.reach.has(instant) and @unexcused.has(instant)
+    }
   }
 }
 
@@ -101,31 +120,19 @@ fn Evidence.cited(self, stretch: Span) -> List<Check> {
 fn Failures.cited(self, stretch: Span) -> List<Check> {
   claim every check: Check { result.has(check) == @cites(check, stretch) }
 
-  first = @checks.partition_point(check => minute_of(check).end <= stretch.start)
-  after = @checks.partition_point(check => minute_of(check).start < stretch.end)
-  @checks[first..after].filter(check => is_unexcused(@unexcused, check, stretch))
+  first = @checks.partition_point(failure => failure.check.at + @interval <= stretch.start)
+  after = @checks.partition_point(failure => failure.check.at - @interval < stretch.end)
+  @checks[first..after].filter_map(failure => {
+    if is_unexcused(@unexcused, failure.reach, stretch) { failure.check } else { none }
+  })
 }
 
-fn is_unexcused(unexcused: TimeSet, check: Check, stretch: Span) -> Bool {
+fn is_unexcused(unexcused: TimeSet, reach: Span, stretch: Span) -> Bool {
   claim result == any instant: Moment {
-    stretch.has(instant)
-      and instant.round_down(1m) == check.at.round_down(1m)
-      and unexcused.has(instant)
+    stretch.has(instant) and reach.has(instant) and unexcused.has(instant)
   }
 
-  minute = minute_of(check)
-  both =
-    Span.between(max(minute.start, stretch.start), min(minute.end, stretch.end)) else return false
-  unexcused.overlaps(both)
-}
-
-fn minute_of(check: Check) -> Span {
-  claim every instant: Moment {
-    result.has(instant) == (instant.round_down(1m) == check.at.round_down(1m))
-  }
-
-  start = check.at.round_down(1m)
-  Span { start, end: start + 1m }
+  unexcused.overlaps(reach.shared_with(stretch) else return false)
 }
 
 // Returns a line for each probe and region that failed during the stretch.

@@ -6,7 +6,7 @@ import server/scenarios {
   set_peer_behavior, wait, write_file,
 }
 import ./history { Incident, Listing, Maintenance }
-import ./probes { Check }
+import ./probes { Check, Outcome }
 import ./samples {
   checks, contract_json, contract_with_probes, history_of, incident, listing, minute, planned,
 }
@@ -448,10 +448,10 @@ fn november(day: Int, hour: Int = 0, minutes: Int = 0) -> Int {
   ((day - 93) * 24 + hour) * 60 + minutes
 }
 
-fn november_report() -> Text {
+fn november_report(terms: Str = contract_json, options: Str = "") -> Text {
   full_credit = `[{"below": 95, "percent": 100}, `
-  write_file("contract.json", contract_json.replace(`[{"below"`, full_credit + `{"below"`))
-  result = run_command(report_command.replace("2027-02", "2026-11"))
+  write_file("contract.json", terms.replace(`[{"below"`, full_credit + `{"below"`))
+  result = run_command(report_command.replace("2027-02", "2026-11") + options)
   expect result.exit_code == 0
   result.stdout
 }
@@ -620,5 +620,94 @@ test "an unknown term for the probes is refused, and a wrong value by its name" 
     write_file("contract.json", contract_with_probes(written))
     result = run_command(report_command)
     expect result.exit_code == 2 and result.stdout == "" and result.stderr.contains(term)
+  })
+}
+
+// The sample minute for a time on 3 November.
+fn at(hour: Int, minutes: Int = 0) -> Int { november(3, hour, minutes) }
+
+fn checks_at(
+  times: [Int],
+  outcome: Outcome,
+  probe: Str = "oslo",
+  region: Str = "eu",
+) -> List<Check> {
+  times
+    .flat_map(n => checks(n, n + 1, outcome, region, probe))
+    .map(check => Check { ..check, at: check.at - 10s, detail: none })
+}
+
+fn report_with(probes: Str) -> Text { november_report(contract_with_probes(probes)) }
+
+const every_five = `{"interval_minutes": 5}`
+
+fn fail_every_five_minutes(silent_at: Int? = none) {
+  Peers.observe(checks_at([at(8, 55), at(11)], :up))
+  for n in at(9)..at(11) by 5 {
+    Peers.observe(checks_at([n], if silent_at == n { :silent } else { :down }))
+  }
+}
+
+test "a probe that runs every five minutes shows an outage, if the contract allows that long" {
+  with_servers(() => {
+    fail_every_five_minutes()
+    output = report_with(every_five)
+    expect output.contains("  eu: 43,082 min\n")
+    expect output.contains("""
+      We claim USD 1,200.00 for 116 min of downtime: 0 min admitted and 116 min disputed.
+      USD 1,200.00 of that rests on the disputed minutes.
+
+      Disputed: 2026-11-03T09:00:00Z to 2026-11-03T10:56:00Z, 116 min, never admitted
+        Probe oslo in eu: 24 failed checks from 2026-11-03T09:00:00Z to 2026-11-03T10:55:00Z
+
+      STATUS HISTORY
+      """)
+    expect report_with(`{"interval_minutes": 4}`).contains("No credit is due for 0 min")
+  })
+}
+
+test "a failure doesn't hold across a check that was silent, if the next is too far off" {
+  with_servers(() => {
+    fail_every_five_minutes(silent_at: at(10))
+    output = report_with(every_five)
+    expect output.contains("We claim USD 1,200.00 for 107 min")
+    expect output.contains("Disputed: 2026-11-03T09:00:00Z to 2026-11-03T09:56:00Z")
+    expect output.contains("Disputed: 2026-11-03T10:05:00Z to 2026-11-03T10:56:00Z")
+  })
+}
+
+test "a stretch with no check of its own cites those on both sides" {
+  with_servers(() => {
+    fail_every_five_minutes()
+    Peers.publish([incident(at(9), at(10, 1)), incident(at(10, 4), at(11), id: "INC-2")])
+    output = report_with(every_five)
+    expect output.contains("117 min admitted and 3 min disputed")
+    expect output.contains("""
+      Disputed: 2026-11-03T10:01:00Z to 2026-11-03T10:04:00Z, 3 min, never admitted
+        Probe oslo in eu: 2 failed checks from 2026-11-03T10:00:00Z to 2026-11-03T10:05:00Z
+      """)
+  })
+}
+
+test "a failure isn't carried past its last check, and out of a maintenance window" {
+  with_servers(() => {
+    fail_every_five_minutes()
+    Peers.publish([], [planned(at(9), at(10, 57), announced: november(-9))])
+    expect report_with(every_five).contains("No credit is due for 0 min")
+  })
+}
+
+test "a verdict holds across the month's end, once a sync has passed the later check" {
+  (synced, minutes, is_provisional) =
+    each((2, 0, true), (8, 3, true), (9, 3, false), (1440, 3, false))
+  with_servers(() => {
+    Peers.observe(checks_at([november(30, 23, 57), november(31, 0, 2)], :down))
+    expect run_command(sync_command).exit_code == 0
+    write_file("acme/history.json", json.encode(history_of([(november(31, 0, synced), listing())])))
+    output = november_report(contract_with_probes(every_five), " --no-sync")
+    expect output.contains("No credit is due for {minutes} min")
+    expect output.contains("PROVISIONAL") == is_provisional
+    expect output.contains("2 failed checks from 2026-11-30T23:57:00Z to 2026-12-01T00:02:00Z")
+      == (minutes > 0)
   })
 }

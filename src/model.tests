@@ -2,10 +2,10 @@
 // and knows nothing of spans or versions. Tick 0 is the start of February.
 import time
 import ./assessment { Admission, Case, Period }
-import ./contract { Contract, RegionRule }
+import ./contract { Contract, ProbeTerms, RegionRule }
 import ./history { Incident, Listing, Maintenance }
-import ./probes { Findings, Outcome }
-import ./samples { checks, contract_json, incident, listing, minute, planned }
+import ./probes { Check, Findings, Outcome }
+import ./samples { contract_json, incident, listing, minute, planned }
 
 pub fn tick(n: Int) -> Moment { minute(0) + 30s * n }
 
@@ -21,7 +21,13 @@ pub table Place | listed: Str {
 pub data Stretch { place: Place, start: Int where -16 <= it < 32, ticks: Int where 1 <= it <= 28 }
 pub data Posted { stretch: Stretch, is_open: Bool }
 pub data Notice { window: Stretch, ticks_ahead: Int where 118 <= it <= 122 }  // 120 is in time
-pub data Probed { stretch: Stretch, outcome: Outcome }
+
+// These are in order of name.
+pub type Prober = lima | oslo | pune
+
+// A probe checks once in every `step` minutes, at the minute's start or at its end.
+pub data Run { stretch: Stretch, probe: Prober, step: Int where 1 <= it <= 4, is_late: Bool }
+pub data Probed { run: Run, outcome: Outcome }
 
 // What the supplier does to an entry before one of the readings.
 pub type Edit<T> = write(T) | leave | delete
@@ -29,11 +35,12 @@ pub type Edit<T> = write(T) | leave | delete
 pub data Story {
   down_when: RegionRule,
   minimum: Int where 0 <= it <= 6,
+  interval: Int where 1 <= it <= 4,
   third_reading: Int where 0 <= it < 30,
   ticks_cut_short: Int where 0 <= it <= 50,  // how long before tick 80 the last reading is
   incidents: List<[Edit<Posted>; 4]> where it.size <= 5,
   notices: List<[Edit<Notice>; 4]> where it.size <= 3,
-  failures: List<Stretch> where it.size <= 5,
+  failures: List<Run> where it.size <= 5,
   other_checks: List<Probed> where it.size <= 3,
 }
 
@@ -70,13 +77,55 @@ pub type Side = supplier | supplier_ever | supplier_until_closed | probe
 pub fn Story.elapsed(self) -> List<Int> { List.filled_by(minute_start(@readings()[3]), n => n) }
 
 fn Story.probed(self) -> List<Probed> {
-  @failures.map(stretch => Probed { stretch, outcome: :down }) + @other_checks
+  @failures.map(run => Probed { run, outcome: :down }) + @other_checks
 }
 
-// A run of checks has one in each minute that begins during it.
-pub fn Story.outcomes(self, region: Place, n: Int) -> List<Outcome> {
-  if n >= minute_start(@readings()[3]) { return [] }
-  @probed().filter(run => run.stretch.has(region, minute_start(n))).map(run => run.outcome)
+// A run's checks are in minutes that begin during it.
+fn Run.has_check(self, region: Place, n: Int) -> Bool {
+  n.floor_mod(2) == 0 and @stretch.has(region, n) and ((n - @stretch.start) / 2) % @step == 0
+}
+
+// Returns a run for each different check with this outcome, in the minute that starts at the tick.
+pub fn Story.checks(self, region: Place, probe: Prober, outcome: Outcome, n: Int) -> List<Run> {
+  var found = List<Run>()
+  if n >= minute_start(@readings()[3]) { return found }
+  for run in @failures {
+    if outcome == :down and run.probe == probe and run.has_check(region, n) { found.push(run) }
+  }
+
+  for other in @other_checks {
+    if other.outcome == outcome and other.run.probe == probe and other.run.has_check(region, n) {
+      found.push(other.run)
+    }
+  }
+
+  found.sort_by(run => run.is_late)
+  found.dedup_by(run => run.is_late)
+  found
+}
+
+fn Story.result(self, region: Place, probe: Prober, n: Int) -> Outcome {
+  if not @checks(region, probe, :up, n).is_empty() { return :up }
+  if @checks(region, probe, :down, n).is_empty() { :silent } else { :down }
+}
+
+// Returns the first tick of each minute behind the probe's verdict, and nothing if it has none.
+pub fn Story.behind(self, region: Place, probe: Prober, n: Int) -> List<Int> {
+  var earlier = minute_start(n), later = minute_start(n)
+  while @result(region, probe, earlier) == :silent and n - earlier <= 2 * @interval { earlier -= 2 }
+  while @result(region, probe, later) == :silent and later - n <= 2 * @interval { later += 2 }
+
+  if earlier == later { return [earlier] }
+  agree = @result(region, probe, earlier) == @result(region, probe, later)
+  if agree and later - earlier <= 2 * @interval { [earlier, later] } else { [] }
+}
+
+pub fn Story.verdict(self, region: Place, probe: Prober, n: Int) -> Outcome {
+  @result(region, probe, @behind(region, probe, n).first() else return :silent)
+}
+
+pub fn Story.votes(self, region: Place, outcome: Outcome, n: Int) -> Int {
+  Prober.all.count(probe => @verdict(region, probe, n) == outcome)
 }
 
 fn Story.admits(self, edits: [Edit<Posted>], side: Side, region: Place, n: Int) -> Bool {
@@ -108,8 +157,7 @@ pub fn Story.is_down(self, side: Side, region: Place, n: Int) -> Bool {
     return @incidents.any(edits => @admits(edits, side, region, n))
   }
 
-  outcomes = @outcomes(region, n)
-  outcomes.has(:down) and not outcomes.has(:up)
+  @votes(region, :down, n) > 0 and @votes(region, :up, n) == 0
 }
 
 fn Story.excuses(self, edits: [Edit<Notice>], region: Place, n: Int) -> Bool {
@@ -246,12 +294,28 @@ fn Story.listing_at(self, reading: Int) -> Listing {
   listing(entries, windows)
 }
 
+pub fn Story.all_checks(self) -> List<Check> {
+  var all = List<Check>()
+  for region in [Place.eu, :us] {
+    for Probed { run, outcome } in @probed() {
+      for n in run.stretch.start..run.stretch.end() {
+        if not run.has_check(region, n) { continue }
+        at = tick(n) + if run.is_late { 1m - 1us } else { 0s }
+        all.push(Check { at, region: region.listed, probe: run.probe.name, outcome, detail: none })
+      }
+    }
+  }
+
+  all
+}
+
 pub fn Story.case(self) -> Case {
   terms = Contract {
     ..Contract.parse(contract_json),
     down_when: @down_when,
     minimum_outage_minutes: @minimum,
     maintenance_notice_hours: 1,
+    probes: ProbeTerms { interval_minutes: @interval },
   }
 
   var saved = history.History.new("Acme")
@@ -260,18 +324,9 @@ pub fn Story.case(self) -> Case {
   february = time.YearMonth { year: 2027, month: 2 }
   period = Period.of(february, terms, tick(@readings()[3])) else panic("February has begun")
   var findings = Map.of(terms.regions, region => (region, Findings.new()))
-  for region in [Place.eu, :us] {
-    for run in @probed().filter(run => run.stretch.names(region)) {
-      for check in checks(
-        run.stretch.start.ceil_div(2),
-        run.stretch.end().ceil_div(2),
-        run.outcome,
-        region.listed,
-      ) {
-        if period.watched.start <= check.at < period.watched.end {
-          findings[region.listed].record(check)
-        }
-      }
+  for check in @all_checks() {
+    if period.watched.start <= check.at < period.watched.end {
+      findings[check.region].record(check)
     }
   }
 

@@ -1,7 +1,6 @@
-// What the team's own probes found in one region. Each check speaks for the minute that it's in.
+// What the team's own probes found in one region.
 import json { Json }
 import time
-import ./spans { Span, TimeSet }
 
 // A probe that knows it couldn't run says `silent`, which is the same as sending nothing.
 pub type Outcome = up | down | silent
@@ -12,52 +11,67 @@ pub type CheckTime = Moment
 
 pub data Check is Json { at: CheckTime, region: Text, probe: Text, outcome: Outcome, detail: Text? }
 
-// Only failures are kept whole, as evidence. They're in a set because pages may repeat a check.
-pub type Findings { pub readonly passed: Set<Moment>, pub readonly failures: Set<Check> }
+// One probe's checks. Only failures are kept whole, as evidence, and of a pass just its minute.
+// They're in sets because pages may repeat a check.
+pub type Probe { pub readonly passed: Set<Moment>, pub readonly failures: Set<Check> }
+  claim every minute in @passed { minute == minute.round_down(1m) }
 
-pub fn Findings.new() -> Findings { Findings { passed: Set(), failures: Set() } }
+// Each probe that passed or failed a check, by its name.
+pub type Findings { pub readonly probes: Map<Text, Probe> }
+
+pub fn Findings.new() -> Findings { Findings { probes: Map() } }
 
 pub fn Findings.record(edit self, check: Check) {
   claim if check.outcome == :silent { identical(self, old self) }
   claim @adds(old self, check)
 
-  match check.outcome {
-    :up => @passed.add(check.at.round_down(1m))
-    :down => @failures.add(check)
-    :silent => {}
+  if check.outcome == :silent { return }
+  edit probe = @probes.get_or_insert(check.probe, Probe { passed: Set(), failures: Set() })
+  if check.outcome == :up {
+    probe.passed.add(check.at.round_down(1m))
+  } else {
+    probe.failures.add(check)
   }
 }
 
 pub spec fn Findings.adds(self, before: Findings, check: Check) -> Bool {
-  (every other: Check {
-    @failures.has(other)
-      == (before.failures.has(other) or (other == check and check.outcome == :down))
-  })
-    and every minute: Moment {
-      @passed.has(minute)
-        == (before.passed.has(minute)
-          or (minute == check.at.round_down(1m) and check.outcome == :up))
-    }
+  every name: Text {
+    (every other: Check {
+      @has_failure(name, other)
+        == (before.has_failure(name, other)
+          or (name == check.probe and other == check and check.outcome == :down))
+    })
+      and every minute: Moment {
+        @has_pass(name, minute)
+          == (before.has_pass(name, minute)
+            or (name == check.probe and minute == check.at.round_down(1m) and check.outcome == :up))
+      }
+  }
 }
 
-// Returns the minutes in which a check failed and none passed.
-pub fn Findings.down(self) -> TimeSet {
-  claim every instant: Moment { result.has(instant) == @shows_down(instant) }
-
-  failed = @failures.keys().map(check => check.at.round_down(1m))
-  whole_minutes(failed.filter(minute => not @passed.has(minute)))
+spec fn Findings.has_failure(self, name: Str, check: Check) -> Bool {
+  @probes.get(name) is some(probe) and probe.failures.has(check)
 }
 
-pub spec fn Findings.shows_down(self, instant: Moment) -> Bool {
-  not @passed.has(instant.round_down(1m))
-    and any check in @failures { check.at.round_down(1m) == instant.round_down(1m) }
+spec fn Findings.has_pass(self, name: Str, minute: Moment) -> Bool {
+  @probes.get(name) is some(probe) and probe.passed.has(minute)
 }
 
-// Returns the time in `period` about which no probe said anything.
-pub fn Findings.silent(self, period: Span) -> TimeSet {
-  whole_minutes(@passed.keys()).union(@down()).gaps(period)
+// Returns the start of each minute in which the probe passed or failed, in order.
+pub fn Probe.minutes(self) -> List<Moment> {
+  claim every minute: Moment { result.has(minute) == (@outcome_in(minute) != :silent) }
+  claim every later in 0..result.size {
+    every earlier in 0..later { result[earlier] < result[later] }
+  }
+
+  var minutes = @passed.keys() + @failures.map(check => check.at.round_down(1m))
+  minutes.sort()
+  minutes.dedup()
+  minutes
 }
 
-fn whole_minutes(starts: [Moment]) -> TimeSet {
-  TimeSet.of(starts.map(start => Span { start, end: start + 1m }))
+// What the probe found in the minute that starts then.
+pub spec fn Probe.outcome_in(self, minute: Moment) -> Outcome {
+  if @passed.has(minute) { return :up }
+  if any check in @failures { check.at.round_down(1m) == minute } { :down } else { :silent }
 }

@@ -39,7 +39,7 @@ fn heading(case: Case) -> Text {
     Excused: maintenance announced {terms.maintenance_notice_hours} h or more ahead
 
     """
-  if period.watched.end < period.month.end + terms.minimum_outage() {
+  if period.watched.end < period.month.end + terms.margin() {
     lines += "PROVISIONAL: nothing after {wording.moment(period.watched.end)} is counted yet.\n"
   }
 
@@ -85,8 +85,8 @@ fn money(terms: Contract, amount: Money) -> Text {
 
 fn silence(case: Case) -> Text {
   var lines = "Time with no probe result, which is evidence of nothing:\n"
-  for region, found in case.findings {
-    silent = found.silent(case.period.elapsed).length()
+  for region in case.terms.regions {
+    silent = case.standing(region).silent(case.period.elapsed).length()
     remark = if silent == case.period.elapsed.length() { " (all of it)" } else { "" }
     lines += "  {wording.safe(region)}: {wording.length(silent)}{remark}\n"
   }

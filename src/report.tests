@@ -1,6 +1,6 @@
 // These compare every figure that's printed with the slow model's.
 import ./credit { Tier }
-import ./model { Place, Side, Story, tick }
+import ./model { Place, Prober, Side, Story, tick }
 
 // February has 80,640 ticks, so these are reached by 9, 17 and 33 of them.
 const tiers: List<Tier> = [
@@ -87,11 +87,11 @@ test "the claim asks for the model's credit, and says what's left out or open" (
   expect paragraph(printed(story), "CLAIM") == expected
 }
 
-test "silence is the time in which no check passed or failed" (story: Story) {
+test "silence is the time in which no probe has a verdict" (story: Story) {
   elapsed = story.elapsed()
   expect paragraph(printed(story), "Time with no probe result, which is evidence of nothing:")[1..]
     == [Place.eu, :us].map(region => {
-      silent = elapsed.count(n => story.outcomes(region, n).all(outcome => outcome == :silent))
+      silent = elapsed.count(n => story.votes(region, :silent, n) == Prober.all.size)
       "{region.listed}: {lasting(silent)}{if silent == elapsed.size { " (all of it)" } else { "" }}"
     })
 }
@@ -113,15 +113,19 @@ test "each stretch is printed with its label, and cites the failures with no exc
     cited = paragraph(lines, "Disputed: {times}, {lasting(one.end - one.start)}, {label}")
     expect cited.size > 1
 
-    // There's one check in each minute.
     for region in [Place.eu, :us] {
-      failed = List
+      charged = List
         .filled_by(one.end - one.start, n => one.start + n)
         .filter(n => story.is_down(:probe, region, n) and not story.is_excused(region, n))
-      count = Set.of(failed.map(n => n / 2)).size
-      counts = cited.filter_map(line => line.strip_prefix("Probe oslo in {region.listed}: "))
-      expect counts.map(rest => rest.cut(' ').0).join(",")
-        == if count == 0 { "" } else { "{count}" }
+      for probe in Prober.all {
+        failed = charged.filter(n => story.verdict(region, probe, n) == :down)
+        minutes = Set.of(failed.flat_map(n => story.behind(region, probe, n))).keys()
+        count = minutes.sum(n => story.checks(region, probe, :down, n).size)
+        counts =
+          cited.filter_map(line => line.strip_prefix("Probe {probe.name} in {region.listed}: "))
+        expect counts.map(rest => rest.cut(' ').0).join(",")
+          == if count == 0 { "" } else { "{count}" }
+      }
     }
   }
 }

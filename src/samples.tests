@@ -65,12 +65,18 @@ pub fn history_of(readings: [(Int, Listing)]) -> History {
 }
 
 // One check in each of the minutes from `start` to `end`, at ten seconds past.
-pub fn checks(start: Int, end: Int, outcome: Outcome, region: Str = "eu") -> List<Check> {
+pub fn checks(
+  start: Int,
+  end: Int,
+  outcome: Outcome,
+  region: Str = "eu",
+  probe: Str = "oslo",
+) -> List<Check> {
   detail: Text? = if outcome == :down { "HTTP 503" } else { none }
   List.filled_by(end - start, n => Check {
     at: minute(start + n) + 10s,
     region,
-    probe: "oslo",
+    probe,
     outcome,
     detail,
   })

@@ -11,6 +11,11 @@ pub fn Span.between(start: Moment, end: Moment) -> Span? {
 
 pub fn Span.length(self) -> Duration { @end - @start }
 
+// Returns the time that's in both, if any is.
+pub fn Span.shared_with(self, other: Span) -> Span? {
+  Span.between(max(@start, other.start), min(@end, other.end))
+}
+
 pub spec fn Span.has(self, instant: Moment) -> Bool { @start <= instant < @end }
 
 pub spec fn covers(spans: [Span], instant: Moment) -> Bool {

@@ -1,0 +1,76 @@
+// Decides when one probe passed and when it failed, in the minutes of its checks and between them.
+import ./probes { Outcome, Probe }
+import ./spans { Span, TimeSet }
+
+// A minute in which a probe passed or failed. Its reach is the time that it speaks for, which is
+// itself and any minutes up to an agreeing verdict on either side.
+pub data Verdict { minute: Moment, outcome: Outcome, reach: Span }
+
+// Returns the probe's verdicts, earliest first.
+pub fn of(probe: Probe, interval: Duration) -> List<Verdict> {
+  claim are_all_of(result, probe, interval)
+
+  minutes = probe.minutes()
+  outcomes = minutes.map(minute => if probe.passed.has(minute) { Outcome.up } else { :down })
+  List.filled_by(minutes.size, at => {
+    minute = minutes[at]
+    outcome = outcomes[at]
+    agrees_with_last =
+      at > 0 and outcomes[at - 1] == outcome and minute - minutes[at - 1] <= interval
+    agrees_with_next =
+      at + 1 < minutes.size and outcomes[at + 1] == outcome and minutes[at + 1] - minute <= interval
+    start = if agrees_with_last { minutes[at - 1] + 1m } else { minute }
+    end = if agrees_with_next { minutes[at + 1] } else { minute + 1m }
+    Verdict { minute, outcome, reach: Span { start, end } }
+  })
+}
+
+// Returns the time in which one of the verdicts holds, and has this outcome.
+pub fn time_with(verdicts: [Verdict], outcome: Outcome) -> TimeSet {
+  claim every instant: Moment {
+    result.has(instant)
+      == any verdict in verdicts { verdict.outcome == outcome and verdict.reach.has(instant) }
+  }
+
+  TimeSet.of(verdicts.filter_map(one => if one.outcome == outcome { one.reach } else { none }))
+}
+
+// ## The rules, stated for one instant
+
+// The probe has a verdict at this instant, with this outcome.
+pub spec fn holds(probe: Probe, interval: Duration, outcome: Outcome, instant: Moment) -> Bool {
+  outcome != :silent and any minute: Moment {
+    probe.outcome_in(minute) == outcome and speaks_for(probe, interval, minute, instant)
+  }
+}
+
+// The instant is in the minute, or between it and one that agrees.
+pub spec fn speaks_for(probe: Probe, interval: Duration, minute: Moment, instant: Moment) -> Bool {
+  now = instant.round_down(1m)
+  now == minute or any other: Moment {
+    (minute < now < other and agree(probe, interval, minute, other))
+      or (other < now < minute and agree(probe, interval, other, minute))
+  }
+}
+
+spec fn agree(probe: Probe, interval: Duration, earlier: Moment, later: Moment) -> Bool {
+  probe.outcome_in(earlier) == probe.outcome_in(later)
+    and later - earlier <= interval
+    and every between: Moment {
+      if earlier < between < later { probe.outcome_in(between) == :silent }
+    }
+}
+
+pub spec fn are_all_of(verdicts: [Verdict], probe: Probe, interval: Duration) -> Bool {
+  (every minute: Moment {
+    (probe.outcome_in(minute) != :silent) == any verdict in verdicts { verdict.minute == minute }
+  })
+    and (every verdict in verdicts {
+      verdict.outcome == probe.outcome_in(verdict.minute) and every instant: Moment {
+        verdict.reach.has(instant) == speaks_for(probe, interval, verdict.minute, instant)
+      }
+    })
+    and every later in 0..verdicts.size {
+      every earlier in 0..later { verdicts[earlier].minute < verdicts[later].minute }
+    }
+}
