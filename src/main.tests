@@ -711,3 +711,59 @@ test "a verdict holds across the month's end, once a sync has passed the later c
       == (minutes > 0)
   })
 }
+
+const by_majority = `{"vote": "majority"}`
+
+// For two hours, oslo fails and lima checks once a minute, and pune checks six times.
+fn hold_a_vote(lima: Outcome, pune: Outcome) {
+  times = List.filled_by(120, n => at(9) + n)
+  Peers.observe(checks_at(times, :down) + checks_at(times, lima, "lima"))
+  for n in 0..6 {
+    Peers.observe(checks_at(times, pune, "pune")
+      .map(check => Check { ..check, at: check.at + 10s * n }))
+  }
+}
+
+test "two probes that fail outvote one that passes, however often it checks" {
+  with_servers(() => {
+    hold_a_vote(lima: :down, pune: :up)
+    output = report_with(by_majority)
+    expect output.contains("We claim USD 1,200.00 for 120 min") and not output.contains("too few")
+    expect output.contains("""
+      Disputed: 2026-11-03T09:00:00Z to 2026-11-03T11:00:00Z, 120 min, never admitted
+        Probe lima in eu: 120 failed checks from 2026-11-03T09:00:00Z to 2026-11-03T10:59:00Z
+        Probe oslo in eu: 120 failed checks from 2026-11-03T09:00:00Z to 2026-11-03T10:59:00Z
+
+      """)
+  })
+}
+
+test "failures that are too few to count are shown, whatever the contract" {
+  terms =
+    each(contract_with_probes(`{"vote": "majority", "minimum_failing": 3}`), Text(contract_json))
+  with_servers(() => {
+    hold_a_vote(lima: :down, pune: :up)
+    expect november_report(terms).contains("""
+        us: 43,200 min (all of it)
+
+      Time in which probes failed, but too few to count:
+        eu: 120 min
+        us: 0 min
+
+      CLAIM
+      No credit is due for 0 min
+      """)
+  })
+}
+
+test "a tie isn't a majority, and a probe that's alone is one only if the contract lets it be" {
+  (pune, probes, opening) = each(
+    (Outcome.up, by_majority, "No credit is due for 0 min"),
+    (Outcome.silent, by_majority, "We claim USD 1,200.00 for 120 min"),
+    (:silent, `{"vote": "majority", "minimum_failing": 2}`, "No credit is due for 0 min"),
+  )
+  with_servers(() => {
+    hold_a_vote(lima: :silent, pune: pune)
+    expect report_with(probes).contains(opening)
+  })
+}

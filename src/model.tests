@@ -2,7 +2,7 @@
 // and knows nothing of spans or versions. Tick 0 is the start of February.
 import time
 import ./assessment { Admission, Case, Period }
-import ./contract { Contract, ProbeTerms, RegionRule }
+import ./contract { Contract, ProbeTerms, RegionRule, Vote }
 import ./history { Incident, Listing, Maintenance }
 import ./probes { Check, Findings, Outcome }
 import ./samples { contract_json, incident, listing, minute, planned }
@@ -36,6 +36,8 @@ pub data Story {
   down_when: RegionRule,
   minimum: Int where 0 <= it <= 6,
   interval: Int where 1 <= it <= 4,
+  vote: Vote,
+  minimum_failing: Int where 1 <= it <= 3,
   third_reading: Int where 0 <= it < 30,
   ticks_cut_short: Int where 0 <= it <= 50,  // how long before tick 80 the last reading is
   incidents: List<[Edit<Posted>; 4]> where it.size <= 5,
@@ -157,7 +159,10 @@ pub fn Story.is_down(self, side: Side, region: Place, n: Int) -> Bool {
     return @incidents.any(edits => @admits(edits, side, region, n))
   }
 
-  @votes(region, :down, n) > 0 and @votes(region, :up, n) == 0
+  failing = @votes(region, :down, n)
+  if failing < @minimum_failing { return false }
+  passing = @votes(region, :up, n)
+  if @vote == :unanimous { passing == 0 } else { passing < failing }
 }
 
 fn Story.excuses(self, edits: [Edit<Notice>], region: Place, n: Int) -> Bool {
@@ -315,7 +320,11 @@ pub fn Story.case(self) -> Case {
     down_when: @down_when,
     minimum_outage_minutes: @minimum,
     maintenance_notice_hours: 1,
-    probes: ProbeTerms { interval_minutes: @interval },
+    probes: ProbeTerms {
+      interval_minutes: @interval,
+      vote: @vote,
+      minimum_failing: @minimum_failing,
+    },
   }
 
   var saved = history.History.new("Acme")

@@ -4,22 +4,26 @@ import unicode
 import ./assessment { Assessment, Case }
 import ./bill { Bill }
 import ./chronicle
-import ./contract { Contract }
+import ./contract { Contract, Name }
 import ./credit { Money }
 import ./evidence { Evidence }
-import ./spans { TimeSet }
+import ./spans { Span, TimeSet }
+import ./vote { Standing }
 import ./wording
 
 pub fn text(case: Case) -> Text {
   assessed = assessment.assess(case)
   bill = Bill.of(case, assessed)
   entries = chronicle.entries(case.saved, case.period.month, case.terms.maintenance_notice())
-  sections: List<Text> = [
+  standings = Map.of(case.terms.regions, region => (region, case.standing(region)))
+  elapsed = case.period.elapsed
+  var sections: List<Text> = [
     heading(case),
     comparison(case, assessed, bill),
-    silence(case),
-    demand(case, assessed, bill),
+    silence(standings, elapsed),
   ]
+  if too_few(standings, elapsed) is some(paragraph) { sections.push(paragraph) }
+  sections.push(demand(case, assessed, bill))
   (sections + disputes(case, assessed, entries) + [status_history(entries)]).join("\n")
 }
 
@@ -83,15 +87,27 @@ fn money(terms: Contract, amount: Money) -> Text {
   "{wording.safe(terms.currency)} {amount.text().with_commas()}"
 }
 
-fn silence(case: Case) -> Text {
+fn silence(standings: Map<Name, Standing>, elapsed: Span) -> Text {
   var lines = "Time with no probe result, which is evidence of nothing:\n"
-  for region in case.terms.regions {
-    silent = case.standing(region).silent(case.period.elapsed).length()
-    remark = if silent == case.period.elapsed.length() { " (all of it)" } else { "" }
+  for region, standing in standings {
+    silent = standing.silent(elapsed).length()
+    remark = if silent == elapsed.length() { " (all of it)" } else { "" }
     lines += "  {wording.safe(region)}: {wording.length(silent)}{remark}\n"
   }
 
   lines
+}
+
+// Returns none if there was no such time in any region.
+fn too_few(standings: Map<Name, Standing>, elapsed: Span) -> Text? {
+  var lines = "Time in which probes failed, but too few to count:\n", has_any = false
+  for region, standing in standings {
+    total = standing.too_few(elapsed).length()
+    if total > 0s { has_any = true }
+    lines += "  {wording.safe(region)}: {wording.length(total)}\n"
+  }
+
+  if has_any { lines } else { none }
 }
 
 fn demand(case: Case, assessed: Assessment, bill: Bill) -> Text {

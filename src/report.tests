@@ -96,6 +96,17 @@ test "silence is the time in which no probe has a verdict" (story: Story) {
     })
 }
 
+test "failures that were too few are totalled for every region, if there were any" (story: Story) {
+  totals = [Place.eu, :us].map(region => {
+    story.elapsed()
+      .count(n => story.votes(region, :down, n) > 0 and not story.is_down(:probe, region, n))
+  })
+
+  title = "Time in which probes failed, but too few to count:"
+  expected: List<Text> = [title, "eu: {lasting(totals[0])}", "us: {lasting(totals[1])}"]
+  expect paragraph(printed(story), title) == if totals.sum() > 0 { expected } else { [] }
+}
+
 test "each stretch is printed with its label, and cites the failures with no excuse" (
   story: Story,
 ) {
