@@ -1,16 +1,22 @@
-// Finds the failed checks that support a disputed stretch.
+// Finds the failed checks that support a disputed stretch, and the passes that speak against it.
 import ./assessment { Case }
 import ./probes { Check, Probe }
 import ./spans { Span, TimeSet }
-import ./verdicts
+import ./verdicts { Verdict }
 import ./wording { moment }
 
-// The failed checks of every covered region, in the contract's order.
-pub type Evidence { regions: List<Failures> }
+// What the probes of every covered region found, in the contract's order.
+pub type Evidence { regions: List<Testimony> }
 
-// One region's failed checks, earliest first, and the time in which they count against the
-// supplier.
-type Failures { checks: List<Failure>, interval: Duration, unexcused: TimeSet }
+// One region's failed checks and outvoted passes, each earliest first, and the time in which it was
+// down with no excuse.
+type Testimony {
+  region: Text,
+  checks: List<Failure>,
+  passes: List<Pass>,
+  interval: Duration,
+  unexcused: TimeSet,
+}
   claim every later in 0..@checks.size {
     every earlier in 0..later { @checks[earlier].check.at <= @checks[later].check.at }
   }
@@ -19,6 +25,8 @@ type Failures { checks: List<Failure>, interval: Duration, unexcused: TimeSet }
 
 // A failed check, and the reach of the failing verdict that it's behind.
 data Failure { check: Check, reach: Span }
+
+data Pass { probe: Text, verdict: Verdict }
 
 spec fn is_near(reach: Span, at: Moment, interval: Duration) -> Bool {
   at - interval <= reach.start and reach.end <= at + interval
@@ -70,10 +78,10 @@ pub fn Evidence.of(case: Case) -> Evidence {
     }
   }
 
-  Evidence { regions: case.terms.regions.map(region => Failures.of(case, region)) }
+  Evidence { regions: case.terms.regions.map(region => Testimony.of(case, region)) }
 }
 
-fn Failures.of(case: Case, region: Str) -> Failures {
+fn Testimony.of(case: Case, region: Str) -> Testimony {
   require case.findings.has(region)
 
   claim every stretch: Span {
@@ -83,16 +91,22 @@ fn Failures.of(case: Case, region: Str) -> Failures {
   }
 
   interval = case.terms.probe_terms().interval()
-  var checks = List<Failure>()
-  for _, probe in case.findings[region].probes { checks.append(failures_of(probe, interval)) }
+  unexcused = case.standing(region).down.without(case.excused(region))
+  var checks = List<Failure>(), passes = List<Pass>()
+  for name, probe in case.findings[region].probes {
+    all = verdicts.of(probe, interval)
+    checks.append(failures_of(probe, all))
+    outvoted = all.filter(verdict => verdict.outcome == :up and unexcused.overlaps(verdict.reach))
+    passes.append(outvoted.map(verdict => Pass { probe: name, verdict }))
+  }
 
   checks.sort_by(failure => (failure.check.at, failure.check.probe[..]))
-  Failures { checks, interval, unexcused: case.standing(region).down.without(case.excused(region)) }
+  passes.sort_by(pass => pass.verdict.minute)
+  Testimony { region, checks, passes, interval, unexcused }
 }
 
 // Leaves out any check that failed in a minute when the probe passed another.
-fn failures_of(probe: Probe, interval: Duration) -> List<Failure> {
-  all = verdicts.of(probe, interval)
+fn failures_of(probe: Probe, all: [Verdict]) -> List<Failure> {
   probe.failures.filter_map(check => {
     verdict = all[all.partition_point(verdict => verdict.minute < check.at.round_down(1m))]
     if verdict.outcome == :down { Failure { check, reach: verdict.reach } } else { none }
@@ -103,7 +117,7 @@ spec fn Evidence.cites(self, check: Check, stretch: Span) -> Bool {
   any region in @regions { region.cites(check, stretch) }
 }
 
-spec fn Failures.cites(self, check: Check, stretch: Span) -> Bool {
+spec fn Testimony.cites(self, check: Check, stretch: Span) -> Bool {
   any failure in @checks {
     failure.check == check and any instant: Moment {
       stretch.has(instant) and failure.reach.has(instant) and @unexcused.has(instant)
@@ -117,7 +131,7 @@ fn Evidence.cited(self, stretch: Span) -> List<Check> {
   @regions.flat_map(region => region.cited(stretch))
 }
 
-fn Failures.cited(self, stretch: Span) -> List<Check> {
+fn Testimony.cited(self, stretch: Span) -> List<Check> {
   claim every check: Check { result.has(check) == @cites(check, stretch) }
 
   first = @checks.partition_point(failure => failure.check.at + @interval <= stretch.start)
@@ -135,9 +149,33 @@ fn is_unexcused(unexcused: TimeSet, reach: Span, stretch: Span) -> Bool {
   unexcused.overlaps(reach.shared_with(stretch) else return false)
 }
 
-// Returns a line for each probe and region that failed during the stretch.
+// Returns each probe that passed during the stretch while the region was down with no excuse, and
+// for how long, in order of name.
+fn Testimony.outvoted(self, stretch: Span) -> List<(Text, Duration)> {
+  first = @passes.partition_point(pass => pass.verdict.minute + @interval <= stretch.start)
+  after = @passes.partition_point(pass => pass.verdict.minute - @interval < stretch.end)
+  during =
+    @passes[first..after].filter(pass => is_unexcused(@unexcused, pass.verdict.reach, stretch))
+  charged = @unexcused.within(stretch)
+  lengths = during.group_by(pass => pass.probe).map((probe, passes) => {
+    (probe, TimeSet.of(passes.map(pass => pass.verdict.reach)).intersection(charged).length())
+  })
+
+  lengths.sorted()
+}
+
+// Returns a line for each probe and region that failed during the stretch, and then for each that
+// was outvoted.
 pub fn Evidence.lines(self, stretch: Span) -> List<Text> {
-  @cited(stretch).group_by(check => (check.region, check.probe)).map((_, checks) => summary(checks))
+  by_probe = @cited(stretch).group_by(check => (check.region, check.probe))
+  var lines = by_probe.map((_, checks) => summary(checks))
+  for testimony in @regions {
+    for (probe, length) in testimony.outvoted(stretch) {
+      lines.push(wording.safe("Outvoted: {probe} in {testimony.region}, {wording.length(length)}"))
+    }
+  }
+
+  lines
 }
 
 fn summary(checks: [Check]) -> Text {

@@ -733,6 +733,7 @@ test "two probes that fail outvote one that passes, however often it checks" {
       Disputed: 2026-11-03T09:00:00Z to 2026-11-03T11:00:00Z, 120 min, never admitted
         Probe lima in eu: 120 failed checks from 2026-11-03T09:00:00Z to 2026-11-03T10:59:00Z
         Probe oslo in eu: 120 failed checks from 2026-11-03T09:00:00Z to 2026-11-03T10:59:00Z
+        Outvoted: pune in eu, 120 min
 
       """)
   })
@@ -765,5 +766,29 @@ test "a tie isn't a majority, and a probe that's alone is one only if the contra
   with_servers(() => {
     hold_a_vote(lima: :silent, pune: pune)
     expect report_with(probes).contains(opening)
+  })
+}
+
+test "outvoted probes are in order of region and name, for the time that wasn't excused" {
+  with_servers(() => {
+    for region in ["eu", "us"] {
+      for probe in ["a", "b", "c", "d"] {
+        Peers.observe(checks(at(9), at(9, 10), :down, region, probe))
+      }
+
+      Peers.observe(checks_at([at(8, 59), at(9, 4)], :up, "pune", region))
+    }
+
+    Peers.observe(checks_at([at(9, 9)], :up, "Zug\n") + checks_at([at(9, 10)], :up, "later"))
+    window = Maintenance { ..planned(at(9), 0, november(-9), ["us"]), end: minute(at(9, 1)) + 30s }
+    Peers.publish([], [window])
+    terms = contract_with_probes(`{"vote": "majority", "interval_minutes": 5}`)
+    expect november_report(terms.replace(`"eu", "us"`, `"us", "eu"`)).contains("""
+      starting with "HTTP 503"
+        Outvoted: pune in us, 3 min 30 s
+        Outvoted: Zug\u{fffd} in eu, 1 min
+        Outvoted: pune in eu, 5 min
+        See MNT-1 below.
+      """)
   })
 }

@@ -107,7 +107,7 @@ test "failures that were too few are totalled for every region, if there were an
   expect paragraph(printed(story), title) == if totals.sum() > 0 { expected } else { [] }
 }
 
-test "each stretch is printed with its label, and cites the failures with no excuse" (
+test "each stretch is printed with its label, and the failures and passes with no excuse" (
   story: Story,
 ) {
   lines = printed(story)
@@ -124,6 +124,7 @@ test "each stretch is printed with its label, and cites the failures with no exc
     cited = paragraph(lines, "Disputed: {times}, {lasting(one.end - one.start)}, {label}")
     expect cited.size > 1
 
+    var outvoted = List<Text>()
     for region in [Place.eu, :us] {
       charged = List
         .filled_by(one.end - one.start, n => one.start + n)
@@ -136,7 +137,14 @@ test "each stretch is printed with its label, and cites the failures with no exc
           cited.filter_map(line => line.strip_prefix("Probe {probe.name} in {region.listed}: "))
         expect counts.map(rest => rest.cut(' ').0).join(",")
           == if count == 0 { "" } else { "{count}" }
+
+        passed = charged.count(n => story.verdict(region, probe, n) == :up)
+        if passed > 0 {
+          outvoted.push("Outvoted: {probe.name} in {region.listed}, {lasting(passed)}")
+        }
       }
     }
+
+    expect cited.filter(line => line.starts_with("Outvoted:")) == outvoted
   }
 }

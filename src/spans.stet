@@ -104,7 +104,9 @@ pub fn TimeSet.within(self, period: Span) -> TimeSet {
     result.has(instant) == (@has(instant) and period.has(instant))
   }
 
-  @intersection(TimeSet.of([period]))
+  first = @spans.partition_point(span => span.end <= period.start)
+  after = @spans.partition_point(span => span.start < period.end)
+  TimeSet.of(@spans[first..after].filter_map(span => span.shared_with(period)))
 }
 
 pub fn TimeSet.before(self, limit: Moment) -> TimeSet {
