@@ -5,6 +5,7 @@ import ./downtime
 import ./history { History, Incident, Versions }
 import ./incidents
 import ./maintenance
+import ./outages
 import ./probes { Findings }
 import ./spans { Span, TimeSet }
 import ./vote { Standing }
@@ -159,12 +160,6 @@ pub proof fn unconfirmed_time_is_shown_by_neither(case: Case, source: Source, in
     }
     :every_region => any region in case.terms.regions { not case.is_down(source, region, instant) }
   }
-
-  // An instant is an outage by itself.
-  spec shortest = Span { start: instant, end: instant + 1us }
-  prove shortest.has(instant) and every region in case.terms.regions {
-    case.is_down_for(source, region, shortest) == case.is_down(source, region, instant)
-  }
 }
 
 // A supplier that only ever closes its incidents is never told that it edited time out of them.
@@ -230,10 +225,11 @@ pub spec fn Case.is_down(self, source: Source, region: Str, instant: Moment) -> 
   }
 }
 
-spec fn Case.is_down_for(self, source: Source, region: Str, outage: Span) -> Bool {
-  every instant: Moment {
-    if outage.has(instant) { @is_down(source, region, instant) }
-  }
+// Only the probes can find a region up.
+spec fn Case.is_up(self, source: Source, region: Str, instant: Moment) -> Bool {
+  source == :probe_results
+    and @findings.get(region) is some(found)
+    and vote.shows_up(found, @terms.probe_terms(), instant)
 }
 
 pub spec fn Case.is_excused(self, region: Str, instant: Moment) -> Bool {
@@ -251,17 +247,27 @@ spec fn Case.counts(
   heeds_excuses: Bool,
   instant: Moment,
 ) -> Bool {
-  @period.elapsed.has(instant) and any outage: Span {
-    outage.has(instant) and outage.length() >= minimum and match @terms.down_when {
-      :any_region => any region in @terms.regions {
-        @is_down_for(source, region, outage)
-          and not (heeds_excuses and @is_excused(region, instant))
-      }
-      :every_region => every region in @terms.regions {
-        @is_down_for(source, region, outage)
-          and not (heeds_excuses and @is_excused(region, instant))
-      }
+  max_gap = if source == :probe_results { @terms.probe_terms().max_gap() } else { 0s }
+  @period.elapsed.has(instant) and match @terms.down_when {
+    :any_region => any region in @terms.regions {
+      not (heeds_excuses and @is_excused(region, instant))
+        and outages.lasts(
+          at => @is_down(source, region, at),
+          at => @is_up(source, region, at),
+          minimum,
+          max_gap,
+          instant,
+        )
     }
+    :every_region => not (heeds_excuses
+        and any region in @terms.regions { @is_excused(region, instant) })
+      and outages.lasts(
+        at => every region in @terms.regions { @is_down(source, region, at) },
+        at => any region in @terms.regions { @is_up(source, region, at) },
+        minimum,
+        max_gap,
+        instant,
+      )
   }
 }
 
@@ -299,22 +305,37 @@ spec fn splits(disputes: [Dispute], disputed: TimeSet) -> Bool {
 
 // ## Working them out
 
-fn Case.down(self, source: Source, region: Str) -> TimeSet {
-  require @findings.has(region)
+fn Case.region(self, source: Source, name: Str) -> downtime.Region {
+  require @findings.has(name)
 
-  claim every instant: Moment { result.has(instant) == @is_down(source, region, instant) }
+  claim every instant: Moment {
+    result.down.has(instant) == @is_down(source, name, instant)
+      and result.up.has(instant) == @is_up(source, name, instant)
+      and result.excused.has(instant) == @is_excused(name, instant)
+  }
 
-  match source {
-    :latest_versions => incidents.admitted(incidents.latest(@saved.incidents.values()), region)
-    :all_versions => incidents.admitted(@saved.incidents.values().flat_map(all => all), region)
+  var up = TimeSet.empty()
+  down = match source {
+    :latest_versions => incidents.admitted(incidents.latest(@saved.incidents.values()), name)
+    :all_versions => incidents.admitted(@saved.incidents.values().flat_map(all => all), name)
     :all_until_closed => {
       incidents.admitted(
         @saved.incidents.values().flat_map(all => incidents.with_later_ends(all)),
-        region,
+        name,
       )
     }
-    :probe_results => @standing(region).down
+    :probe_results => {
+      standing = @standing(name)
+      up = standing.up()
+      standing.down
+    }
   }
+
+  downtime.Region { down, up, excused: @excused(name) }
+}
+
+fn Case.max_gap(self, source: Source) -> Duration {
+  if source == :probe_results { @terms.probe_terms().max_gap() } else { 0s }
 }
 
 pub fn Case.standing(self, region: Str) -> Standing {
@@ -342,23 +363,19 @@ fn account(case: Case, source: Source) -> Account {
     }
   }
 
-  regions = case.terms.regions.map(region => downtime.Region {
-    down: case.down(source, region),
-    excused: case.excused(region),
-  })
-
-  no_excuses =
-    regions.map(region => downtime.Region { down: region.down, excused: TimeSet.empty() })
+  regions = case.terms.regions.map(name => case.region(source, name))
+  no_excuses = regions.map(region => downtime.Region { ..region, excused: TimeSet.empty() })
   proof agrees_with_case(case, source, regions, heeds_excuses: true)
   proof agrees_with_case(case, source, no_excuses, heeds_excuses: false)
 
   rule = case.terms.down_when
   minimum = case.terms.minimum_outage()
+  max_gap = case.max_gap(source)
   elapsed = case.period.elapsed
   Account {
     down: downtime.counted(no_excuses, rule, 0s).within(elapsed),
-    long_enough: downtime.counted(no_excuses, rule, minimum).within(elapsed),
-    counted: downtime.counted(regions, rule, minimum).within(elapsed),
+    long_enough: downtime.counted(no_excuses, rule, minimum, max_gap).within(elapsed),
+    counted: downtime.counted(regions, rule, minimum, max_gap).within(elapsed),
     unexcused: downtime.counted(regions, rule, 0s).within(elapsed),
   }
 }
@@ -374,6 +391,7 @@ proof fn agrees_with_case(
   require every at, name in case.terms.regions {
     every instant: Moment {
       regions[at].down.has(instant) == case.is_down(source, name, instant)
+        and regions[at].up.has(instant) == case.is_up(source, name, instant)
         and regions[at].excused.has(instant) == (heeds_excuses and case.is_excused(name, instant))
     }
   }
@@ -382,7 +400,13 @@ proof fn agrees_with_case(
     every instant: Moment {
       case.counts(source, minimum, heeds_excuses, instant)
         == (case.period.elapsed.has(instant)
-          and downtime.counts(regions, case.terms.down_when, minimum, instant))
+          and downtime.counts(
+            regions,
+            case.terms.down_when,
+            minimum,
+            case.max_gap(source),
+            instant,
+          ))
     }
   }
 }

@@ -61,5 +61,10 @@ pub fn Contract.probe_terms(self) -> ProbeTerms { @probes else ProbeTerms {} }
 
 pub fn ProbeTerms.interval(self) -> Duration { 1m * @interval_minutes }
 
+pub fn ProbeTerms.max_gap(self) -> Duration { 1m * @gap_minutes }
+
 // How far past a month's edge a check may be, and still bear on an outage inside it.
-pub fn Contract.margin(self) -> Duration { @minimum_outage() + @probe_terms().interval() - 1m }
+pub fn Contract.margin(self) -> Duration {
+  probes = @probe_terms()
+  1m * (@minimum_outage_minutes * (probes.gap_minutes + 1) + probes.interval_minutes - 1)
+}

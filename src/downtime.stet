@@ -1,16 +1,22 @@
 // Applies the contract's rules about regions, outage length and excused time. The supplier's
 // account of a month and the probes' both go through here.
 import ./contract { RegionRule }
-import ./spans { Span, TimeSet }
+import ./outages
+import ./spans { TimeSet }
 
-// When one covered region was down, and when maintenance excused it.
-pub data Region { down: TimeSet, excused: TimeSet }
+// When one covered region was down, when it was found up, and when maintenance excused it.
+pub data Region { down: TimeSet, up: TimeSet, excused: TimeSet }
 
 // Returns the time that the contract counts as downtime. An outage is measured before its excused
 // part is taken out, since otherwise a window would also excuse a short overrun.
-pub fn counted(regions: [Region], rule: RegionRule, minimum: Duration) -> TimeSet {
+pub fn counted(
+  regions: [Region],
+  rule: RegionRule,
+  minimum: Duration,
+  max_gap: Duration = 0s,
+) -> TimeSet {
   claim every instant: Moment {
-    result.has(instant) == counts(regions, rule, minimum, instant)
+    result.has(instant) == counts(regions, rule, minimum, max_gap, instant)
   }
 
   // The supplier is only ever charged while some region is down without an excuse.
@@ -22,11 +28,14 @@ pub fn counted(regions: [Region], rule: RegionRule, minimum: Duration) -> TimeSe
 
   match rule {
     :any_region => {
-      TimeSet.union_of(regions.map(region => region.down.lasting(minimum).without(region.excused)))
+      TimeSet.union_of(regions.map(region => {
+        outages.lasting(region.down, region.up, minimum, max_gap).without(region.excused)
+      }))
     }
     :every_region => {
       excused = TimeSet.union_of(regions.map(region => region.excused))
-      down_together(regions).lasting(minimum).without(excused)
+      up = TimeSet.union_of(regions.map(region => region.up))
+      outages.lasting(down_together(regions), up, minimum, max_gap).without(excused)
     }
   }
 }
@@ -35,19 +44,23 @@ pub spec fn counts(
   regions: [Region],
   rule: RegionRule,
   minimum: Duration,
+  max_gap: Duration,
   instant: Moment,
 ) -> Bool {
   match rule {
     :any_region => any region in regions {
-      region.down.has_for(instant, minimum) and not region.excused.has(instant)
+      outages.lasts(at => region.down.has(at), at => region.up.has(at), minimum, max_gap, instant)
+        and not region.excused.has(instant)
     }
     :every_region => not regions.is_empty()
       and (every region in regions { not region.excused.has(instant) })
-      and any outage: Span {
-        outage.has(instant)
-          and outage.length() >= minimum
-          and every region in regions { region.down.has_all(outage) }
-      }
+      and outages.lasts(
+        at => every region in regions { region.down.has(at) },
+        at => any region in regions { region.up.has(at) },
+        minimum,
+        max_gap,
+        instant,
+      )
   }
 }
 

@@ -1,7 +1,8 @@
 import ./samples { minutes }
+import ./spans { Span }
 
-fn region(down: [Span], excused: [Span] = []) -> Region {
-  Region { down: TimeSet.of(down), excused: TimeSet.of(excused) }
+fn region(down: [Span], excused: [Span] = [], up: [Span] = []) -> Region {
+  Region { down: TimeSet.of(down), up: TimeSet.of(up), excused: TimeSet.of(excused) }
 }
 
 test "two regions that are down at once count that time once" {
@@ -29,4 +30,11 @@ test "maintenance in one region neither excuses nor lengthens an outage in anoth
   regions = [maintained, region([minutes(10, 11), minutes(20, 30)])]
   expect counted(regions, :any_region, 5m).spans == [minutes(20, 30)]
   expect counted(regions, :every_region, 5m).spans == []
+}
+
+test "a region that's up ends another's outage only if every region has to be down" {
+  down = [minutes(0, 3), minutes(4, 7)]
+  regions = [region(down), region(down, up: [minutes(3, 4)])]
+  expect counted(regions, :any_region, 5m, max_gap: 1m).spans == down
+  expect counted(regions, :every_region, 5m, max_gap: 1m).spans == []
 }

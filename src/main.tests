@@ -792,3 +792,49 @@ test "outvoted probes are in order of region and name, for the time that wasn't 
       """)
   })
 }
+
+const gaps_of_one = `{"gap_minutes": 1}`
+
+// For two hours, oslo fails in four minutes of every five. Returns the minutes that it misses.
+fn lose_one_check_in_five() -> List<Int> {
+  for n in at(9)..at(11) by 5 { Peers.observe(checks(n, n + 4, :down)) }
+  List.filled_by(24, n => at(9, 4) + 5 * n)
+}
+
+test "lost checks don't end an outage or count as part of it, but passed ones end it" {
+  with_servers(() => {
+    missed = lose_one_check_in_five()
+    output = report_with(gaps_of_one)
+    expect output.contains("We claim USD 1,200.00 for 96 min") and output.count("Disputed:") == 24
+
+    Peers.observe(checks_at(missed, :up))
+    expect report_with(gaps_of_one).contains("No credit is due for 0 min")
+  })
+}
+
+test "a gap doesn't count toward the minimum, and doesn't join incidents" {
+  with_servers(() => {
+    Peers.observe(checks_at([at(9), at(9, 1), at(9, 3), at(9, 4)], :down))
+    Peers.publish([incident(at(12), at(12, 4)), incident(at(12, 5), at(12, 9), id: "INC-2")])
+    expect report_with(gaps_of_one).contains("No credit is due for 0 min")
+  })
+}
+
+test "when every region has to be down, a gap in one is joined unless another is up" {
+  terms = contract_with_probes(gaps_of_one).replace("any_region", "every_region")
+  with_servers(() => {
+    missed = lose_one_check_in_five()
+    Peers.observe(checks(at(9), at(11), :down, "us"))
+    expect november_report(terms).contains("We claim USD 1,200.00 for 96 min")
+
+    Peers.observe(checks_at(missed, :up, region: "us"))
+    expect november_report(terms).contains("No credit is due for 0 min")
+  })
+}
+
+test "an outage with gaps is measured whole across the month's start" {
+  with_servers(() => {
+    Peers.observe(checks_at(List.filled_by(5, n => november(1) - 3 * n), :down))
+    expect report_with(`{"gap_minutes": 2}`).contains("No credit is due for 1 min")
+  })
+}

@@ -38,6 +38,7 @@ pub data Story {
   interval: Int where 1 <= it <= 4,
   vote: Vote,
   minimum_failing: Int where 1 <= it <= 3,
+  gap: Int where 0 <= it <= 3,
   third_reading: Int where 0 <= it < 30,
   ticks_cut_short: Int where 0 <= it <= 50,  // how long before tick 80 the last reading is
   incidents: List<[Edit<Posted>; 4]> where it.size <= 5,
@@ -165,6 +166,10 @@ pub fn Story.is_down(self, side: Side, region: Place, n: Int) -> Bool {
   if @vote == :unanimous { passing == 0 } else { passing < failing }
 }
 
+fn Story.is_up(self, region: Place, n: Int) -> Bool {
+  not @is_down(:probe, region, n) and @votes(region, :up, n) > 0
+}
+
 fn Story.excuses(self, edits: [Edit<Notice>], region: Place, n: Int) -> Bool {
   readings = @readings()
   var is_excused = false, was_excused = false, was_listed = false, first_miss: Int? = none
@@ -212,6 +217,10 @@ pub fn Story.outages(self, side: Side, minimum: Int, heeds_excuses: Bool) -> Lis
         run.push(n)
         continue
       }
+
+      latest = run.last() else continue
+      may_go_on = side == :probe and n < 80 and n - latest <= 2 * @gap
+      if may_go_on and not regions.any(region => @is_up(region, n)) { continue }
 
       if run.size >= 2 * minimum {
         found.extend(
@@ -324,6 +333,7 @@ pub fn Story.case(self) -> Case {
       interval_minutes: @interval,
       vote: @vote,
       minimum_failing: @minimum_failing,
+      gap_minutes: @gap,
     },
   }
 

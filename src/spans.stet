@@ -175,30 +175,6 @@ pub spec fn TimeSet.has_part_of_minute(self, instant: Moment) -> Bool {
   }
 }
 
-// Keeps only the unbroken stretches that last at least `minimum`.
-pub fn TimeSet.lasting(self, minimum: Duration) -> TimeSet {
-  claim every instant: Moment { result.has(instant) == @has_for(instant, minimum) }
-
-  prove every stretch: Span {
-    if @has_all(stretch) {
-      any span in @spans { span.start <= stretch.start and stretch.end <= span.end }
-    }
-  } by {
-    is_in_one_span(self, stretch)
-  }
-
-  TimeSet.of(@spans.filter(span => span.length() >= minimum))
-}
-
-// The instant is in an unbroken stretch that lasts at least `minimum`.
-pub spec fn TimeSet.has_for(self, instant: Moment, minimum: Duration) -> Bool {
-  claim if result { @has(instant) }
-
-  any stretch: Span {
-    stretch.has(instant) and stretch.length() >= minimum and @has_all(stretch)
-  }
-}
-
 pub spec fn TimeSet.has_all(self, stretch: Span) -> Bool {
   every instant: Moment {
     if stretch.has(instant) { @has(instant) }
@@ -206,7 +182,7 @@ pub spec fn TimeSet.has_all(self, stretch: Span) -> Bool {
 }
 
 // A stretch that went past one of the spans would cross the gap beside it.
-proof fn is_in_one_span(set: TimeSet, stretch: Span) {
+pub proof fn is_in_one_span(set: TimeSet, stretch: Span) {
   require set.has_all(stretch)
 
   claim any span in set.spans { span.start <= stretch.start and stretch.end <= span.end }
@@ -220,7 +196,7 @@ proof fn is_in_one_span(set: TimeSet, stretch: Span) {
 
 pub fn TimeSet.length(self) -> Duration {
   // The length is the number of microseconds in the set, each counted once.
-  claim result.micros() == micros_covered(@spans, -(1 << 59), 1 << 59)
+  claim result.micros() == @micros()
 
   proof lengths_add_up(@spans, -(1 << 59), 1 << 59)
   var total = 0s
@@ -228,6 +204,8 @@ pub fn TimeSet.length(self) -> Duration {
 
   total
 }
+
+pub spec fn TimeSet.micros(self) -> Int { micros_covered(@spans, -(1 << 59), 1 << 59) }
 
 // The two parts have no instant in common, and together they're the whole set.
 pub spec fn TimeSet.is_made_of(self, one: TimeSet, other: TimeSet) -> Bool {

@@ -22,11 +22,6 @@ test "spans that overlap, repeat or touch become one" {
   expect set.length() == 8m
 }
 
-test "a stretch of exactly the minimum lasts, and one just under it doesn't" {
-  set = TimeSet.of([minutes(0, 5), Span { start: minute(10), end: minute(15) - 1us }])
-  expect set.lasting(5m).spans == [minutes(0, 5)]
-}
-
 test "lengths agree with counting each minute once" (a: List<Slot>, b: List<Slot>) {
   expect set_of(a).length() == 1m * minutes_in(a).size
   expect set_of(a).union(set_of(b)).length() == 1m * minutes_in(a).union(minutes_in(b)).size

@@ -51,6 +51,8 @@ fn is_carried(terms: ProbeTerms, failing: Int, passing: Int) -> Bool {
   }
 }
 
+pub fn Standing.up(self) -> TimeSet { @passing.without(@down) }
+
 // Returns the time in `period` in which no probe has a verdict.
 pub fn Standing.silent(self, period: Span) -> TimeSet { @failing.union(@passing).gaps(period) }
 
@@ -64,6 +66,10 @@ pub spec fn shows_down(found: Findings, terms: ProbeTerms, instant: Moment) -> B
   passing = votes(found, terms, :up, instant)
   failing >= terms.minimum_failing
     and (passing == 0 or (terms.vote == :majority and failing > passing))
+}
+
+pub spec fn shows_up(found: Findings, terms: ProbeTerms, instant: Moment) -> Bool {
+  votes(found, terms, :up, instant) > 0 and not shows_down(found, terms, instant)
 }
 
 pub spec fn votes(found: Findings, terms: ProbeTerms, outcome: Outcome, instant: Moment) -> Int {
