@@ -652,6 +652,7 @@ test "a probe that runs every five minutes shows an outage, if the contract allo
   with_servers(() => {
     fail_every_five_minutes()
     output = report_with(every_five)
+    expect output.contains("Probes: every 5 min, unanimous, at least 1 failing, gaps up to 0 min\n")
     expect output.contains("  eu: 43,082 min\n")
     expect output.contains("""
       We claim USD 1,200.00 for 116 min of downtime: 0 min admitted and 116 min disputed.
@@ -836,5 +837,22 @@ test "an outage with gaps is measured whole across the month's start" {
   with_servers(() => {
     Peers.observe(checks_at(List.filled_by(5, n => november(1) - 3 * n), :down))
     expect report_with(`{"gap_minutes": 2}`).contains("No credit is due for 1 min")
+  })
+}
+
+test "the heading gives the terms for the probes, which say how long a report is provisional" {
+  // That's 5 × 3 + 4 − 1 minutes after February ends.
+  (synced, ending) =
+    each((17, "PROVISIONAL: nothing after 2027-03-01T00:17:00Z is counted yet.\n\n"), (18, "\n"))
+  probes = `{"interval_minutes": 4, "vote": "majority", "minimum_failing": 3, "gap_minutes": 2}`
+  with_servers(() => {
+    write_file("contract.json", contract_with_probes(probes))
+    expect run_command(sync_command).exit_code == 0
+    write_file("acme/history.json", json.encode(history_of([(40_320 + synced, listing())])))
+    expect run_command("{report_command} --no-sync").stdout.contains("""
+      Excused: maintenance announced 72 h or more ahead
+      Probes: every 4 min, majority, at least 3 failing, gaps up to 2 min
+      {ending}
+      """)
   })
 }

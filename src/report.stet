@@ -43,6 +43,10 @@ fn heading(case: Case) -> Text {
     Excused: maintenance announced {terms.maintenance_notice_hours} h or more ahead
 
     """
+  if terms.probes is some(probes) {
+    lines += "Probes: every {probes.interval_minutes} min, {probes.vote.name}, at least {probes.minimum_failing} failing, gaps up to {probes.gap_minutes} min\n"
+  }
+
   if period.watched.end < period.month.end + terms.margin() {
     lines += "PROVISIONAL: nothing after {wording.moment(period.watched.end)} is counted yet.\n"
   }
