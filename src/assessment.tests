@@ -1,4 +1,5 @@
 import ./history { Incident }
+import ./evidence { Evidence }
 import ./model { Posted, Story, Stretch, tick }
 import ./probes { Check }
 import ./samples { checks, contract_json, history_of, incident, listing, minute, minutes }
@@ -120,4 +121,25 @@ test "it agrees on what's edited out of an incident that was open" (
   open = Posted { stretch: begun, is_open: true }
   told = Story { ..story, incidents: [[:leave, :leave, :write(open), :write(edited)]] }
   expect assess(told.case()).unconfirmed == as_set(told.unconfirmed())
+}
+
+// The story is moved so that its checks lie across the month's start, or its end.
+test "checks from beyond the watched time would change nothing" (story: Story, is_at_end: Bool) {
+  shift = if is_at_end { 1m * (month_end - 4) } else { -8m }
+  terms = story.case().terms
+  period = Period.of(february, terms, minute(50_000)) else panic("February is over")
+  outcomes = [period.watched, minutes(-99, 50_000)].map(asked => {
+    var findings = Map.of(terms.regions, region => (region, Findings.new()))
+    for check in story.all_checks() {
+      at = check.at + shift
+      if asked.start <= at < asked.end { findings[check.region].record(Check { ..check, at }) }
+    }
+
+    case = Case { terms, period, saved: history_of([]), findings }
+    result = assess(case)
+    evidence = Evidence.of(case)
+    (result.observed, result.disputes.map(dispute => evidence.lines(dispute.span)))
+  })
+
+  expect outcomes[0] == outcomes[1]
 }

@@ -1,5 +1,6 @@
 // A slow model of a month, written from NOTES.md. It asks about each tick of 30 seconds in turn,
 // and knows nothing of spans or versions. Tick 0 is the start of February.
+import random
 import time
 import ./assessment { Admission, Case, Period }
 import ./contract { Contract, ProbeTerms, RegionRule, Vote }
@@ -29,6 +30,17 @@ pub type Prober = lima | oslo | pune
 pub data Run { stretch: Stretch, probe: Prober, step: Int where 1 <= it <= 4, is_late: Bool }
 pub data Probed { run: Run, outcome: Outcome }
 
+// Runs seldom make a close vote or a row of gaps. So in every minute up to tick 40, each probe may
+// also check at the minute's start. The odds that it fails and that it passes are in tenths.
+pub data Scatter { seed: u16, failing: Int where 2 <= it <= 7, passing: Int where 0 <= it <= 3 }
+
+fn Scatter.outcome(self, region: Place, probe: Prober, n: Int) -> Outcome {
+  if n < -16 or n >= 40 or n.floor_mod(2) == 1 { return :silent }
+  var rng = random.new(((Int(@seed) * 4 + Int(region)) * 3 + Int(probe)) * 56 + n + 16)
+  drawn = rng.below(10)
+  if drawn < @failing { :down } else if drawn < @failing + @passing { :up } else { :silent }
+}
+
 // What the supplier does to an entry before one of the readings.
 pub type Edit<T> = write(T) | leave | delete
 
@@ -45,6 +57,7 @@ pub data Story {
   notices: List<[Edit<Notice>; 4]> where it.size <= 3,
   failures: List<Run> where it.size <= 5,
   other_checks: List<Probed> where it.size <= 3,
+  scatter: Scatter?,
 }
 
 // The second reading is more than an hour before some windows, and less before others.
@@ -88,28 +101,20 @@ fn Run.has_check(self, region: Place, n: Int) -> Bool {
   n.floor_mod(2) == 0 and @stretch.has(region, n) and ((n - @stretch.start) / 2) % @step == 0
 }
 
-// Returns a run for each different check with this outcome, in the minute that starts at the tick.
-pub fn Story.checks(self, region: Place, probe: Prober, outcome: Outcome, n: Int) -> List<Run> {
-  var found = List<Run>()
-  if n >= minute_start(@readings()[3]) { return found }
-  for run in @failures {
-    if outcome == :down and run.probe == probe and run.has_check(region, n) { found.push(run) }
-  }
+// Counts the different checks with this outcome, in the minute that starts at the tick.
+pub fn Story.checks(self, region: Place, probe: Prober, outcome: Outcome, n: Int) -> Int {
+  if n >= minute_start(@readings()[3]) { return 0 }
+  runs = @probed().filter(one => {
+    one.outcome == outcome and one.run.probe == probe and one.run.has_check(region, n)
+  })
 
-  for other in @other_checks {
-    if other.outcome == outcome and other.run.probe == probe and other.run.has_check(region, n) {
-      found.push(other.run)
-    }
-  }
-
-  found.sort_by(run => run.is_late)
-  found.dedup_by(run => run.is_late)
-  found
+  is_scattered = @scatter?.outcome(region, probe, n) == outcome
+  Int(is_scattered or runs.any(one => not one.run.is_late)) + Int(runs.any(one => one.run.is_late))
 }
 
 fn Story.result(self, region: Place, probe: Prober, n: Int) -> Outcome {
-  if not @checks(region, probe, :up, n).is_empty() { return :up }
-  if @checks(region, probe, :down, n).is_empty() { :silent } else { :down }
+  if @checks(region, probe, :up, n) > 0 { return :up }
+  if @checks(region, probe, :down, n) > 0 { :down } else { :silent }
 }
 
 // Returns the first tick of each minute behind the probe's verdict, and nothing if it has none.
@@ -318,12 +323,28 @@ pub fn Story.all_checks(self) -> List<Check> {
         all.push(Check { at, region: region.listed, probe: run.probe.name, outcome, detail: none })
       }
     }
+
+    scatter = @scatter else continue
+    for probe in Prober.all {
+      for n in -16..40 {
+        outcome = scatter.outcome(region, probe, n)
+        all.push(Check {
+          at: tick(n),
+          region: region.listed,
+          probe: probe.name,
+          outcome,
+          detail: none,
+        })
+      }
+    }
   }
 
   all
 }
 
-pub fn Story.case(self) -> Case {
+pub fn Story.case(self) -> Case { @case_with(@all_checks()) }
+
+pub fn Story.case_with(self, checks: [Check]) -> Case {
   terms = Contract {
     ..Contract.parse(contract_json),
     down_when: @down_when,
@@ -343,7 +364,7 @@ pub fn Story.case(self) -> Case {
   february = time.YearMonth { year: 2027, month: 2 }
   period = Period.of(february, terms, tick(@readings()[3])) else panic("February has begun")
   var findings = Map.of(terms.regions, region => (region, Findings.new()))
-  for check in @all_checks() {
+  for check in checks {
     if period.watched.start <= check.at < period.watched.end {
       findings[check.region].record(check)
     }

@@ -1,6 +1,8 @@
 // These compare every figure that's printed with the slow model's.
+import random
 import ./credit { Tier }
 import ./model { Place, Prober, Side, Story, tick }
+import ./probes { Check }
 
 // February has 80,640 ticks, so these are reached by 9, 17 and 33 of them.
 const tiers: List<Tier> = [
@@ -132,7 +134,7 @@ test "each stretch is printed with its label, and the failures and passes with n
       for probe in Prober.all {
         failed = charged.filter(n => story.verdict(region, probe, n) == :down)
         minutes = Set.of(failed.flat_map(n => story.behind(region, probe, n))).keys()
-        count = minutes.sum(n => story.checks(region, probe, :down, n).size)
+        count = minutes.sum(n => story.checks(region, probe, :down, n))
         counts =
           cited.filter_map(line => line.strip_prefix("Probe {probe.name} in {region.listed}: "))
         expect counts.map(rest => rest.cut(' ').0).join(",")
@@ -147,4 +149,18 @@ test "each stretch is printed with its label, and the failures and passes with n
 
     expect cited.filter(line => line.starts_with("Outvoted:")) == outvoted
   }
+}
+
+test "repeating checks, reordering them and adding silent ones changes nothing" (
+  story: Story,
+  seed: u16,
+) {
+  all = story.all_checks()
+  silent = all.flat_map(check => [
+    Check { ..check, outcome: :silent, at: check.at + 1m },
+    Check { ..check, outcome: :silent, probe: "quito" },
+  ])
+  var jumbled = all + all[..all.size / 2] + silent, rng = random.new(seed)
+  rng.shuffle(edit jumbled)
+  expect text(story.case_with(jumbled)) == text(story.case())
 }
