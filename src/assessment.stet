@@ -68,7 +68,11 @@ pub table Admission | description: Str {
 
 pub data Dispute { span: Span, admission: Admission }
 
+// What the probes of each covered region found, in the contract's order.
+pub type Standings = Map<Name, Standing>
+
 pub data Assessment {
+  standings: Standings,
   admitted: Account,
   observed: Account,
   disputed: TimeSet,
@@ -80,6 +84,7 @@ pub data Assessment {
 pub fn assess(case: Case) -> Assessment {
   require every region in case.terms.regions { case.findings.has(region) }
 
+  claim case.has_standings(result.standings)
   claim result.admitted.is_right(case, :latest_versions)
   claim result.observed.is_right(case, :probe_results)
 
@@ -131,14 +136,16 @@ pub fn assess(case: Case) -> Assessment {
     }
   }
 
-  admitted = account(case, :latest_versions)
-  ever_admitted = account(case, :all_versions)
-  stated = account(case, :all_until_closed)
-  observed = account(case, :probe_results)
+  standings = case.standings()
+  admitted = account(case, standings, :latest_versions)
+  ever_admitted = account(case, standings, :all_versions)
+  stated = account(case, standings, :all_until_closed)
+  observed = account(case, standings, :probe_results)
 
   // A check can't say which part of its minute was down, so a minute that's partly admitted stands.
   disputed = observed.counted.without(admitted.counted.rounded_out())
   Assessment {
+    standings,
     admitted,
     observed,
     disputed,
@@ -232,6 +239,14 @@ spec fn Case.is_up(self, source: Source, region: Str, instant: Moment) -> Bool {
     and vote.shows_up(found, @terms.probe_terms(), instant)
 }
 
+pub spec fn Case.has_standings(self, standings: Standings) -> Bool {
+  every region in @terms.regions {
+    @findings.has(region)
+      and standings.has(region)
+      and standings[region].is_right(@findings[region], @terms.probe_terms())
+  }
+}
+
 pub spec fn Case.is_excused(self, region: Str, instant: Moment) -> Bool {
   any versions in @saved.maintenance.values() {
     maintenance.excuses(versions, region, @terms.maintenance_notice(), instant)
@@ -305,8 +320,16 @@ spec fn splits(disputes: [Dispute], disputed: TimeSet) -> Bool {
 
 // ## Working them out
 
-fn Case.region(self, source: Source, name: Str) -> downtime.Region {
-  require @findings.has(name)
+fn Case.standings(self) -> Standings {
+  require every region in @terms.regions { @findings.has(region) }
+
+  claim @has_standings(result)
+
+  Map.of(@terms.regions, region => (region, Standing.of(@findings[region], @terms.probe_terms())))
+}
+
+fn Case.region(self, standings: Standings, source: Source, name: Str) -> downtime.Region {
+  proved require @has_standings(standings) and @terms.regions.has(name)
 
   claim every instant: Moment {
     result.down.has(instant) == @is_down(source, name, instant)
@@ -314,7 +337,6 @@ fn Case.region(self, source: Source, name: Str) -> downtime.Region {
       and result.excused.has(instant) == @is_excused(name, instant)
   }
 
-  var up = TimeSet.empty()
   down = match source {
     :latest_versions => incidents.admitted(incidents.latest(@saved.incidents.values()), name)
     :all_versions => incidents.admitted(@saved.incidents.values().flat_map(all => all), name)
@@ -324,24 +346,15 @@ fn Case.region(self, source: Source, name: Str) -> downtime.Region {
         name,
       )
     }
-    :probe_results => {
-      standing = @standing(name)
-      up = standing.up()
-      standing.down
-    }
+    :probe_results => standings[name].down
   }
 
+  up = if source == :probe_results { standings[name].up() } else { TimeSet.empty() }
   downtime.Region { down, up, excused: @excused(name) }
 }
 
 fn Case.max_gap(self, source: Source) -> Duration {
   if source == :probe_results { @terms.probe_terms().max_gap() } else { 0s }
-}
-
-pub fn Case.standing(self, region: Str) -> Standing {
-  require @findings.has(region)
-
-  Standing.of(@findings[region], @terms.probe_terms())
 }
 
 pub fn Case.excused(self, region: Str) -> TimeSet {
@@ -351,8 +364,8 @@ pub fn Case.excused(self, region: Str) -> TimeSet {
 }
 
 // An outage is measured whole, and only then cut at the edges of the month.
-fn account(case: Case, source: Source) -> Account {
-  require every region in case.terms.regions { case.findings.has(region) }
+fn account(case: Case, standings: Standings, source: Source) -> Account {
+  proved require case.has_standings(standings)
 
   claim result.is_right(case, source)
   claim every instant: Moment {
@@ -363,7 +376,7 @@ fn account(case: Case, source: Source) -> Account {
     }
   }
 
-  regions = case.terms.regions.map(name => case.region(source, name))
+  regions = case.terms.regions.map(name => case.region(standings, source, name))
   no_excuses = regions.map(region => downtime.Region { ..region, excused: TimeSet.empty() })
   proof agrees_with_case(case, source, regions, heeds_excuses: true)
   proof agrees_with_case(case, source, no_excuses, heeds_excuses: false)

@@ -137,7 +137,7 @@ test "checks from beyond the watched time would change nothing" (story: Story, i
 
     case = Case { terms, period, saved: history_of([]), findings }
     result = assess(case)
-    evidence = Evidence.of(case)
+    evidence = Evidence.of(case, result.standings)
     (result.observed, result.disputes.map(dispute => evidence.lines(dispute.span)))
   })
 

@@ -1,5 +1,5 @@
 // Finds the failed checks that support a disputed stretch, and the passes that speak against it.
-import ./assessment { Case }
+import ./assessment { Case, Standings }
 import ./probes { Check, Probe }
 import ./spans { Span, TimeSet }
 import ./verdicts { Verdict }
@@ -36,7 +36,7 @@ spec fn is_near(reach: Span, at: Moment, interval: Duration) -> Bool {
 pub proof fn cites_what_supports(case: Case, stretch: Span, check: Check) {
   require every region in case.terms.regions { case.findings.has(region) }
 
-  claim Evidence.of(case).cited(stretch).has(check)
+  claim Evidence.of(case, assessment.assess(case).standings).cited(stretch).has(check)
     == any region in case.terms.regions { supports(case, region, check, stretch) }
 }
 
@@ -45,7 +45,7 @@ pub proof fn every_dispute_has_evidence(case: Case, stretch: Span, instant: Mome
   require every region in case.terms.regions { case.findings.has(region) }
   require stretch.has(instant) and assessment.assess(case).disputed.has(instant)
 
-  claim not Evidence.of(case).cited(stretch).is_empty()
+  claim not Evidence.of(case, assessment.assess(case).standings).cited(stretch).is_empty()
 }
 
 // The check is behind a failing verdict at some time in the stretch when its region was down, with
@@ -68,8 +68,8 @@ spec fn is_behind(probe: Probe, interval: Duration, check: Check, instant: Momen
     and verdicts.speaks_for(probe, interval, minute, instant)
 }
 
-pub fn Evidence.of(case: Case) -> Evidence {
-  require every region in case.terms.regions { case.findings.has(region) }
+pub fn Evidence.of(case: Case, standings: Standings) -> Evidence {
+  proved require case.has_standings(standings)
 
   claim every stretch: Span {
     every check: Check {
@@ -78,11 +78,11 @@ pub fn Evidence.of(case: Case) -> Evidence {
     }
   }
 
-  Evidence { regions: case.terms.regions.map(region => Testimony.of(case, region)) }
+  Evidence { regions: case.terms.regions.map(region => Testimony.of(case, standings, region)) }
 }
 
-fn Testimony.of(case: Case, region: Str) -> Testimony {
-  require case.findings.has(region)
+fn Testimony.of(case: Case, standings: Standings, region: Str) -> Testimony {
+  proved require case.has_standings(standings) and case.terms.regions.has(region)
 
   claim every stretch: Span {
     every check: Check {
@@ -91,7 +91,7 @@ fn Testimony.of(case: Case, region: Str) -> Testimony {
   }
 
   interval = case.terms.probe_terms().interval()
-  unexcused = case.standing(region).down.without(case.excused(region))
+  unexcused = standings[region].down.without(case.excused(region))
   var checks = List<Failure>(), passes = List<Pass>()
   for name, probe in case.findings[region].probes {
     all = verdicts.of(probe, interval)

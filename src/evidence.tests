@@ -18,7 +18,7 @@ test "only failures in the span that nothing outweighs or excuses are cited, pro
     findings: Map.of_pairs([("eu", found), ("us", Findings.new())]),
   }
 
-  expect Evidence.of(case).lines(minutes(2, 8)) == [
+  expect Evidence.of(case, assessment.assess(case).standings).lines(minutes(2, 8)) == [
     "Probe oslo in eu: 4 failed checks from 2027-02-01T00:02:10Z to 2027-02-01T00:07:10Z, starting with \"HTTP 503\"",
     "Probe lima\u{fffd} in eu: 1 failed check at 2027-02-01T00:04:10Z",
   ]

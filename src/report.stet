@@ -1,21 +1,20 @@
 // Writes a month's assessment for people to read.
 import time
 import unicode
-import ./assessment { Assessment, Case }
+import ./assessment { Assessment, Case, Standings }
 import ./bill { Bill }
 import ./chronicle
-import ./contract { Contract, Name }
+import ./contract { Contract }
 import ./credit { Money }
 import ./evidence { Evidence }
 import ./spans { Span, TimeSet }
-import ./vote { Standing }
 import ./wording
 
 pub fn text(case: Case) -> Text {
   assessed = assessment.assess(case)
   bill = Bill.of(case, assessed)
   entries = chronicle.entries(case.saved, case.period.month, case.terms.maintenance_notice())
-  standings = Map.of(case.terms.regions, region => (region, case.standing(region)))
+  standings = assessed.standings
   elapsed = case.period.elapsed
   var sections: List<Text> = [
     heading(case),
@@ -91,7 +90,7 @@ fn money(terms: Contract, amount: Money) -> Text {
   "{wording.safe(terms.currency)} {amount.text().with_commas()}"
 }
 
-fn silence(standings: Map<Name, Standing>, elapsed: Span) -> Text {
+fn silence(standings: Standings, elapsed: Span) -> Text {
   var lines = "Time with no probe result, which is evidence of nothing:\n"
   for region, standing in standings {
     silent = standing.silent(elapsed).length()
@@ -103,7 +102,7 @@ fn silence(standings: Map<Name, Standing>, elapsed: Span) -> Text {
 }
 
 // Returns none if there was no such time in any region.
-fn too_few(standings: Map<Name, Standing>, elapsed: Span) -> Text? {
+fn too_few(standings: Standings, elapsed: Span) -> Text? {
   var lines = "Time in which probes failed, but too few to count:\n", has_any = false
   for region, standing in standings {
     total = standing.too_few(elapsed).length()
@@ -156,7 +155,9 @@ fn demand(case: Case, assessed: Assessment, bill: Bill) -> Text {
 
 // Returns a paragraph for each disputed stretch.
 fn disputes(case: Case, assessed: Assessment, entries: [chronicle.Entry]) -> List<Text> {
-  failures = Evidence.of(case)
+  proved require case.has_standings(assessed.standings)
+
+  failures = Evidence.of(case, assessed.standings)
   assessed.disputes.map(dispute => {
     span = dispute.span
     var lines = "Disputed: {wording.span(span)}, {wording.length(span.length())}, {dispute.admission.description}\n"

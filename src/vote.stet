@@ -9,11 +9,7 @@ import ./verdicts
 pub data Standing { down: TimeSet, failing: TimeSet, passing: TimeSet }
 
 pub fn Standing.of(found: Findings, terms: ProbeTerms) -> Standing {
-  claim every instant: Moment {
-    result.down.has(instant) == shows_down(found, terms, instant)
-      and result.failing.has(instant) == (votes(found, terms, :down, instant) > 0)
-      and result.passing.has(instant) == (votes(found, terms, :up, instant) > 0)
-  }
+  claim result.is_right(found, terms)
 
   ballots = found.probes.map((_, probe) => {
     all = verdicts.of(probe, terms.interval())
@@ -60,6 +56,14 @@ pub fn Standing.silent(self, period: Span) -> TimeSet { @failing.union(@passing)
 pub fn Standing.too_few(self, period: Span) -> TimeSet { @failing.without(@down).within(period) }
 
 // ## The rules, stated for one instant
+
+pub spec fn Standing.is_right(self, found: Findings, terms: ProbeTerms) -> Bool {
+  every instant: Moment {
+    @down.has(instant) == shows_down(found, terms, instant)
+      and @failing.has(instant) == (votes(found, terms, :down, instant) > 0)
+      and @passing.has(instant) == (votes(found, terms, :up, instant) > 0)
+  }
+}
 
 pub spec fn shows_down(found: Findings, terms: ProbeTerms, instant: Moment) -> Bool {
   failing = votes(found, terms, :down, instant)
