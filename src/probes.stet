@@ -11,9 +11,9 @@ pub type CheckTime = Moment
 
 pub data Check is Json { at: CheckTime, region: Text, probe: Text, outcome: Outcome, detail: Text? }
 
-// One probe's checks. Only failures are kept whole, as evidence, and of a pass just its minute.
-// They're in sets because pages may repeat a check.
-pub type Probe { pub readonly passed: Set<Moment>, pub readonly failures: Set<Check> }
+// One probe's checks. Only failures are kept whole, as evidence. They're in a set because pages may
+// repeat a check. Of a pass, there's just its minute, in a list since a set that large is slow.
+pub type Probe { pub readonly passed: List<Moment>, pub readonly failures: Set<Check> }
   claim every minute in @passed { minute == minute.round_down(1m) }
 
 // Each probe that passed or failed a check, by its name.
@@ -26,11 +26,12 @@ pub fn Findings.record(edit self, check: Check) {
   claim @adds(old self, check)
 
   if check.outcome == :silent { return }
-  edit probe = @probes.get_or_insert(check.probe, Probe { passed: Set(), failures: Set() })
-  if check.outcome == :up {
-    probe.passed.add(check.at.round_down(1m))
-  } else {
+  edit probe = @probes.get_or_insert(check.probe, Probe { passed: [], failures: Set() })
+  minute = check.at.round_down(1m)
+  if check.outcome == :down {
     probe.failures.add(check)
+  } else if probe.passed.last() != minute {
+    probe.passed.push(minute)
   }
 }
 
@@ -64,10 +65,20 @@ pub fn Probe.minutes(self) -> List<Moment> {
     every earlier in 0..later { result[earlier] < result[later] }
   }
 
-  var minutes = @passed.keys() + @failures.map(check => check.at.round_down(1m))
+  var minutes = @passed + @failures.map(check => check.at.round_down(1m))
   minutes.sort()
   minutes.dedup()
   minutes
+}
+
+// Returns the start of each minute in which the probe failed a check and passed none.
+pub fn Probe.failed_minutes(self) -> Set<Moment> {
+  claim every minute: Moment { result.has(minute) == (@outcome_in(minute) == :down) }
+
+  var failed = Set.of(@failures.map(check => check.at.round_down(1m)))
+  for minute in @passed { failed.swap_remove(minute) }
+
+  failed
 }
 
 // What the probe found in the minute that starts then.

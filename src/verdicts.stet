@@ -11,7 +11,8 @@ pub fn of(probe: Probe, interval: Duration) -> List<Verdict> {
   claim are_all_of(result, probe, interval)
 
   minutes = probe.minutes()
-  outcomes = minutes.map(minute => if probe.passed.has(minute) { Outcome.up } else { :down })
+  failed = probe.failed_minutes()
+  outcomes = minutes.map(minute => if failed.has(minute) { Outcome.down } else { :up })
   List.filled_by(minutes.size, at => {
     minute = minutes[at]
     outcome = outcomes[at]
