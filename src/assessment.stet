@@ -155,6 +155,38 @@ pub fn assess(case: Case) -> Assessment {
   }
 }
 
+// Whatever is called observed rests on enough different probes, each with a failed check in that
+// minute, or on both sides of it and no further apart than was agreed. So it's never a gap, and
+// never later than those probes' last failing minutes.
+pub proof fn observed_time_rests_on_failed_checks(case: Case, instant: Moment) {
+  require every region in case.terms.regions { case.findings.has(region) }
+  require assess(case).observed.down.has(instant) or assess(case).observed.counted.has(instant)
+
+  spec terms = case.terms.probe_terms()
+  claim match case.terms.down_when {
+    :any_region => any region in case.terms.regions {
+      vote.witnesses(case.findings[region], terms, instant) >= terms.minimum_failing
+    }
+    :every_region => every region in case.terms.regions {
+      vote.witnesses(case.findings[region], terms, instant) >= terms.minimum_failing
+    }
+  }
+
+  prove case.counts(:probe_results, 0s, false, instant)
+  prove every region in case.terms.regions {
+    if case.is_down(:probe_results, region, instant) {
+      vote.votes(case.findings[region], terms, :down, instant) >= terms.minimum_failing
+    }
+  }
+
+  prove every region in case.terms.regions {
+    vote.votes(case.findings[region], terms, :down, instant)
+      <= vote.witnesses(case.findings[region], terms, instant)
+  } by {
+    vote.failing_votes_have_witnesses(case.findings[region], terms, instant)
+  }
+}
+
 // We never tell the supplier that it took back time which it still shows, or that our probes don't
 // confirm time which they do, however short those outages are.
 pub proof fn unconfirmed_time_is_shown_by_neither(case: Case, source: Source, instant: Moment) {
@@ -422,6 +454,58 @@ proof fn agrees_with_case(
           ))
     }
   }
+
+  prove every at, name in case.terms.regions {
+    lasts_alike_in(case, source, name, regions[at])
+  } by {
+    agrees_in_region(case, source, name, regions[at])
+  }
+
+  outages.lasts_alike(
+    at => every region in case.terms.regions { case.is_down(source, region, at) },
+    at => any region in case.terms.regions { case.is_up(source, region, at) },
+    at => not regions.is_empty() and every region in regions { region.down.has(at) },
+    at => any region in regions { region.up.has(at) },
+  )
+}
+
+spec fn lasts_alike_in(case: Case, source: Source, name: Str, region: downtime.Region) -> Bool {
+  every minimum: Duration {
+    every max_gap: Duration {
+      every instant: Moment {
+        outages.lasts(
+          at => case.is_down(source, name, at),
+          at => case.is_up(source, name, at),
+          minimum,
+          max_gap,
+          instant,
+        )
+          == outages.lasts(
+            at => region.down.has(at),
+            at => region.up.has(at),
+            minimum,
+            max_gap,
+            instant,
+          )
+      }
+    }
+  }
+}
+
+proof fn agrees_in_region(case: Case, source: Source, name: Str, region: downtime.Region) {
+  require every instant: Moment {
+    region.down.has(instant) == case.is_down(source, name, instant)
+      and region.up.has(instant) == case.is_up(source, name, instant)
+  }
+
+  claim lasts_alike_in(case, source, name, region)
+
+  outages.lasts_alike(
+    at => case.is_down(source, name, at),
+    at => case.is_up(source, name, at),
+    at => region.down.has(at),
+    at => region.up.has(at),
+  )
 }
 
 fn classify(disputed: TimeSet, posted: TimeSet, ever_posted: TimeSet) -> List<Dispute> {

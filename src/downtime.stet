@@ -35,7 +35,14 @@ pub fn counted(
     :every_region => {
       excused = TimeSet.union_of(regions.map(region => region.excused))
       up = TimeSet.union_of(regions.map(region => region.up))
-      outages.lasting(down_together(regions), up, minimum, max_gap).without(excused)
+      down = down_together(regions)
+      proof outages.lasts_alike(
+        at => down.has(at),
+        at => up.has(at),
+        at => not regions.is_empty() and every region in regions { region.down.has(at) },
+        at => any region in regions { region.up.has(at) },
+      )
+      outages.lasting(down, up, minimum, max_gap).without(excused)
     }
   }
 }
@@ -52,10 +59,9 @@ pub spec fn counts(
       outages.lasts(at => region.down.has(at), at => region.up.has(at), minimum, max_gap, instant)
         and not region.excused.has(instant)
     }
-    :every_region => not regions.is_empty()
-      and (every region in regions { not region.excused.has(instant) })
+    :every_region => (every region in regions { not region.excused.has(instant) })
       and outages.lasts(
-        at => every region in regions { region.down.has(at) },
+        at => not regions.is_empty() and every region in regions { region.down.has(at) },
         at => any region in regions { region.up.has(at) },
         minimum,
         max_gap,

@@ -1,8 +1,10 @@
 // Finds the failed checks that support a disputed stretch, and the passes that speak against it.
 import ./assessment { Case, Standings }
-import ./probes { Check, Probe }
+import ./contract { ProbeTerms }
+import ./probes { Check, Findings, Probe }
 import ./spans { Span, TimeSet }
 import ./verdicts { Verdict }
+import ./vote
 import ./wording { moment }
 
 // What the probes of every covered region found, in the contract's order.
@@ -33,19 +35,46 @@ spec fn is_near(reach: Span, at: Moment, interval: Duration) -> Bool {
 }
 
 // A check is cited exactly when it supports the stretch.
-pub proof fn cites_what_supports(case: Case, stretch: Span, check: Check) {
-  require every region in case.terms.regions { case.findings.has(region) }
+pub proof fn cites_what_supports(case: Case, standings: Standings, stretch: Span, check: Check) {
+  require case.has_standings(standings)
 
-  claim Evidence.of(case, assessment.assess(case).standings).cited(stretch).has(check)
-    == any region in case.terms.regions { supports(case, region, check, stretch) }
+  claim if Evidence.of(case, standings) returns evidence {
+    if evidence.cited(stretch) returns cited {
+      cited.has(check)
+        == any region in case.terms.regions { supports(case, region, check, stretch) }
+    }
+  }
 }
 
 // No stretch is disputed without a check to show for it.
-pub proof fn every_dispute_has_evidence(case: Case, stretch: Span, instant: Moment) {
-  require every region in case.terms.regions { case.findings.has(region) }
+pub proof fn every_dispute_has_evidence(
+  case: Case,
+  standings: Standings,
+  stretch: Span,
+  instant: Moment,
+) {
+  require case.has_standings(standings)
   require stretch.has(instant) and assessment.assess(case).disputed.has(instant)
 
-  claim not Evidence.of(case, assessment.assess(case).standings).cited(stretch).is_empty()
+  claim if Evidence.of(case, standings) returns evidence {
+    if evidence.cited(stretch) returns cited { not cited.is_empty() }
+  }
+
+  prove every region in case.terms.regions {
+    if case.is_down(:probe_results, region, instant) and not case.is_excused(region, instant) {
+      any check: Check { supports(case, region, check, stretch) }
+    }
+  } by {
+    down_has_a_check(case.findings[region], case.terms.probe_terms(), instant)
+  }
+}
+
+proof fn down_has_a_check(found: Findings, terms: ProbeTerms, instant: Moment) {
+  require vote.shows_down(found, terms, instant)
+
+  claim any _, probe in found.probes {
+    any check in probe.failures { is_behind(probe, terms.interval(), check, instant) }
+  }
 }
 
 // The check is behind a failing verdict at some time in the stretch when its region was down, with
@@ -55,7 +84,7 @@ spec fn supports(case: Case, region: Str, check: Check, stretch: Span) -> Bool {
     stretch.has(instant)
       and case.is_down(:probe_results, region, instant)
       and not case.is_excused(region, instant)
-      and any probe in found.probes.values() {
+      and any _, probe in found.probes {
         is_behind(probe, case.terms.probe_terms().interval(), check, instant)
       }
   }
@@ -93,9 +122,19 @@ fn Testimony.of(case: Case, standings: Standings, region: Str) -> Testimony {
   interval = case.terms.probe_terms().interval()
   unexcused = standings[region].down.without(case.excused(region))
   var checks = List<Failure>(), passes = List<Pass>()
-  for name, probe in case.findings[region].probes {
+  by_name = case.findings[region].probes
+  for name, probe in by_name {
+    invariant every failure in checks { is_near(failure.reach, failure.check.at, interval) }
+    invariant every check: Check {
+      every instant: Moment {
+        backs(checks, check, instant) == any done, earlier in by_name {
+          not _rest.has(done) and is_behind(earlier, interval, check, instant)
+        }
+      }
+    }
+
     all = verdicts.of(probe, interval)
-    checks.append(failures_of(probe, all))
+    checks.append(failures_of(probe, interval, all))
     outvoted = all.filter(verdict => verdict.outcome == :up and unexcused.overlaps(verdict.reach))
     passes.append(outvoted.map(verdict => Pass { probe: name, verdict }))
   }
@@ -106,11 +145,32 @@ fn Testimony.of(case: Case, standings: Standings, region: Str) -> Testimony {
 }
 
 // Leaves out any check that failed in a minute when the probe passed another.
-fn failures_of(probe: Probe, all: [Verdict]) -> List<Failure> {
-  probe.failures.filter_map(check => {
-    verdict = all[all.partition_point(verdict => verdict.minute < check.at.round_down(1m))]
-    if verdict.outcome == :down { Failure { check, reach: verdict.reach } } else { none }
-  })
+fn failures_of(probe: Probe, interval: Duration, all: [Verdict]) -> List<Failure> {
+  proved require verdicts.are_all_of(all, probe, interval)
+
+  claim every failure in result { is_near(failure.reach, failure.check.at, interval) }
+  claim every check: Check {
+    every instant: Moment {
+      backs(result, check, instant) == is_behind(probe, interval, check, instant)
+    }
+  }
+
+  prove every check in probe.failures { probe.outcome_in(check.at.round_down(1m)) != :silent }
+  var failures = List<Failure>()
+  for check in probe.failures {
+    invariant every failure in failures { is_near(failure.reach, failure.check.at, interval) }
+    invariant every done: Check {
+      every instant: Moment {
+        backs(failures, done, instant)
+          == (not _rest.has(done) and is_behind(probe, interval, done, instant))
+      }
+    }
+
+    verdict = verdicts.in_minute(all, check.at.round_down(1m))
+    if verdict.outcome == :down { failures.push(Failure { check, reach: verdict.reach }) }
+  }
+
+  failures
 }
 
 spec fn Evidence.cites(self, check: Check, stretch: Span) -> Bool {
@@ -118,11 +178,13 @@ spec fn Evidence.cites(self, check: Check, stretch: Span) -> Bool {
 }
 
 spec fn Testimony.cites(self, check: Check, stretch: Span) -> Bool {
-  any failure in @checks {
-    failure.check == check and any instant: Moment {
-      stretch.has(instant) and failure.reach.has(instant) and @unexcused.has(instant)
-    }
+  any instant: Moment {
+    stretch.has(instant) and @unexcused.has(instant) and backs(@checks, check, instant)
   }
+}
+
+spec fn backs(failures: [Failure], check: Check, instant: Moment) -> Bool {
+  any failure in failures { failure.check == check and failure.reach.has(instant) }
 }
 
 fn Evidence.cited(self, stretch: Span) -> List<Check> {

@@ -14,7 +14,12 @@ pub data Check is Json { at: CheckTime, region: Text, probe: Text, outcome: Outc
 // One probe's checks. Only failures are kept whole, as evidence. They're in a set because pages may
 // repeat a check. Of a pass, there's just its minute, in a list since a set that large is slow.
 pub type Probe { pub readonly passed: List<Moment>, pub readonly failures: Set<Check> }
-  claim every minute in @passed { minute == minute.round_down(1m) }
+  claim every minute in @passed { is_minute(minute) }
+
+// A minute in which there could be a check starts then.
+pub spec fn is_minute(start: Moment) -> Bool {
+  start == start.round_down(1m) and time.min_millis <= start.ms() <= time.max_millis
+}
 
 // Each probe that passed or failed a check, by its name.
 pub type Findings { pub readonly probes: Map<Text, Probe> }
@@ -47,6 +52,13 @@ pub spec fn Findings.adds(self, before: Findings, check: Check) -> Bool {
           == (before.has_pass(name, minute)
             or (name == check.probe and minute == check.at.round_down(1m) and check.outcome == :up))
       }
+  }
+}
+
+pub spec fn Findings.has_same_checks(self, other: Findings) -> Bool {
+  every name: Text {
+    (every check: Check { @has_failure(name, check) == other.has_failure(name, check) })
+      and every minute: Moment { @has_pass(name, minute) == other.has_pass(name, minute) }
   }
 }
 
@@ -83,6 +95,8 @@ pub fn Probe.failed_minutes(self) -> Set<Moment> {
 
 // What the probe found in the minute that starts then.
 pub spec fn Probe.outcome_in(self, minute: Moment) -> Outcome {
+  claim if result != :silent { is_minute(minute) }
+
   if @passed.has(minute) { return :up }
   if any check in @failures { check.at.round_down(1m) == minute } { :down } else { :silent }
 }

@@ -231,6 +231,52 @@ pub proof fn lengths_of_parts(whole: TimeSet, one: TimeSet, other: TimeSet) {
   }
 }
 
+pub proof fn part_is_no_longer(part: TimeSet, whole: TimeSet) {
+  require every instant: Moment {
+    if part.has(instant) { whole.has(instant) }
+  }
+
+  claim part.micros() <= whole.micros()
+
+  prove every micro in -(1 << 59)..1 << 59 {
+    if covers_micro(part.spans, micro) { covers_micro(whole.spans, micro) }
+  } by {
+    if Moment.checked_from_micros(micro) is some(instant) {
+      prove part.has(instant) == covers_micro(part.spans, micro)
+    }
+  }
+}
+
+// There's a set that is just the span, and as long as it, and no set inside it is longer.
+pub proof fn span_as_set(span: Span) {
+  claim any set: TimeSet {
+    set.micros() == span.length().micros()
+      and every instant: Moment { set.has(instant) == span.has(instant) }
+  }
+
+  claim every part: TimeSet {
+    if every instant: Moment {
+      if part.has(instant) { span.has(instant) }
+    } {
+      part.micros() <= span.length().micros()
+    }
+  }
+
+  spec set = TimeSet { spans: [span] }
+  lengths_add_up(set.spans, -(1 << 59), 1 << 59)
+  prove set.micros() == span.length().micros()
+    and every instant: Moment { set.has(instant) == span.has(instant) }
+  prove every part: TimeSet {
+    if every instant: Moment {
+      if part.has(instant) { set.has(instant) }
+    } {
+      part.micros() <= set.micros()
+    }
+  } by {
+    part_is_no_longer(part, set)
+  }
+}
+
 spec fn covers_micro(spans: [Span], micro: Int) -> Bool {
   any span in spans { span.start.micros() <= micro < span.end.micros() }
 }

@@ -8,22 +8,48 @@ pub data Verdict { minute: Moment, outcome: Outcome, reach: Span }
 
 // Returns the probe's verdicts, earliest first.
 pub fn of(probe: Probe, interval: Duration) -> List<Verdict> {
+  proved require interval >= 1m
+
   claim are_all_of(result, probe, interval)
 
   minutes = probe.minutes()
   failed = probe.failed_minutes()
   outcomes = minutes.map(minute => if failed.has(minute) { Outcome.down } else { :up })
-  List.filled_by(minutes.size, at => {
-    minute = minutes[at]
-    outcome = outcomes[at]
-    agrees_with_last =
-      at > 0 and outcomes[at - 1] == outcome and minute - minutes[at - 1] <= interval
-    agrees_with_next =
-      at + 1 < minutes.size and outcomes[at + 1] == outcome and minutes[at + 1] - minute <= interval
-    start = if agrees_with_last { minutes[at - 1] + 1m } else { minute }
-    end = if agrees_with_next { minutes[at + 1] } else { minute + 1m }
-    Verdict { minute, outcome, reach: Span { start, end } }
+  all = List.filled_by(minutes.size, at => Verdict {
+    minute: minutes[at],
+    outcome: outcomes[at],
+    reach: reach(minutes, outcomes, interval, at),
   })
+
+  prove every at, verdict in all {
+    verdict.minute == minutes[at] and every instant: Moment {
+      verdict.reach.has(instant) == speaks_for(probe, interval, verdict.minute, instant)
+    }
+  } by {
+    reach_is_right(probe, minutes, outcomes, interval, at)
+  }
+
+  all
+}
+
+fn reach(minutes: [Moment], outcomes: [Outcome], interval: Duration, at: Int) -> Span {
+  minute = minutes[at]
+  outcome = outcomes[at]
+  agrees_with_last = at > 0 and outcomes[at - 1] == outcome and minute - minutes[at - 1] <= interval
+  agrees_with_next =
+    at + 1 < minutes.size and outcomes[at + 1] == outcome and minutes[at + 1] - minute <= interval
+  Span {
+    start: if agrees_with_last { minutes[at - 1] + 1m } else { minute },
+    end: if agrees_with_next { minutes[at + 1] } else { minute + 1m },
+  }
+}
+
+pub fn in_minute(verdicts: [Verdict], minute: Moment) -> Verdict {
+  proved require are_in_order(verdicts) and any verdict in verdicts { verdict.minute == minute }
+
+  claim verdicts.has(result) and result.minute == minute
+
+  verdicts[verdicts.partition_point(verdict => verdict.minute < minute)]
 }
 
 // Returns the time in which one of the verdicts holds, and has this outcome.
@@ -71,7 +97,88 @@ pub spec fn are_all_of(verdicts: [Verdict], probe: Probe, interval: Duration) ->
         verdict.reach.has(instant) == speaks_for(probe, interval, verdict.minute, instant)
       }
     })
-    and every later in 0..verdicts.size {
-      every earlier in 0..later { verdicts[earlier].minute < verdicts[later].minute }
+    and (every verdict in verdicts {
+      verdict.minute + 1m - interval <= verdict.reach.start
+        and verdict.reach.end <= verdict.minute + interval
+    })
+    and are_in_order(verdicts)
+}
+
+pub spec fn are_in_order(verdicts: [Verdict]) -> Bool {
+  every later in 0..verdicts.size {
+    every earlier in 0..later { verdicts[earlier].minute < verdicts[later].minute }
+  }
+}
+
+// A probe's verdicts depend only on what it found in each minute.
+pub proof fn hold_alike(
+  one: Probe,
+  other: Probe,
+  interval: Duration,
+  outcome: Outcome,
+  instant: Moment,
+) {
+  require every minute: Moment { one.outcome_in(minute) == other.outcome_in(minute) }
+
+  claim holds(one, interval, outcome, instant) == holds(other, interval, outcome, instant)
+
+  prove every earlier: Moment {
+    every later: Moment {
+      agree(one, interval, earlier, later) == agree(other, interval, earlier, later)
     }
+  }
+
+  prove every minute: Moment {
+    speaks_for(one, interval, minute, instant) == speaks_for(other, interval, minute, instant)
+  }
+}
+
+// Only the minutes next to one in the list can agree with it.
+proof fn reach_is_right(
+  probe: Probe,
+  minutes: [Moment],
+  outcomes: [Outcome],
+  interval: Duration,
+  at: Int,
+) {
+  require 0 <= at < minutes.size and outcomes.size == minutes.size
+  require every minute: Moment { minutes.has(minute) == (probe.outcome_in(minute) != :silent) }
+  require every other, minute in minutes { outcomes[other] == probe.outcome_in(minute) }
+  require every later in 0..minutes.size {
+    every earlier in 0..later { minutes[earlier] < minutes[later] }
+  }
+
+  claim every instant: Moment {
+    reach(minutes, outcomes, interval, at).has(instant)
+      == speaks_for(probe, interval, minutes[at], instant)
+  }
+
+  spec minute = minutes[at]
+  spec span = reach(minutes, outcomes, interval, at)
+  prove every other in minutes { probes.is_minute(other) }
+  prove if at > 0 {
+    (span.start < minute)
+      == (minutes[at - 1] + 1m < minute and agree(probe, interval, minutes[at - 1], minute))
+  }
+
+  prove if at + 1 < minutes.size {
+    (span.end > minute + 1m)
+      == (minutes[at + 1] > minute + 1m and agree(probe, interval, minute, minutes[at + 1]))
+  }
+
+  prove every other: Moment {
+    if other < minute and agree(probe, interval, other, minute) {
+      at > 0 and other == minutes[at - 1]
+    }
+  }
+
+  prove every other: Moment {
+    if minute < other and agree(probe, interval, minute, other) {
+      at + 1 < minutes.size and other == minutes[at + 1]
+    }
+  }
+
+  prove every instant: Moment {
+    span.has(instant) == (span.start <= instant.round_down(1m) < span.end)
+  }
 }
