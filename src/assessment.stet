@@ -208,14 +208,6 @@ pub proof fn closing_edits_nothing_out(case: Case, instant: Moment) {
 
   claim not assess(case).unconfirmed.has(instant)
 
-  prove every region in case.terms.regions {
-    every other: Moment {
-      if case.is_down(:all_until_closed, region, other) {
-        case.is_down(:latest_versions, region, other)
-      }
-    }
-  }
-
   prove if case.counts(:all_until_closed, case.terms.minimum_outage(), true, instant) {
     case.counts(:latest_versions, 0s, true, instant)
   }

@@ -66,7 +66,6 @@ fn short_gaps(down: TimeSet, up: TimeSet, max_gap: Duration) -> TimeSet {
     }
 
     gap = Span { start: down.spans[at - 1].end, end: down.spans[at].start }
-    prove is_gap(other => down.has(other), gap)
     if gap.length() <= max_gap and not up.overlaps(gap) { gaps.push(gap) }
   }
 
@@ -193,16 +192,6 @@ pub proof fn without_gaps_it_is_unbroken(
   } by {
     spans.span_as_set(outage)
   }
-
-  prove every outage: Span {
-    if outage.length() >= minimum and every other: Moment {
-      if outage.has(other) { is_down(other) }
-    } {
-      is_down_for(is_down, minimum, outage)
-    }
-  } by {
-    spans.span_as_set(outage)
-  }
 }
 
 // The rule gives the same answer for any two ways of saying when it was down and up.
@@ -225,7 +214,6 @@ pub proof fn lasts_alike(
     }
   }
 
-  prove every gap: Span { is_gap(is_down, gap) == is_gap(also_down, gap) }
   prove every max_gap: Duration {
     every instant: Moment {
       is_in_short_gap(is_down, is_up, max_gap, instant)

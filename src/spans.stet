@@ -240,10 +240,6 @@ pub proof fn part_is_no_longer(part: TimeSet, whole: TimeSet) {
 
   prove every micro in -(1 << 59)..1 << 59 {
     if covers_micro(part.spans, micro) { covers_micro(whole.spans, micro) }
-  } by {
-    if Moment.checked_from_micros(micro) is some(instant) {
-      prove part.has(instant) == covers_micro(part.spans, micro)
-    }
   }
 }
 
@@ -264,8 +260,6 @@ pub proof fn span_as_set(span: Span) {
 
   spec set = TimeSet { spans: [span] }
   lengths_add_up(set.spans, -(1 << 59), 1 << 59)
-  prove set.micros() == span.length().micros()
-    and every instant: Moment { set.has(instant) == span.has(instant) }
   prove every part: TimeSet {
     if every instant: Moment {
       if part.has(instant) { set.has(instant) }

@@ -16,8 +16,6 @@ pub fn Tally.of(sets: [TimeSet]) -> Tally {
   prove every instant: Moment {
     passed(starts, instant) - passed(ends, instant) == sets.count(set => set.has(instant))
   } by {
-    prove passed(starts, instant) == all.count(span => span.start <= instant)
-    prove passed(ends, instant) == all.count(span => span.end <= instant)
     begun_less_ended(all, instant)
     one_span_for_each_set(sets, instant)
   }
@@ -76,18 +74,5 @@ proof fn one_span_for_each_set(sets: [TimeSet], instant: Moment) {
   claim sets.flat_map(set => set.spans).count(span => span.has(instant))
     == sets.count(set => set.has(instant))
 
-  if sets.last() is some(last) {
-    one_span_for_each_set(sets[..sets.size - 1], instant)
-    at_most_one(last.spans, instant)
-  }
-}
-
-proof fn at_most_one(apart: [Span], instant: Moment) {
-  require every later in 0..apart.size {
-    every earlier in 0..later { apart[earlier].end < apart[later].start }
-  }
-
-  claim apart.count(span => span.has(instant)) == Int(spans.covers(apart, instant))
-
-  if not apart.is_empty() { at_most_one(apart[..apart.size - 1], instant) }
+  if sets.last() is some(last) { one_span_for_each_set(sets[..sets.size - 1], instant) }
 }

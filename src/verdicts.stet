@@ -121,16 +121,6 @@ pub proof fn hold_alike(
   require every minute: Moment { one.outcome_in(minute) == other.outcome_in(minute) }
 
   claim holds(one, interval, outcome, instant) == holds(other, interval, outcome, instant)
-
-  prove every earlier: Moment {
-    every later: Moment {
-      agree(one, interval, earlier, later) == agree(other, interval, earlier, later)
-    }
-  }
-
-  prove every minute: Moment {
-    speaks_for(one, interval, minute, instant) == speaks_for(other, interval, minute, instant)
-  }
 }
 
 // Only the minutes next to one in the list can agree with it.

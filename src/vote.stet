@@ -49,6 +49,7 @@ fn Ballot.of(probe: Probe, interval: Duration) -> Ballot {
   Ballot { failing: verdicts.time_with(all, :down), passing: verdicts.time_with(all, :up) }
 }
 
+// Neither count changes between two edges, so one vote settles all of that time.
 fn voted_down(failing: Tally, passing: Tally, terms: ProbeTerms) -> TimeSet {
   claim every instant: Moment {
     result.has(instant) == carries(terms, failing.open_at(instant), passing.open_at(instant))
@@ -65,15 +66,6 @@ fn voted_down(failing: Tally, passing: Tally, terms: ProbeTerms) -> TimeSet {
     }
 
     span = Span.between(edges[at - 1], edges[at]) else continue
-    prove every instant: Moment {
-      if span.has(instant) {
-        failing.open_at(instant) == failing.open_at(span.start)
-          and passing.open_at(instant) == passing.open_at(span.start)
-      }
-    } by {
-      prove every edge in edges { (edge <= instant) == (edge <= span.start) }
-    }
-
     if is_carried(terms, failing.count(span.start), passing.count(span.start)) { down.push(span) }
   }
 
@@ -138,12 +130,6 @@ spec fn failed_around(probe: Probe, terms: ProbeTerms, instant: Moment) -> Bool 
 
 pub proof fn failing_votes_have_witnesses(found: Findings, terms: ProbeTerms, instant: Moment) {
   claim votes(found, terms, :down, instant) <= witnesses(found, terms, instant)
-
-  prove every probe in found.probes.values() {
-    if verdicts.holds(probe, terms.interval(), :down, instant) {
-      failed_around(probe, terms, instant)
-    }
-  }
 }
 
 // The votes depend only on which checks passed and failed, and not on their order or repeats.
@@ -158,6 +144,7 @@ pub proof fn same_checks_give_same_votes(
 
   claim votes(one, terms, outcome, instant) == votes(other, terms, outcome, instant)
 
+  // Neither has more votes than the other.
   no_more_votes(one, other, terms, outcome, instant)
   no_more_votes(other, one, terms, outcome, instant)
 }
@@ -211,9 +198,4 @@ proof fn counts_votes(
   }
 
   claim sets.count(set => set.has(instant)) == votes(found, terms, outcome, instant)
-
-  prove sets.map(set => set.has(instant))
-    == found.probes.values().map(probe => verdicts.holds(probe, terms.interval(), outcome, instant))
-  prove sets.count(set => set.has(instant))
-    == sets.map(set => set.has(instant)).count(is_so => is_so)
 }
