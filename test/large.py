@@ -1,6 +1,7 @@
 #!/usr/bin/env python3
 # Reports on a very busy month: 2.7 million checks, 5,000 edited incidents, and a service that's
-# down in every other minute.
+# down in every other minute. Then it reads as many checks from 3,600 probes, with the contract's
+# terms at their limits.
 import http.server
 import json
 import os
@@ -29,14 +30,18 @@ def history_page(first):
     return json.dumps({"supplier": "Acme", "incidents": incidents, "maintenance": [], "next": following})
 
 
+def result(minute, second):
+    return "oslo", "up" if minute % 2 else "down"
+
+
 def checks_page(first):
     checks = []
     after = first + MINUTES_PER_PAGE
     for minute in range(first, after):
-        outcome = "up" if minute % 2 else "down"
         for second in range(0, 60, 10):
             time = at(minute, second)
-            checks += [f'{{"at":"{time}","region":"{name}","probe":"oslo","outcome":"{outcome}"}}' for name in REGIONS]
+            probe, outcome = result(minute, second)
+            checks += [f'{{"at":"{time}","region":"{name}","probe":"{probe}","outcome":"{outcome}"}}' for name in REGIONS]
     return f'{{"checks":[{",".join(checks)}],"next":{json.dumps(str(after) if after < MINUTES else None)}}}'
 
 
@@ -87,3 +92,25 @@ assert "We claim EUR 1,000.00 for 27,320 min of downtime: 10,000 min admitted an
 assert report.count("later edited out") == INCIDENTS
 assert report.count("never admitted") == 17_320 - INCIDENTS
 assert report.count(": 6 failed checks") == 17_320 * len(REGIONS)
+
+
+# Each of a region's 360 probes checks once an hour. A third always pass, and the rest always fail.
+def result(minute, second):
+    return f"probe-{minute % 60}-{second}", "up" if second < 20 else "down"
+
+
+with open("contract.json", "w") as file:
+    probes = {"interval_minutes": 60, "vote": "majority", "minimum_failing": 240, "gap_minutes": 60}
+    json.dump({**terms, "minimum_outage_minutes": MINUTES - 2 * 59, "probes": probes}, file)
+
+INCIDENTS = 100
+report = run("report 2026-10 --contract contract.json --archive hourly")
+
+# Not all of them have a verdict in the month's first and last 59 minutes. After the first 59, there
+# are 92 short incidents, each of which is a stretch of its own.
+stretches = 2 * 92 + 1
+assert "We claim EUR 1,000.00 for 44,522 min of downtime: 0 min admitted and 44,522 min disputed." in report
+assert report.count("Disputed:") == stretches
+assert report.count("  Probe ") == 240 * len(REGIONS) * stretches
+assert report.count("  Outvoted: ") == 120 * len(REGIONS) * stretches
+assert report.count(": 118 min\n") == len(REGIONS)
