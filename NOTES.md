@@ -34,7 +34,8 @@ None.
 - An incident admits nothing after we last saw it listed. One that ends before it starts is saved and shown, and admits nothing.
 - A disputed minute is "admitted, but as too short to count" if the latest versions admit an unexcused part of it, "later edited out" if only earlier ones do, and otherwise "never admitted". With `every_region`, each region has to have been admitted, though not in the same version.
 - A stretch cites the failed checks behind each failing verdict in it, in regions that were then down and unexcused. That includes a region whose own outage was too short to count. For a verdict that holds between two minutes, those are the checks in both, even outside the stretch. No check is counted twice in a stretch.
-- After those, an "Outvoted" line gives how much of the stretch a probe passed while its region was down and unexcused. They're in the contract's order of regions, and then by name, byte by byte.
+- If a probe's first cited checks have the same time, its line quotes the `detail` of the one that arrived first.
+- After a stretch's "Probe" lines, an "Outvoted" line gives how much of the stretch a probe passed while its region was down and unexcused. They're in the contract's order of regions, and then by name, byte by byte.
 - "Time with no probe result" is the time in which no probe has a verdict. If a covered region had a failing probe in a reported minute and wasn't down, the next paragraph gives every covered region's total of such minutes, excused or not.
 - Time that was edited out of an incident is claimed only where the probes confirm it. The claim's total of such time that they don't confirm leaves out what's still posted or was found down, even in an outage too short to count.
 - Closing an incident doesn't edit time out. For the total that's called edited out, and nothing else, an open version stops at the first end that a later version gives, if that's sooner than its last sighting, and even if it's before the start. The labels of disputed minutes still go by its last sighting.

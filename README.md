@@ -18,7 +18,7 @@ With your own servers:
 - The exit code is 1 if a server fails, 2 for a wrong argument, setting or contract, and 3 if the archive or the output fails.
 
 ## The contract
-[demo/contract.json](demo/contract.json) has every term, and all are required.
+[demo/contract.json](demo/contract.json) has every term that's required, which is all but `probes`.
 
 | Term | Meaning |
 |-|-|
@@ -29,6 +29,18 @@ With your own servers:
 | `minimum_outage_minutes` | A shorter outage doesn't count |
 | `maintenance_notice_hours` | How long before its window opens maintenance has to be announced |
 | `credits` | Availability under `below` percent earns `percent` of the fee. The largest that applies wins |
+| `probes` | How the probes' checks are read, as in `{"interval_minutes": 5, "vote": "majority"}` |
+
+Each term in `probes` is optional, and its numbers are whole.
+
+| Term | Default | Meaning |
+|-|-|-|
+| `interval_minutes` | 1 | If a probe's successive results agree, and their minutes are at most this far apart, they also hold in between. Up to 60 |
+| `vote` | `unanimous` | A region is down only if no probe passes, or with `majority`, if more fail than pass |
+| `minimum_failing` | 1 | How many different probes have to fail for a region to be down |
+| `gap_minutes` | 0 | This many minutes in a row that are neither down nor up don't end an observed outage. They never count as part of it. Up to 60 |
+
+The report also shows the time in which probes failed but were too few to count, and the probes that were outvoted in each disputed stretch.
 
 ## The servers
 Both send JSON pages of up to 16 MiB, with times in RFC 3339. `cursor` is empty for the first page, and then it's the last page's `next`, until that's null, empty or missing. Each page has to come with status 200 and no `Content-Range`. Anything else, even another 2xx, is a failure of that server. Redirects aren't followed, so if one comes, correct `STATUS_URL` or `PROBES_URL`.
@@ -42,7 +54,7 @@ Both send JSON pages of up to 16 MiB, with times in RFC 3339. `cursor` is empty 
                       "start": "2026-11-14T02:00:00Z", "end": "2026-11-14T03:00:00Z",
                       "announced_at": "2026-11-02T12:00:00Z"}]}
 
-`GET $PROBES_URL/checks?from=&to=&cursor=` lists checks in any order, in any number of pages. `outcome` is `up`, `down` or `silent`, and `detail` is optional. A check speaks only for its own minute, so **probe each region at least once a minute.** One silent minute ends an observed outage, so a probe that misses every fifth minute shows none that reaches a five-minute minimum.
+`GET $PROBES_URL/checks?from=&to=&cursor=` lists checks in any order, in any number of pages. `outcome` is `up`, `down` or `silent`, and `detail` is optional. A probe is known by its name and region. **Run each probe at least once in every `interval_minutes`,** which is every minute by default. Unless the contract allows for it, one silent minute ends an observed outage, so a probe that misses every fifth minute shows none that reaches a five-minute minimum.
 
     {"next": null,
      "checks": [{"at": "2026-11-03T09:20:00Z", "region": "eu-west", "probe": "oslo",
@@ -53,17 +65,18 @@ A real status page or monitoring system needs an adapter to these. NOTES.md has 
 ## What's proved
 Downtime
 - A total of downtime counts each instant once, however its outages overlap. The claimed total is the admitted plus the disputed.
-- Given the saved history, the checks and the month's edges, admitted and observed downtime are exactly what the rules on regions, minimum length and maintenance say.
+- Given the saved history, the checks and the month's edges, admitted and observed downtime are exactly what the rules on verdicts, votes, gaps, regions, minimum length and maintenance say. An outage's length is its down time alone, and an admitted one has no gaps.
 - A region is excused only inside a window that was announced for it early enough, by the notice's own date and by the sync before we first saw it.
 - Time that such a notice has announced in every version since is excused if the notice is listed now, or was still listed once that time had passed. That leaves out the time for which it was missing.
 - A notice that came back doesn't excuse the time from the first sync that missed it to the last, unless our clock went back after seeing it later than that.
 - Apart from those, from when an edit takes effect is only tested. So is that putting a notice back unchanged never excuses more than leaving it up.
-- A silent check changes nothing, and a check speaks only for its own region. A region is found down in exactly the minutes when a check failed and none passed.
+- Every observed minute rests on at least `minimum_failing` different probes, each with a failed check in it, or on both sides of it within the interval. So a gap is never observed downtime, and no failure is carried past a probe's last.
+- A silent check changes nothing, and a check speaks only for its own probe and region. The numbers of probes that fail and pass don't depend on the order of the checks, or on repeats. That the printed report doesn't either is only tested.
 
 The dispute
 - Disputed time is all of the observed downtime, apart from the minutes of which some part is counted as admitted. It was found down in a covered region that had no excuse.
 - The disputed stretches cover that time once and in order, and each has the label that NOTES.md defines.
-- The checks that are picked as a stretch's evidence are exactly those that NOTES.md describes, and there's at least one. Summing them up in lines is only tested.
+- The checks that are picked as a stretch's evidence are exactly those that NOTES.md describes, and there's at least one. Summing them up in lines, counting none twice, and the "Outvoted" lines are only tested.
 - Time that's set aside as edited out and unconfirmed is neither still posted as an unexcused outage, nor found to be one by the probes.
 - There's no such time if the supplier only closed its incidents, changing no start, region or end that it had given, and our clock didn't go back.
 - The incidents that are picked as still open are exactly those that NOTES.md describes, in order of id. Printing their lines is only tested.
@@ -85,6 +98,7 @@ The archive and the servers
 
 ## What's only tested
 - Reading the contract and both servers' JSON, turning the contract's minutes and hours into lengths, and the calendar.
-- Printing. On generated months, the table, the silent time, the claim, the stretches and their counts of checks are compared with a slow model. That has half minutes, open, edited and deleted incidents, and notices that are edited, or go and come back. Each notice's verdict is tested on generated versions. The heading, the rest of the status history and the wording of errors are tested on examples.
+- That checks are fetched from far enough past the month's edges to measure an outage whole, and when a report stops being provisional.
+- Printing. On generated months, the table, the silent time, the time with too few failures, the claim, the stretches, their counts of checks and their outvoted probes are compared with a slow model. That has three probes in each region, each of the terms for them, half minutes, open, edited and deleted incidents, and notices that are edited, or go and come back. Each notice's verdict is tested on generated versions. The heading, the rest of the status history and the wording of errors are tested on examples.
 - That the archive's file survives crashes, disk faults and syncs that overlap, and that a failing server gives an error and never a partial report. These run in simulation. A server that leaves something out and still answers as if its list were whole can't be caught.
-- A month of 2.7 million checks and 5,000 edited incidents, which takes a few seconds. With half of those checks failing it needs about 500 MB, since failures are kept as evidence.
+- A month of 2.7 million checks and 5,000 edited incidents, from 10 probes or 3,600, which takes a few seconds. With half of those checks failing it needs about 500 MB, since failures are kept as evidence.
