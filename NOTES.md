@@ -1,7 +1,7 @@
 # Notes
 
 ## Open questions
-None.
+- Should the time for which a notice was missing, before it came back, use the allowance? For now it does, though it's never excused. If it didn't, a supplier could hide a notice through a quiet window, put it back, and have a later outage excused instead, which rule 2 forbids.
 
 ## Rules that must always hold
 1. No minute is counted twice, however incidents, regions and probes overlap.
@@ -13,6 +13,8 @@ None.
 7. No figure is ever printed from a history or probe results that arrived only in part.
 8. A gap never counts as observed downtime, nor toward the minimum, and no failure is carried past a probe's last failing minute.
 9. Repeating a check, reordering the checks or adding a silent one changes no figure.
+10. A month never has more excused time than its allowance.
+11. An allowance never excuses time that wouldn't be excused without it.
 
 ## Other rules
 - The month is the calendar month in UTC. Excused maintenance counts as time up, and doesn't shorten the month.
@@ -48,6 +50,11 @@ None.
 - A late edit to a notice can't add time or regions to what's excused. Moving, shortening or removing it takes away only time that may still have been to come, and never time that had passed when a sync last found it excused.
 - A notice that comes back under its id excuses again the time and regions that it did before it went, so far as it still announces them. Whatever it adds needs timely notice, and one that never comes back is called off.
 - A notice that came back never excuses the time from the first sync that missed it to the last. The exception needs a clock that went back: time that an earlier sync had found excused and past stays excused.
+- There's one maintenance allowance for all of the covered regions, and each calendar month has its own. Timely maintenance in any of them uses it up in order of time, to the exact instant, whether or not anything was down. Each month is charged its own part of a window.
+- Time that's in several windows or regions at once uses the allowance once. Time that was announced too late, or was called off, uses none. A notice that came back wasn't called off, so it uses as much as if it had been left up.
+- Once the allowance is used up, nothing more in that month is excused, in any region. Downtime then counts, and has evidence, as it would outside a window. The status history still calls such a notice "in time".
+- If some reported time would have been excused but for the allowance, the claim's opening says when the first of it begins, whether or not anything was down. That may be later than when the allowance ran out. The line comes after any "Not claimed" lines, and before any "Still open" lines.
+- `maintenance_allowance_minutes` can't be `null`, or be written with a fraction, even as `60.0`. The heading gives it, even if it's 0.
 - A late version of a notice is shown as "same window as before", with no date or verdict, if it has the start, end and regions of the version just before it. The order of the regions doesn't matter, nor does naming one twice.
 - A report is provisional until `minimum_outage_minutes` × (`gap_minutes` + 1) + `interval_minutes` − 1 minutes after the month ends. It goes up to the last whole minute before the sync, and the rest of the month counts as up. Checks from then on are ignored, so a later report may find more downtime in its last minutes, or less.
 - Availability is printed rounded down, to four places. Half a cent of credit is rounded up.
