@@ -10,11 +10,15 @@ pub data Contract {
   down_when: RegionRule,
   minimum_outage_minutes: Int where 0 <= it <= 31 * 24 * 60,  // No month could hold a longer one.
   maintenance_notice_hours: Int where it >= 0,
+  maintenance_allowance_minutes: Allowance?,
   credits: Tiers,
   probes: ProbeTerms?,
 }
 
 pub Contract is Json { null_is_none = false }
+
+// How many minutes of maintenance may be excused in a month.
+pub type Allowance = Int where 0 <= it <= 31 * 24 * 60
 
 // How the probes' checks are read.
 pub data ProbeTerms {
@@ -56,6 +60,9 @@ pub fn Contract.parse(source: [u8]) -> Contract { json.decode_strict<Contract>(s
 pub fn Contract.minimum_outage(self) -> Duration { 1m * @minimum_outage_minutes }
 
 pub fn Contract.maintenance_notice(self) -> Duration { 1h * @maintenance_notice_hours }
+
+// Returns none if there's no limit.
+pub fn Contract.maintenance_allowance(self) -> Duration? { 1m * try @maintenance_allowance_minutes }
 
 pub fn Contract.probe_terms(self) -> ProbeTerms { @probes else ProbeTerms {} }
 

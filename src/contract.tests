@@ -1,4 +1,4 @@
-import ./samples { contract_json, contract_with_probes }
+import ./samples { contract_json, contract_with_allowance, contract_with_probes }
 
 test "a contract is read exactly" {
   terms = Contract.parse(contract_json)
@@ -40,4 +40,11 @@ test "each term for the probes has a default, and may be at either end of its ra
     (`{"gap_minutes": 60}`, ProbeTerms { ..usual, gap_minutes: 60 }),
   )
   expect Contract.parse(contract_with_probes(written)).probes == read
+}
+
+test "the maintenance allowance is optional, and may be at either end of its range" {
+  expect Contract.parse(contract_json).maintenance_allowance() is none
+
+  (written, read) = each(("0", 0s), ("240", 4h), ("44640", 24h * 31))
+  expect Contract.parse(contract_with_allowance(written)).maintenance_allowance() == read
 }

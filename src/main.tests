@@ -8,7 +8,8 @@ import server/scenarios {
 import ./history { Incident, Listing, Maintenance }
 import ./probes { Check, Outcome }
 import ./samples {
-  checks, contract_json, contract_with_probes, history_of, incident, listing, minute, planned,
+  checks, contract_json, contract_with_allowance, contract_with_probes, history_of, incident,
+  listing, minute, planned,
 }
 import ./wording
 
@@ -854,5 +855,18 @@ test "the heading gives the terms for the probes, which say how long a report is
       Probes: every 4 min, majority, at least 3 failing, gaps up to 2 min
       {ending}
       """)
+  })
+}
+
+// ## Contracts that limit maintenance
+
+test "a wrong allowance is refused by its name" {
+  written =
+    each("-1", "44641", "90.5", "null", "60.0", `"60"`, "true", "[60]", "1e99", "9".repeat(30))
+  with_servers(() => {
+    write_file("contract.json", contract_with_allowance(written))
+    result = run_command(report_command)
+    expect result.exit_code == 2 and result.stdout == ""
+    expect result.stderr.contains("maintenance_allowance_minutes")
   })
 }

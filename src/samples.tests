@@ -26,6 +26,14 @@ pub fn contract_with_probes(probes: Str) -> Text {
   contract_json.replace(`"credits"`, `"probes": ` + probes + `, "credits"`)
 }
 
+// Returns the contract with this JSON as its maintenance allowance.
+pub fn contract_with_allowance(allowance: Str) -> Text {
+  contract_json.replace(
+    `"credits"`,
+    `"maintenance_allowance_minutes": ` + allowance + `, "credits"`,
+  )
+}
+
 pub fn incident(
   start: Int,
   end: Int?,
