@@ -1,5 +1,6 @@
 // Sets the supplier's account of one month beside the probes', and finds what's in dispute.
 import time
+import ./allowance
 import ./contract { Contract, Name }
 import ./downtime
 import ./history { History, Incident, Versions }
@@ -137,10 +138,11 @@ pub fn assess(case: Case) -> Assessment {
   }
 
   standings = case.standings()
-  admitted = account(case, standings, :latest_versions)
-  ever_admitted = account(case, standings, :all_versions)
-  stated = account(case, standings, :all_until_closed)
-  observed = account(case, standings, :probe_results)
+  used_up = case.used_up()
+  admitted = account(case, standings, used_up, :latest_versions)
+  ever_admitted = account(case, standings, used_up, :all_versions)
+  stated = account(case, standings, used_up, :all_until_closed)
+  observed = account(case, standings, used_up, :probe_results)
 
   // A check can't say which part of its minute was down, so a minute that's partly admitted stands.
   disputed = observed.counted.without(admitted.counted.rounded_out())
@@ -272,9 +274,28 @@ pub spec fn Case.has_standings(self, standings: Standings) -> Bool {
 }
 
 pub spec fn Case.is_excused(self, region: Str, instant: Moment) -> Bool {
+  @is_excusable(region, instant) and not @is_used_up(instant)
+}
+
+// It would be excused if there were no allowance.
+spec fn Case.is_excusable(self, region: Str, instant: Moment) -> Bool {
   any versions in @saved.maintenance.values() {
     maintenance.excuses(versions, region, @terms.maintenance_notice(), instant)
   }
+}
+
+// It uses the allowance, if any is left.
+spec fn Case.is_booked(self, instant: Moment) -> Bool {
+  any region in @terms.regions { @is_excusable(region, instant) }
+}
+
+spec fn Case.is_used_up(self, instant: Moment) -> Bool {
+  @terms.maintenance_allowance() is some(limit)
+    and allowance.is_used_up(at => @is_booked(at), @period.month, limit, instant)
+}
+
+pub spec fn Case.has_used_up(self, used_up: TimeSet) -> Bool {
+  every instant: Moment { used_up.has(instant) == @is_used_up(instant) }
 }
 
 // The instant is in this month and in an outage of at least `minimum`. If `heeds_excuses`, the
@@ -352,8 +373,14 @@ fn Case.standings(self) -> Standings {
   Map.of(@terms.regions, region => (region, Standing.of(@findings[region], @terms.probe_terms())))
 }
 
-fn Case.region(self, standings: Standings, source: Source, name: Str) -> downtime.Region {
-  proved require @has_standings(standings) and @terms.regions.has(name)
+fn Case.region(
+  self,
+  standings: Standings,
+  used_up: TimeSet,
+  source: Source,
+  name: Str,
+) -> downtime.Region {
+  proved require @has_standings(standings) and @has_used_up(used_up) and @terms.regions.has(name)
 
   claim every instant: Moment {
     result.down.has(instant) == @is_down(source, name, instant)
@@ -374,22 +401,40 @@ fn Case.region(self, standings: Standings, source: Source, name: Str) -> downtim
   }
 
   up = if source == :probe_results { standings[name].up() } else { TimeSet.empty() }
-  downtime.Region { down, up, excused: @excused(name) }
+  downtime.Region { down, up, excused: @excused(name, used_up) }
 }
 
 fn Case.max_gap(self, source: Source) -> Duration {
   if source == :probe_results { @terms.probe_terms().max_gap() } else { 0s }
 }
 
-pub fn Case.excused(self, region: Str) -> TimeSet {
+// Returns the rest of the month from when the allowance is used up, which is the same in every
+// region.
+pub fn Case.used_up(self) -> TimeSet {
+  claim @has_used_up(result)
+
+  limit = @terms.maintenance_allowance() else return TimeSet.empty()
+  booked = TimeSet.union_of(@terms.regions.map(region => @excusable(region)))
+  allowance.used_up(booked, @period.month, limit)
+}
+
+pub fn Case.excused(self, region: Str, used_up: TimeSet) -> TimeSet {
+  proved require @has_used_up(used_up)
+
   claim every instant: Moment { result.has(instant) == @is_excused(region, instant) }
+
+  @excusable(region).without(used_up)
+}
+
+fn Case.excusable(self, region: Str) -> TimeSet {
+  claim every instant: Moment { result.has(instant) == @is_excusable(region, instant) }
 
   maintenance.excused(@saved.maintenance.values(), region, @terms.maintenance_notice())
 }
 
 // An outage is measured whole, and only then cut at the edges of the month.
-fn account(case: Case, standings: Standings, source: Source) -> Account {
-  proved require case.has_standings(standings)
+fn account(case: Case, standings: Standings, used_up: TimeSet, source: Source) -> Account {
+  proved require case.has_standings(standings) and case.has_used_up(used_up)
 
   claim result.is_right(case, source)
   claim every instant: Moment {
@@ -400,7 +445,7 @@ fn account(case: Case, standings: Standings, source: Source) -> Account {
     }
   }
 
-  regions = case.terms.regions.map(name => case.region(standings, source, name))
+  regions = case.terms.regions.map(name => case.region(standings, used_up, source, name))
   no_excuses = regions.map(region => downtime.Region { ..region, excused: TimeSet.empty() })
   proof agrees_with_case(case, source, regions, heeds_excuses: true)
   proof agrees_with_case(case, source, no_excuses, heeds_excuses: false)

@@ -1,6 +1,6 @@
 import ./history { Incident }
 import ./evidence { Evidence }
-import ./model { Posted, Story, Stretch, tick }
+import ./model { Busy, Posted, Story, Stretch, tick }
 import ./probes { Check }
 import ./samples { checks, contract_json, history_of, incident, listing, minute, minutes }
 
@@ -96,7 +96,7 @@ fn as_set(ticks: [Int]) -> TimeSet {
   TimeSet.of(ticks.map(n => Span { start: tick(n), end: tick(n + 1) }))
 }
 
-test "an assessment agrees with the model" (story: Story) {
+fn expect_agreement(story: Story) {
   admitted = story.downtime(:supplier)
   disputed = story.disputed()
 
@@ -111,6 +111,10 @@ test "an assessment agrees with the model" (story: Story) {
     admission: one.admission,
   })
 }
+
+test "an assessment agrees with the model" (story: Story) { expect_agreement(story) }
+
+test "it agrees in a month with more maintenance" (busy: Busy) { expect_agreement(busy.told()) }
 
 // A story seldom has such an incident by chance.
 test "it agrees on what's edited out of an incident that was open" (

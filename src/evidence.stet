@@ -107,11 +107,15 @@ pub fn Evidence.of(case: Case, standings: Standings) -> Evidence {
     }
   }
 
-  Evidence { regions: case.terms.regions.map(region => Testimony.of(case, standings, region)) }
+  used_up = case.used_up()
+  Evidence {
+    regions: case.terms.regions.map(region => Testimony.of(case, standings, used_up, region)),
+  }
 }
 
-fn Testimony.of(case: Case, standings: Standings, region: Str) -> Testimony {
+fn Testimony.of(case: Case, standings: Standings, used_up: TimeSet, region: Str) -> Testimony {
   proved require case.has_standings(standings) and case.terms.regions.has(region)
+  proved require case.has_used_up(used_up)
 
   claim every stretch: Span {
     every check: Check {
@@ -120,7 +124,7 @@ fn Testimony.of(case: Case, standings: Standings, region: Str) -> Testimony {
   }
 
   interval = case.terms.probe_terms().interval()
-  unexcused = standings[region].down.without(case.excused(region))
+  unexcused = standings[region].down.without(case.excused(region, used_up))
   var checks = List<Failure>(), passes = List<Pass>()
   by_name = case.findings[region].probes
   for name, probe in by_name {

@@ -870,3 +870,144 @@ test "a wrong allowance is refused by its name" {
     expect result.stderr.contains("maintenance_allowance_minutes")
   })
 }
+
+const october_20 = november(-11)
+
+// The sample minute for a time on 10 November.
+fn tenth(hour: Int, minutes: Int = 0) -> Int { november(10, hour, minutes) }
+
+fn m1() -> Maintenance {
+  Maintenance { ..planned(tenth(2), tenth(4), october_20), id: "M1" }
+}
+
+// This lasts for 45 min 30 s, and nothing is down in it.
+fn m2(announced: Int = october_20, region: Str = "us") -> Maintenance {
+  Maintenance {
+    ..planned(november(5, 2), 0, announced, [region]),
+    id: "M2",
+    end: minute(november(5, 2, 45)) + 30s,
+  }
+}
+
+fn fail_throughout_m1(region: Str = "eu") {
+  Peers.observe(checks(tenth(2), tenth(4), :down, region))
+}
+
+// Writes an archive with just these syncs, each of which finds its notices and these incidents.
+fn have_synced(syncs: [(Int, List<Maintenance>)], incidents: [Incident] = []) {
+  expect run_command(sync_command).exit_code == 0
+  readings = syncs.map(((when, notices)) => (when, listing(incidents, notices)))
+  write_file("acme/history.json", json.encode(history_of(readings)))
+}
+
+const december_2 = november(32)
+
+fn report_allowing(minutes: Int) -> Text {
+  november_report(contract_with_allowance("{minutes}"), " --no-sync")
+}
+
+test "downtime past the allowance is claimed, with the usual evidence" {
+  with_servers(() => {
+    fail_throughout_m1()
+    have_synced([(december_2, [m1()])])
+    output = report_allowing(60)
+    expect output.contains("We claim USD 1,200.00 for 60 min") and output.count("Disputed:") == 1
+    expect output.contains("  less maintenance        0 min        60 min\n")
+    expect output.contains("""
+      Disputed: 2026-11-10T03:00:00Z to 2026-11-10T04:00:00Z, 60 min, never admitted
+        Probe oslo in eu: 60 failed checks from 2026-11-10T03:00:10Z to 2026-11-10T03:59:10Z, starting with "HTTP 503"
+        See M1 below.
+      """)
+    expect output.ends_with("    announced 2026-10-20T00:00:00Z: in time\n")
+  })
+}
+
+test "an allowance excuses as much as it says, and the outage is still measured whole" {
+  with_servers(() => {
+    fail_throughout_m1()
+    have_synced([(december_2, [m1()])])
+    for output in [report_allowing(120), november_report(options: " --no-sync")] {
+      expect output.contains("No credit is due for 0 min")
+    }
+
+    output = report_allowing(118)
+    expect output.contains("No credit is due for 2 min")
+    expect output.contains("Disputed: 2026-11-10T03:58:00Z to 2026-11-10T04:00:00Z")
+    expect report_allowing(0).contains("We claim USD 1,200.00 for 120 min")
+  })
+}
+
+test "maintenance past the allowance isn't downtime, unless an incident admits some" {
+  with_servers(() => {
+    have_synced([(december_2, [m1()])])
+    expect report_allowing(60).contains("No credit is due for 0 min")
+
+    have_synced([(december_2, [m1()])], [incident(tenth(2), tenth(4))])
+    expect report_allowing(60)
+      .contains("We claim USD 1,200.00 for 60 min of downtime: 60 min admitted and 0 min disputed")
+  })
+}
+
+test "the allowance also runs out when every region has to be down" {
+  terms = contract_with_allowance("60").replace("any_region", "every_region")
+  with_servers(() => {
+    for region in ["eu", "us"] { fail_throughout_m1(region) }
+    have_synced([(december_2, [m1()])])
+    expect november_report(terms, " --no-sync").contains("We claim USD 1,200.00 for 60 min")
+  })
+}
+
+test "a quiet window in another covered region uses the allowance, to the second" {
+  with_servers(() => {
+    fail_throughout_m1()
+    have_synced([(december_2, [m1(), m2()])])
+    expect report_allowing(60).contains("We claim USD 1,200.00 for 105 min 30 s")
+  })
+}
+
+test "a window uses none if it's late, isn't in a covered region or was called off" {
+  syncs: List<(Int, List<Maintenance>)> = each(
+    [(december_2, [m1(), m2(announced: november(4))])],
+    [(december_2, [m1(), m2(region: "asia")])],
+    [(november(1), [m1(), m2()]), (november(2), [m1()]), (december_2, [m1()])],
+  )
+  with_servers(() => {
+    fail_throughout_m1()
+    have_synced(syncs)
+    expect report_allowing(60).contains("We claim USD 1,200.00 for 60 min")
+  })
+}
+
+test "time that's in two windows or regions at once uses the allowance once" {
+  twin = Maintenance { ..m1(), id: "M2", regions: [each("eu", "us", "*")] }
+  with_servers(() => {
+    fail_throughout_m1()
+    have_synced([(december_2, [m1(), twin])])
+    expect report_allowing(60).contains("We claim USD 1,200.00 for 60 min")
+  })
+}
+
+test "each month has its own allowance, for its own part of a window" {
+  (start, end) = (november(0, 22), november(1, 1, 30))
+  with_servers(() => {
+    Peers.observe(checks(start, end, :down))
+    have_synced([(december_2, [planned(start, end, october_20)])])
+    output = report_allowing(60)
+    expect output.contains("No credit is due for 30 min")
+    expect output.contains("Disputed: 2026-11-01T01:00:00Z to 2026-11-01T01:30:00Z")
+
+    october = run_command(report_command.replace("2027-02", "2026-10") + " --no-sync").stdout
+    expect october.contains("We claim USD 1,200.00 for 60 min")
+    expect october.contains("Disputed: 2026-10-31T23:00:00Z to 2026-11-01T00:00:00Z")
+  })
+}
+
+test "a provisional report goes past the allowance only once its sync has" {
+  minutes = each(0, 10)
+  with_servers(() => {
+    fail_throughout_m1()
+    have_synced([(tenth(3, minutes), [m1()])])
+    output = report_allowing(60)
+    expect output.contains("PROVISIONAL") and output.contains("No credit is due for {minutes} min")
+  })
+}

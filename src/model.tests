@@ -44,6 +44,8 @@ fn Scatter.outcome(self, region: Place, probe: Prober, n: Int) -> Outcome {
 // What the supplier does to an entry before one of the readings.
 pub type Edit<T> = write(T) | leave | delete
 
+pub type Allowance = Int where 0 <= it <= 12
+
 pub data Story {
   down_when: RegionRule,
   minimum: Int where 0 <= it <= 6,
@@ -51,6 +53,7 @@ pub data Story {
   vote: Vote,
   minimum_failing: Int where 1 <= it <= 3,
   gap: Int where 0 <= it <= 3,
+  allowance: Allowance?,
   third_reading: Int where 0 <= it < 30,
   ticks_cut_short: Int where 0 <= it <= 50,  // how long before tick 80 the last reading is
   incidents: List<[Edit<Posted>; 4]> where it.size <= 5,
@@ -203,8 +206,22 @@ fn Story.excuses(self, edits: [Edit<Notice>], region: Place, n: Int) -> Bool {
   is_excused
 }
 
-pub fn Story.is_excused(self, region: Place, n: Int) -> Bool {
+fn Story.is_excusable(self, region: Place, n: Int) -> Bool {
   @notices.any(edits => @excuses(edits, region, n))
+}
+
+// The month's ticks before this one have taken the whole allowance.
+fn Story.is_used_up(self, n: Int) -> Bool {
+  var left = 2 * (@allowance else return false)
+  for earlier in 0..n {
+    if @is_excusable(:eu, earlier) or @is_excusable(:us, earlier) { left -= 1 }
+  }
+
+  left <= 0
+}
+
+pub fn Story.is_excused(self, region: Place, n: Int) -> Bool {
+  @is_excusable(region, n) and not @is_used_up(n)
 }
 
 // Returns the ticks of the month that are in an outage of at least `minimum` minutes.
@@ -286,6 +303,18 @@ pub fn Story.disputes(self) -> List<Labeled> {
   all
 }
 
+// A story seldom runs out of its allowance by chance, so this gives it two timely windows.
+pub data Busy { story: Story, allowance: Allowance, windows: [Stretch; 2] }
+
+pub fn Busy.told(self) -> Story {
+  var notices = copy @story.notices.first_items(1)
+  for window in @windows {
+    notices.push([:write(Notice { window, ticks_ahead: 120 }), :leave, :leave, :leave])
+  }
+
+  Story { ..@story, allowance: @allowance, notices }
+}
+
 // ## The same story, as the program gets it
 
 fn Story.listing_at(self, reading: Int) -> Listing {
@@ -350,6 +379,7 @@ pub fn Story.case_with(self, checks: [Check]) -> Case {
     down_when: @down_when,
     minimum_outage_minutes: @minimum,
     maintenance_notice_hours: 1,
+    maintenance_allowance_minutes: @allowance,
     probes: ProbeTerms {
       interval_minutes: @interval,
       vote: @vote,
