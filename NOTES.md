@@ -2,6 +2,7 @@
 
 ## Open questions
 - Should the time for which a notice was missing, before it came back, use the allowance? For now it does, though it's never excused. If it didn't, a supplier could hide a notice through a quiet window, put it back, and have a later outage excused instead, which rule 2 forbids.
+- Does rule 2 have to hold for the allowance when our clock is wrong? Say that a clock which runs past a window misses its notice, is then set back, and the notice comes back and is called off. That uses no allowance. Left up, the fast clock would have seen the window as past, so it would have used some. Matching that would need the archive to keep more than the first and last syncs that missed a notice.
 
 ## Rules that must always hold
 1. No minute is counted twice, however incidents, regions and probes overlap.

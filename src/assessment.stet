@@ -286,7 +286,11 @@ spec fn Case.is_excusable(self, region: Str, instant: Moment) -> Bool {
 
 // It uses the allowance, if any is left.
 spec fn Case.is_booked(self, instant: Moment) -> Bool {
-  any region in @terms.regions { @is_excusable(region, instant) }
+  any region in @terms.regions {
+    any versions in @saved.maintenance.values() {
+      maintenance.books(versions, region, @terms.maintenance_notice(), instant)
+    }
+  }
 }
 
 spec fn Case.is_used_up(self, instant: Moment) -> Bool {
@@ -414,8 +418,16 @@ pub fn Case.used_up(self) -> TimeSet {
   claim @has_used_up(result)
 
   limit = @terms.maintenance_allowance() else return TimeSet.empty()
-  booked = TimeSet.union_of(@terms.regions.map(region => @excusable(region)))
-  allowance.used_up(booked, @period.month, limit)
+  allowance.used_up(@booked(), @period.month, limit)
+}
+
+fn Case.booked(self) -> TimeSet {
+  claim every instant: Moment { result.has(instant) == @is_booked(instant) }
+
+  notices = @saved.maintenance.values()
+  TimeSet.union_of(
+    @terms.regions.map(region => maintenance.booked(notices, region, @terms.maintenance_notice()))
+  )
 }
 
 pub fn Case.excused(self, region: Str, used_up: TimeSet) -> TimeSet {

@@ -978,6 +978,26 @@ test "a window uses none if it's late, isn't in a covered region or was called o
   })
 }
 
+test "hiding a notice through its window, and putting it back, doesn't save the allowance" {
+  returned = each(m2(), Maintenance { ..m2(), title: "Done" })
+  with_servers(() => {
+    fail_throughout_m1()
+    Peers.observe(checks(november(5, 2), november(5, 2, 10), :down, "us"))
+    have_synced([
+      (november(1), [m1(), m2()]),
+      (november(4), [m1()]),
+      (november(6), [m1()]),
+      (december_2, [m1(), returned]),
+    ])
+
+    // Nothing is excused while it's missing, and M1 gets no more than if it had been left up.
+    output = report_allowing(60)
+    expect output.contains("We claim USD 1,200.00 for 115 min 30 s")
+    expect output.contains("Disputed: 2026-11-05T02:00:00Z to 2026-11-05T02:10:00Z")
+    expect output.contains("Disputed: 2026-11-10T02:14:30Z to 2026-11-10T04:00:00Z")
+  })
+}
+
 test "time that's in two windows or regions at once uses the allowance once" {
   twin = Maintenance { ..m1(), id: "M2", regions: [each("eu", "us", "*")] }
   with_servers(() => {

@@ -16,7 +16,7 @@ pub fn is_timely(version: Version<Maintenance>, notice: Duration) -> Bool {
   version.content.start - announced_at(version) >= notice
 }
 
-// Returns the time in this region that any of the entries excuses.
+// Returns the time in this region that any of the entries excuses, if the allowance lasts.
 pub fn excused(entries: [Versions<Maintenance>], region: Str, notice: Duration) -> TimeSet {
   claim every instant: Moment {
     result.has(instant) == any versions in entries { excuses(versions, region, notice, instant) }
@@ -37,8 +37,8 @@ pub fn excused(entries: [Versions<Maintenance>], region: Str, notice: Duration) 
     }
   }
 
-  // Whatever is edited later, and whatever our clock does, we never charge for time that had
-  // already passed while a timely notice for it was still listed, and hadn't been missing.
+  // Whatever is edited later, and whatever our clock does, only the allowance can take away time
+  // that had already passed while a timely notice for it was still listed, and hadn't been missing.
   claim every versions in entries {
     every at, version in versions {
       every instant: Moment {
@@ -52,7 +52,8 @@ pub fn excused(entries: [Versions<Maintenance>], region: Str, notice: Duration) 
     }
   }
 
-  // Nor do we for time that a timely notice still announces, unless it was missing at that time.
+  // The same goes for time that a timely notice still announces, unless it was missing at that
+  // time.
   claim every versions in entries {
     every instant: Moment {
       if has_announced(versions, region, notice, instant)
@@ -63,21 +64,37 @@ pub fn excused(entries: [Versions<Maintenance>], region: Str, notice: Duration) 
     }
   }
 
-  TimeSet.union_of(entries.map(versions => excused_by(versions, region, notice)))
+  TimeSet.union_of(entries.map(versions => effect_of(versions, region, notice).excused))
 }
+
+// Returns the time in this region that uses the allowance. That's what's excused, and what would be
+// if a notice hadn't been missing. Otherwise, hiding one through a quiet window would save the
+// allowance for a later outage.
+pub fn booked(entries: [Versions<Maintenance>], region: Str, notice: Duration) -> TimeSet {
+  claim every instant: Moment {
+    result.has(instant) == any versions in entries { books(versions, region, notice, instant) }
+  }
+
+  TimeSet.union_of(entries.map(versions => effect_of(versions, region, notice).booked))
+}
+
+// The time that one entry announced early enough and didn't call off, and the part that it excuses.
+data Effect { booked: TimeSet, excused: TimeSet }
 
 // An edit with too little notice can't add to what's excused. Any edit can take away from it, but
 // only time that was still to come. A notice that comes back takes up where it left off.
-pub fn excused_by(versions: [Version<Maintenance>], region: Str, notice: Duration) -> TimeSet {
+fn effect_of(versions: [Version<Maintenance>], region: Str, notice: Duration) -> Effect {
   claim every instant: Moment {
-    result.has(instant) == excuses(versions, region, notice, instant)
+    result.booked.has(instant) == books(versions, region, notice, instant)
+      and result.excused.has(instant) == excuses(versions, region, notice, instant)
   }
 
   // A notice never excuses the time for which it was missing, whatever it says later. Only a clock
   // that went back can have seen it listed after that time.
   claim every back in 1..versions.size {
     every instant: Moment {
-      if is_between_misses(versions[back - 1], versions[back], instant) and result.has(instant) {
+      if is_between_misses(versions[back - 1], versions[back], instant)
+          and result.excused.has(instant) {
         any earlier in versions[..back] { instant < earlier.last_seen }
       }
     }
@@ -128,7 +145,8 @@ pub fn excused_by(versions: [Version<Maintenance>], region: Str, notice: Duratio
     settled = TimeSet.union_of([settled, so_far.before(version.last_seen)])
   }
 
-  so_far.union(settled).without(TimeSet.union_of(forfeited))
+  kept = so_far.union(settled)
+  Effect { excused: kept.without(TimeSet.union_of(forfeited)), booked: kept }
 }
 
 // Returns the time from the first sync that missed a notice to the last, if there was any.
@@ -191,8 +209,16 @@ pub spec fn excuses(
   notice: Duration,
   instant: Moment,
 ) -> Bool {
-  (stands(versions, region, notice, instant) or is_settled(versions, region, notice, instant))
-    and not is_forfeited(versions, region, notice, instant)
+  books(versions, region, notice, instant) and not is_forfeited(versions, region, notice, instant)
+}
+
+pub spec fn books(
+  versions: [Version<Maintenance>],
+  region: Str,
+  notice: Duration,
+  instant: Moment,
+) -> Bool {
+  stands(versions, region, notice, instant) or is_settled(versions, region, notice, instant)
 }
 
 // The notice was missing at the instant, which hadn't been settled before it went.

@@ -139,17 +139,23 @@ fn Absence.syncs(self, meanwhile: Wording?) -> List<Sync> {
     + @later
 }
 
-fn excused_through(syncs: [Sync]) -> TimeSet {
-  TimeSet.of(excused_after(syncs.map(sync => {
+fn saved_through(syncs: [Sync]) -> List<Versions<Maintenance>> {
+  saved = history_of(syncs.map(sync => {
     var entries = List<Maintenance>()
     if sync.finds is some(Wording { start, length, dated, is_eu }) {
       region: Text = if is_eu { "eu" } else { "us" }
       entries.push(planned(100 * start, 100 * (start + length), 100 * dated, [region]))
     }
 
-    (100 * sync.at, entries)
-  })))
+    (100 * sync.at, listing(maintenance: entries))
+  }))
+
+  saved.maintenance.values()
 }
+
+fn excused_through(syncs: [Sync]) -> TimeSet { excused(saved_through(syncs), "eu", 100m) }
+
+fn booked_through(syncs: [Sync]) -> TimeSet { booked(saved_through(syncs), "eu", 100m) }
 
 fn with_forward_clock(syncs: [Sync]) -> List<Sync> {
   times = syncs.map(sync => sync.at).sorted()
@@ -170,4 +176,10 @@ test "a notice that's put back unchanged loses just the time between its misses"
 test "whatever our clock does, that never excuses more than leaving it up" (absence: Absence) {
   left_up = excused_through(absence.syncs(absence.notice))
   expect excused_through(absence.syncs(none)).without(left_up).spans == []
+}
+
+// So the allowance runs out at the same instant, and no other window gains from the absence.
+test "it uses as much of the allowance as if it had been left up" (absence: Absence) {
+  left_up = with_forward_clock(absence.syncs(absence.notice))
+  expect booked_through(with_forward_clock(absence.syncs(none))) == booked_through(left_up)
 }

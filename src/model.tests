@@ -178,13 +178,14 @@ fn Story.is_up(self, region: Place, n: Int) -> Bool {
   not @is_down(:probe, region, n) and @votes(region, :up, n) > 0
 }
 
-fn Story.excuses(self, edits: [Edit<Notice>], region: Place, n: Int) -> Bool {
+// Unless it `heeds_misses`, a notice that came back loses nothing for having been missing.
+fn Story.excuses(self, edits: [Edit<Notice>], region: Place, heeds_misses: Bool, n: Int) -> Bool {
   readings = @readings()
   var is_excused = false, was_excused = false, was_listed = false, first_miss: Int? = none
   for reading, at in readings {
     if wording_at(edits, reading) is some(notice) {
       if first_miss.take() is some(from) {
-        if from <= n < readings[reading - 1] { return false }
+        if heeds_misses and from <= n < readings[reading - 1] { return false }
         if was_excused and notice.window.has(region, n) { is_excused = true }
       }
 
@@ -207,14 +208,18 @@ fn Story.excuses(self, edits: [Edit<Notice>], region: Place, n: Int) -> Bool {
 }
 
 fn Story.is_excusable(self, region: Place, n: Int) -> Bool {
-  @notices.any(edits => @excuses(edits, region, n))
+  @notices.any(edits => @excuses(edits, region, true, n))
+}
+
+fn Story.is_booked(self, n: Int) -> Bool {
+  [Place.eu, :us].any(region => @notices.any(edits => @excuses(edits, region, false, n)))
 }
 
 // The month's ticks before this one have taken the whole allowance.
 fn Story.is_used_up(self, n: Int) -> Bool {
   var left = 2 * (@allowance else return false)
   for earlier in 0..n {
-    if @is_excusable(:eu, earlier) or @is_excusable(:us, earlier) { left -= 1 }
+    if @is_booked(earlier) { left -= 1 }
   }
 
   left <= 0
@@ -303,13 +308,16 @@ pub fn Story.disputes(self) -> List<Labeled> {
   all
 }
 
-// A story seldom runs out of its allowance by chance, so this gives it two timely windows.
-pub data Busy { story: Story, allowance: Allowance, windows: [Stretch; 2] }
+// A story seldom runs out of its allowance by chance, so this gives it two timely windows. One
+// that's hidden is missed by the middle two readings.
+pub data Busy { story: Story, allowance: Allowance, windows: [Timely; 2] }
+pub data Timely { window: Stretch, is_hidden: Bool }
 
 pub fn Busy.told(self) -> Story {
   var notices = copy @story.notices.first_items(1)
-  for window in @windows {
-    notices.push([:write(Notice { window, ticks_ahead: 120 }), :leave, :leave, :leave])
+  for Timely { window, is_hidden } in @windows {
+    notice = Notice { window, ticks_ahead: 120 }
+    notices.push([:write(notice), if is_hidden { :delete } else { :leave }, :leave, :write(notice)])
   }
 
   Story { ..@story, allowance: @allowance, notices }
