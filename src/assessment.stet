@@ -78,8 +78,9 @@ pub data Assessment {
   observed: Account,
   disputed: TimeSet,
   claimed: TimeSet,
-  disputes: List<Dispute>,  // `disputed`, in order and split by what was admitted
-  unconfirmed: TimeSet,     // edited out of incidents, and not observed, so not claimed
+  disputes: List<Dispute>,       // `disputed`, in order and split by what was admitted
+  unconfirmed: TimeSet,          // edited out of incidents, and not observed, so not claimed
+  past_allowance_from: Moment?,  // the first reported time that only the allowance left unexcused
 }
 
 pub fn assess(case: Case) -> Assessment {
@@ -120,6 +121,8 @@ pub fn assess(case: Case) -> Assessment {
         and not result.observed.unexcused.has(instant))
   }
 
+  claim case.is_first_past_allowance(result.past_allowance_from)
+
   // The stretches are the disputed time, in order and each once, and their labels are true of it.
   claim splits(result.disputes, result.disputed)
   claim every dispute in result.disputes {
@@ -154,6 +157,7 @@ pub fn assess(case: Case) -> Assessment {
     claimed: admitted.counted.union(disputed),
     disputes: classify(disputed, admitted.unexcused, ever_admitted.unexcused),
     unconfirmed: stated.counted.without(admitted.unexcused.union(observed.unexcused)),
+    past_allowance_from: case.first_past_allowance(used_up),
   }
 }
 
@@ -302,6 +306,19 @@ pub spec fn Case.has_used_up(self, used_up: TimeSet) -> Bool {
   every instant: Moment { used_up.has(instant) == @is_used_up(instant) }
 }
 
+// It's reported time, and would have been excused in a covered region but for the allowance.
+spec fn Case.is_past_allowance(self, instant: Moment) -> Bool {
+  @period.elapsed.has(instant) and any region in @terms.regions {
+    @is_excusable(region, instant) and not @is_excused(region, instant)
+  }
+}
+
+spec fn Case.is_first_past_allowance(self, found: Moment?) -> Bool {
+  (if found is some(first) { @is_past_allowance(first) }) and every instant: Moment {
+    if @is_past_allowance(instant) { found is some(first) and first <= instant }
+  }
+}
+
 // The instant is in this month and in an outage of at least `minimum`. If `heeds_excuses`, the
 // regions that it rests on also have no excuse.
 spec fn Case.counts(
@@ -428,6 +445,16 @@ fn Case.booked(self) -> TimeSet {
   TimeSet.union_of(
     @terms.regions.map(region => maintenance.booked(notices, region, @terms.maintenance_notice()))
   )
+}
+
+fn Case.first_past_allowance(self, used_up: TimeSet) -> Moment? {
+  proved require @has_used_up(used_up)
+
+  claim @is_first_past_allowance(result)
+
+  if used_up.spans.is_empty() { return none }
+  excusable = TimeSet.union_of(@terms.regions.map(region => @excusable(region)))
+  excusable.intersection(used_up).within(@period.elapsed).spans.first()?.start
 }
 
 pub fn Case.excused(self, region: Str, used_up: TimeSet) -> TimeSet {

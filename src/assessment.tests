@@ -106,6 +106,7 @@ fn expect_agreement(story: Story) {
   expect result.disputed == as_set(disputed)
   expect result.claimed.length() == 30s * (admitted.size + disputed.size)
   expect result.unconfirmed == as_set(story.unconfirmed())
+  expect result.past_allowance_from == story.past_allowance_from().map(n => tick(n))
   expect result.disputes == story.disputes().map(one => Dispute {
     span: Span { start: tick(one.start), end: tick(one.end) },
     admission: one.admission,

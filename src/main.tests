@@ -906,12 +906,20 @@ fn report_allowing(minutes: Int) -> Text {
   november_report(contract_with_allowance("{minutes}"), " --no-sync")
 }
 
+fn past_from(time_of_day: Str) -> Text {
+  "\nMaintenance is past the allowance from 2026-11-10T{time_of_day}Z.\n"
+}
+
 test "downtime past the allowance is claimed, with the usual evidence" {
   with_servers(() => {
     fail_throughout_m1()
     have_synced([(december_2, [m1()])])
     output = report_allowing(60)
     expect output.contains("We claim USD 1,200.00 for 60 min") and output.count("Disputed:") == 1
+    expect output.contains(
+      "\nExcused: maintenance announced 72 h or more ahead, up to 60 min a month\n"
+    )
+    expect output.contains(past_from("03:00:00"))
     expect output.contains("  less maintenance        0 min        60 min\n")
     expect output.contains("""
       Disputed: 2026-11-10T03:00:00Z to 2026-11-10T04:00:00Z, 60 min, never admitted
@@ -927,20 +935,24 @@ test "an allowance excuses as much as it says, and the outage is still measured 
     fail_throughout_m1()
     have_synced([(december_2, [m1()])])
     for output in [report_allowing(120), november_report(options: " --no-sync")] {
-      expect output.contains("No credit is due for 0 min")
+      expect output.contains("No credit is due for 0 min") and not output.contains("the allowance")
     }
 
     output = report_allowing(118)
     expect output.contains("No credit is due for 2 min")
     expect output.contains("Disputed: 2026-11-10T03:58:00Z to 2026-11-10T04:00:00Z")
-    expect report_allowing(0).contains("We claim USD 1,200.00 for 120 min")
+
+    strict = report_allowing(0)
+    expect strict.contains("We claim USD 1,200.00 for 120 min")
+    expect strict.contains(", up to 0 min a month\n") and strict.contains(past_from("02:00:00"))
   })
 }
 
 test "maintenance past the allowance isn't downtime, unless an incident admits some" {
   with_servers(() => {
     have_synced([(december_2, [m1()])])
-    expect report_allowing(60).contains("No credit is due for 0 min")
+    output = report_allowing(60)
+    expect output.contains("No credit is due for 0 min") and output.contains(past_from("03:00:00"))
 
     have_synced([(december_2, [m1()])], [incident(tenth(2), tenth(4))])
     expect report_allowing(60)
@@ -961,7 +973,9 @@ test "a quiet window in another covered region uses the allowance, to the second
   with_servers(() => {
     fail_throughout_m1()
     have_synced([(december_2, [m1(), m2()])])
-    expect report_allowing(60).contains("We claim USD 1,200.00 for 105 min 30 s")
+    output = report_allowing(60)
+    expect output.contains("We claim USD 1,200.00 for 105 min 30 s")
+    expect output.contains(past_from("02:14:30"))
   })
 }
 
@@ -1029,5 +1043,29 @@ test "a provisional report goes past the allowance only once its sync has" {
     have_synced([(tenth(3, minutes), [m1()])])
     output = report_allowing(60)
     expect output.contains("PROVISIONAL") and output.contains("No credit is due for {minutes} min")
+    expect output.contains("the allowance") == (minutes > 0)
+    expect output.contains(past_from("03:00:00")) == (minutes > 0)
+  })
+}
+
+test "an allowance that ends with one window is only past from the next, after what's not claimed" {
+  notices = [planned(november(5), november(6), october_20), m1()]
+  edited = [incident(at(0), at(0, 5)), incident(november(30), none, id: "INC-2")]
+  saved = history_of([
+    (november(4), listing([incident(at(0), at(0, 10))], notices)),
+    (december_2, listing(edited, notices)),
+  ])
+  with_servers(() => {
+    expect run_command(sync_command).exit_code == 0
+    write_file("acme/history.json", json.encode(saved))
+    output = report_allowing(1440)
+    expect output.contains(
+      "Excused: maintenance announced 72 h or more ahead, up to 1,440 min a month\n"
+    )
+    expect output.contains("""
+      Not claimed: 5 min edited out of incidents, which the probes don't confirm.
+      Maintenance is past the allowance from 2026-11-10T02:00:00Z.
+      Still open: INC-2
+      """)
   })
 }

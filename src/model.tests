@@ -229,6 +229,11 @@ pub fn Story.is_excused(self, region: Place, n: Int) -> Bool {
   @is_excusable(region, n) and not @is_used_up(n)
 }
 
+// Returns the first reported tick that would have been excused but for the allowance.
+pub fn Story.past_allowance_from(self) -> Int? {
+  @elapsed().find_where(n => (@is_excusable(:eu, n) or @is_excusable(:us, n)) and @is_used_up(n))
+}
+
 // Returns the ticks of the month that are in an outage of at least `minimum` minutes.
 pub fn Story.outages(self, side: Side, minimum: Int, heeds_excuses: Bool) -> List<Int> {
   groups: List<List<Place>> = match @down_when {

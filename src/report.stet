@@ -35,11 +35,12 @@ fn heading(case: Case) -> Text {
     :every_region => "in all of {regions} at once"
   }
 
+  limit = terms.maintenance_allowance().map(most => ", up to {wording.length(most)} a month")
   var lines = """
     {wording.safe(terms.supplier)}, {time.date(period.month.start).year_month()} (UTC)
     Monthly fee: {money(terms, terms.monthly_fee)}
     Counted: outages of {wording.length(terms.minimum_outage())} or more {which}
-    Excused: maintenance announced {terms.maintenance_notice_hours} h or more ahead
+    Excused: maintenance announced {terms.maintenance_notice_hours} h or more ahead{limit else ""}
 
     """
   if terms.probes is some(probes) {
@@ -146,6 +147,10 @@ fn demand(case: Case, assessed: Assessment, bill: Bill) -> Text {
   withdrawn = assessed.unconfirmed.length()
   if withdrawn > 0s {
     lines += "Not claimed: {wording.length(withdrawn)} edited out of incidents, which the probes don't confirm.\n"
+  }
+
+  if assessed.past_allowance_from is some(first) {
+    lines += "Maintenance is past the allowance from {wording.moment(first)}.\n"
   }
 
   for id in case.still_open() { lines += "Still open: {wording.safe(id)}\n" }

@@ -1,7 +1,7 @@
 // These compare every figure that's printed with the slow model's.
 import random
 import ./credit { Tier }
-import ./model { Place, Prober, Side, Story, tick }
+import ./model { Busy, Place, Prober, Side, Story, tick }
 import ./probes { Check }
 
 // February has 80,640 ticks, so these are reached by 9, 17 and 33 of them.
@@ -56,7 +56,7 @@ test "each cell of the table is the model's" (story: Story) {
   ]
 }
 
-test "the claim asks for the model's credit, and says what's left out or open" (story: Story) {
+fn expect_claim(story: Story) {
   admitted = story.downtime(:supplier)
   disputed = story.disputed()
   total = admitted.size + disputed.size
@@ -84,9 +84,17 @@ test "the claim asks for the model's credit, and says what's left out or open" (
     )
   }
 
+  if story.past_allowance_from() is some(n) {
+    expected.push("Maintenance is past the allowance from {wording.moment(tick(n))}.")
+  }
+
   for number in story.still_open() { expected.push("Still open: INC-{number}") }
 
   expect paragraph(printed(story), "CLAIM") == expected
+}
+
+test "the claim asks for the model's credit, and says what's left out or open" (story: Story) {
+  expect_claim(story)
 }
 
 test "silence is the time in which no probe has a verdict" (story: Story) {
@@ -109,9 +117,7 @@ test "failures that were too few are totalled for every region, if there were an
   expect paragraph(printed(story), title) == if totals.sum() > 0 { expected } else { [] }
 }
 
-test "each stretch is printed with its label, and the failures and passes with no excuse" (
-  story: Story,
-) {
+fn expect_stretches(story: Story) {
   lines = printed(story)
   disputes = story.disputes()
   expect lines.count(line => line.starts_with("Disputed:")) == disputes.size
@@ -149,6 +155,25 @@ test "each stretch is printed with its label, and the failures and passes with n
 
     expect cited.filter(line => line.starts_with("Outvoted:")) == outvoted
   }
+}
+
+test "each stretch is printed with its label, and the failures and passes with no excuse" (
+  story: Story,
+) {
+  expect_stretches(story)
+}
+
+test "the claim and the stretches are the model's in a month with more maintenance" (busy: Busy) {
+  expect_claim(busy.told())
+  expect_stretches(busy.told())
+}
+
+test "an allowance that's never reached changes only the heading" (busy: Busy) {
+  var case = busy.told().case()
+  case.terms.maintenance_allowance_minutes = none
+  usual = text(case)
+  case.terms.maintenance_allowance_minutes = 44_640
+  expect text(case) == usual.replace("or more ahead\n", "or more ahead, up to 44,640 min a month\n")
 }
 
 test "repeating checks, reordering them and adding silent ones changes nothing" (
