@@ -1,7 +1,7 @@
 #!/usr/bin/env python3
 # Reports on a very busy month: 2.7 million checks, 5,000 edited incidents, and a service that's
 # down in every other minute. Then it reads as many checks from 3,600 probes, with the contract's
-# terms at their limits.
+# terms at their limits. Last, 5,000 maintenance windows run through an allowance.
 import http.server
 import json
 import os
@@ -15,6 +15,7 @@ MINUTES_PER_PAGE = 240
 REGIONS = [f"region-{n}" for n in range(10)]
 INCIDENTS = 5000
 incident_minutes = 4
+notices = []
 
 
 def at(minute, second=0):
@@ -27,11 +28,14 @@ def history_page(first):
         for n in range(first, first + 100)
     ]
     following = str(first + 100) if first + 100 < INCIDENTS else None
-    return json.dumps({"supplier": "Acme", "incidents": incidents, "maintenance": [], "next": following})
+    return json.dumps({"supplier": "Acme", "incidents": incidents, "maintenance": notices, "next": following})
 
 
-def result(minute, second):
+def alternating(minute, second):
     return "oslo", "up" if minute % 2 else "down"
+
+
+result = alternating
 
 
 def checks_page(first):
@@ -114,3 +118,17 @@ assert report.count("Disputed:") == stretches
 assert report.count("  Probe ") == 240 * len(REGIONS) * stretches
 assert report.count("  Outvoted: ") == 120 * len(REGIONS) * stretches
 assert report.count(": 118 min\n") == len(REGIONS)
+
+# Each window has two minutes that were down. The allowance lasts for 2,500 of them and a half.
+result = alternating
+notices = [
+    {"id": f"MNT-{n}", "title": "Upgrade", "regions": ["*"], "start": at(8 * n + 4), "end": at(8 * n + 8), "announced_at": at(-9000)}
+    for n in range(5000)
+]
+with open("contract.json", "w") as file:
+    json.dump({**terms, "maintenance_allowance_minutes": 10_002}, file)
+
+report = run("report 2026-10 --contract contract.json --archive limited")
+assert "We claim EUR 100.00 for 17,419 min of downtime: 200 min admitted and 17,219 min disputed." in report
+assert f"Maintenance is past the allowance from {at(8 * 2500 + 6)}." in report
+assert report.count(": 6 failed checks") == 17_219 * len(REGIONS)
