@@ -9,14 +9,26 @@ pub fn used_up(booked: TimeSet, month: Span, allowance: Duration) -> TimeSet {
 
   if allowance <= 0s { return TimeSet.of([month]) }
   var left = allowance
-  for span in booked.within(month).spans {
+  spec var done = month.start
+  in_month = booked.within(month)
+  for index, span in in_month.spans {
+    invariant done == if index == 0 { month.start } else { in_month.spans[index - 1].end }
+    invariant left > 0s
+      and micros_booked(at => booked.has(at), month.start, done)
+        == allowance.micros() - left.micros()
+
+    prove in_month.has(span.start) and in_month.has(span.end - 1us)
+    proof across(at => booked.has(at), month.start, done, span)
     if span.length() >= left {
+      proof runs_out(at => booked.has(at), month, allowance, span.start + left)
       return TimeSet.of([Span.between(span.start + left, month.end) else return TimeSet.empty()])
     }
 
     left -= span.length()
+    spec done = span.end
   }
 
+  proof lasts(at => booked.has(at), month, allowance, done)
   TimeSet.empty()
 }
 
@@ -33,4 +45,125 @@ pub spec fn is_used_up(
 spec fn micros_booked(is_booked: fn(Moment) -> Bool, from: Moment, to: Moment) -> Int {
   range_list(from.micros(), to.micros())
     .count(micro => Moment.checked_from_micros(micro) is some(at) and is_booked(at))
+}
+
+// Time that's booked, and comes before the allowance is used up, is no more than the allowance.
+pub proof fn fits(is_booked: fn(Moment) -> Bool, month: Span, allowance: Duration, part: TimeSet) {
+  require allowance >= 0s
+  require every instant: Moment {
+    if part.has(instant) {
+      month.has(instant)
+        and is_booked(instant)
+        and not is_used_up(is_booked, month, allowance, instant)
+    }
+  }
+
+  claim part.micros() <= allowance.micros()
+
+  if part.spans.last() is some(last) {
+    prove part.has(last.end - 1us)
+    prove micros_booked(is_booked, month.start, last.end) <= allowance.micros()
+    spans.micros_within(part, month.start, last.end)
+    prove part.micros() <= micros_booked(is_booked, month.start, last.end)
+  }
+}
+
+// The rule gives the same answer for any two ways of saying what's booked.
+pub proof fn is_used_up_alike(
+  is_booked: fn(Moment) -> Bool,
+  also_booked: fn(Moment) -> Bool,
+  month: Span,
+  allowance: Duration,
+) {
+  require every instant: Moment { is_booked(instant) == also_booked(instant) }
+
+  claim every instant: Moment {
+    is_used_up(is_booked, month, allowance, instant)
+      == is_used_up(also_booked, month, allowance, instant)
+  }
+
+  prove every instant: Moment {
+    micros_booked(is_booked, month.start, instant)
+      == micros_booked(also_booked, month.start, instant)
+  }
+}
+
+// If nothing is booked from `done` up to a span that's all booked, the total grows only in it.
+proof fn across(is_booked: fn(Moment) -> Bool, start: Moment, done: Moment, span: Span) {
+  require start <= done <= span.start
+  require every instant: Moment {
+    if done <= instant < span.end { is_booked(instant) == span.has(instant) }
+  }
+
+  claim every instant: Moment {
+    if span.start <= instant <= span.end {
+      micros_booked(is_booked, start, instant)
+        == micros_booked(is_booked, start, done) + instant.micros() - span.start.micros()
+    }
+  }
+
+  prove micros_booked(is_booked, done, span.start) == 0
+  prove every instant: Moment {
+    if span.start <= instant <= span.end {
+      micros_booked(is_booked, start, instant)
+        == micros_booked(is_booked, start, done) + instant.micros() - span.start.micros()
+    }
+  } by {
+    adds_up(is_booked, start, done, span.start)
+    if span.start <= instant <= span.end {
+      adds_up(is_booked, start, span.start, instant)
+      prove micros_booked(is_booked, span.start, instant) == instant.micros() - span.start.micros()
+    }
+  }
+}
+
+proof fn runs_out(is_booked: fn(Moment) -> Bool, month: Span, allowance: Duration, from: Moment) {
+  require month.start < from
+  require micros_booked(is_booked, month.start, from - 1us) < allowance.micros()
+  require micros_booked(is_booked, month.start, from) >= allowance.micros()
+
+  claim every instant: Moment {
+    is_used_up(is_booked, month, allowance, instant) == (from <= instant < month.end)
+  }
+
+  never_falls(is_booked, month.start, from)
+  never_falls(is_booked, month.start, from - 1us)
+}
+
+proof fn lasts(is_booked: fn(Moment) -> Bool, month: Span, allowance: Duration, done: Moment) {
+  require month.start <= done <= month.end
+  require micros_booked(is_booked, month.start, done) < allowance.micros()
+  require every instant: Moment {
+    if done <= instant < month.end { not is_booked(instant) }
+  }
+
+  claim every instant: Moment { not is_used_up(is_booked, month, allowance, instant) }
+
+  prove micros_booked(is_booked, done, month.end) == 0
+
+  adds_up(is_booked, month.start, done, month.end)
+  never_falls(is_booked, month.start, month.end)
+}
+
+proof fn never_falls(is_booked: fn(Moment) -> Bool, start: Moment, one: Moment) {
+  require start <= one
+
+  claim every other: Moment {
+    (if start <= other <= one {
+      micros_booked(is_booked, start, other) <= micros_booked(is_booked, start, one)
+    })
+      and if one <= other {
+        micros_booked(is_booked, start, one) <= micros_booked(is_booked, start, other)
+      }
+  } by {
+    if start <= other <= one { adds_up(is_booked, start, other, one) }
+    if one <= other { adds_up(is_booked, start, one, other) }
+  }
+}
+
+proof fn adds_up(is_booked: fn(Moment) -> Bool, start: Moment, middle: Moment, end: Moment) {
+  require start <= middle <= end
+
+  claim micros_booked(is_booked, start, end)
+    == micros_booked(is_booked, start, middle) + micros_booked(is_booked, middle, end)
 }

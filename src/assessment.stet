@@ -219,6 +219,33 @@ pub proof fn closing_edits_nothing_out(case: Case, instant: Moment) {
   }
 }
 
+// However much is announced, and in whichever regions, no more of a month is excused than the
+// contract allows.
+pub proof fn excused_time_fits_the_allowance(case: Case, minutes: Int, excused: TimeSet) {
+  require case.terms.maintenance_allowance_minutes is some(agreed) and agreed == minutes
+  require every instant: Moment {
+    if excused.has(instant) {
+      case.period.month.has(instant)
+        and any region in case.terms.regions { case.is_excused(region, instant) }
+    }
+  }
+
+  claim excused.micros() <= minutes * 60_000_000
+
+  allowance.fits(at => case.is_booked(at), case.period.month, 1m * minutes, excused)
+}
+
+// Agreeing an allowance can only take excuses away, and without one the notices alone decide.
+pub proof fn an_allowance_excuses_nothing_new(case: Case, region: Str, instant: Moment) {
+  spec unlimited = Case {
+    ..case,
+    terms: Contract { ..case.terms, maintenance_allowance_minutes: none },
+  }
+
+  claim if case.is_excused(region, instant) { unlimited.is_excused(region, instant) }
+  claim unlimited.is_excused(region, instant) == case.is_excusable(region, instant)
+}
+
 // Returns the ids, in order, of the incidents that have no end and admit some of the reported time
 // in a covered region, whether or not that time counts.
 pub fn Case.still_open(self) -> List<Text> {
@@ -435,7 +462,9 @@ pub fn Case.used_up(self) -> TimeSet {
   claim @has_used_up(result)
 
   limit = @terms.maintenance_allowance() else return TimeSet.empty()
-  allowance.used_up(@booked(), @period.month, limit)
+  booked = @booked()
+  proof allowance.is_used_up_alike(at => booked.has(at), at => @is_booked(at), @period.month, limit)
+  allowance.used_up(booked, @period.month, limit)
 }
 
 fn Case.booked(self) -> TimeSet {

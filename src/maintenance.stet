@@ -75,6 +75,17 @@ pub fn booked(entries: [Versions<Maintenance>], region: Str, notice: Duration) -
     result.has(instant) == any versions in entries { books(versions, region, notice, instant) }
   }
 
+  // The supplier loses none of its allowance to time that it never announced early enough.
+  claim every instant: Moment {
+    if result.has(instant) {
+      any versions in entries {
+        any version in versions {
+          is_timely(version, notice) and announces(version.content, region, instant)
+        }
+      }
+    }
+  }
+
   TimeSet.union_of(entries.map(versions => effect_of(versions, region, notice).booked))
 }
 

@@ -271,6 +271,22 @@ pub proof fn span_as_set(span: Span) {
   }
 }
 
+// A set that lies between two moments can be measured between them.
+pub proof fn micros_within(set: TimeSet, from: Moment, to: Moment) {
+  require from <= to
+  require every instant: Moment {
+    if set.has(instant) { from <= instant < to }
+  }
+
+  claim set.micros() == range_list(from.micros(), to.micros())
+    .count(micro => Moment.checked_from_micros(micro) is some(at) and set.has(at))
+
+  prove every span in set.spans { set.has(span.start) and set.has(span.end - 1us) }
+
+  lengths_add_up(set.spans, -(1 << 59), 1 << 59)
+  lengths_add_up(set.spans, from.micros(), to.micros())
+}
+
 spec fn covers_micro(spans: [Span], micro: Int) -> Bool {
   any span in spans { span.start.micros() <= micro < span.end.micros() }
 }
