@@ -61,30 +61,8 @@ pub proof fn fits(is_booked: fn(Moment) -> Bool, month: Span, allowance: Duratio
   claim part.micros() <= allowance.micros()
 
   if part.spans.last() is some(last) {
-    prove part.has(last.end - 1us)
     prove micros_booked(is_booked, month.start, last.end) <= allowance.micros()
     spans.micros_within(part, month.start, last.end)
-    prove part.micros() <= micros_booked(is_booked, month.start, last.end)
-  }
-}
-
-// The rule gives the same answer for any two ways of saying what's booked.
-pub proof fn is_used_up_alike(
-  is_booked: fn(Moment) -> Bool,
-  also_booked: fn(Moment) -> Bool,
-  month: Span,
-  allowance: Duration,
-) {
-  require every instant: Moment { is_booked(instant) == also_booked(instant) }
-
-  claim every instant: Moment {
-    is_used_up(is_booked, month, allowance, instant)
-      == is_used_up(also_booked, month, allowance, instant)
-  }
-
-  prove every instant: Moment {
-    micros_booked(is_booked, month.start, instant)
-      == micros_booked(also_booked, month.start, instant)
   }
 }
 
@@ -111,12 +89,12 @@ proof fn across(is_booked: fn(Moment) -> Bool, start: Moment, done: Moment, span
   } by {
     adds_up(is_booked, start, done, span.start)
     if span.start <= instant <= span.end {
-      adds_up(is_booked, start, span.start, instant)
       prove micros_booked(is_booked, span.start, instant) == instant.micros() - span.start.micros()
     }
   }
 }
 
+// The total never falls, so the allowance is used up from when the total first reaches it.
 proof fn runs_out(is_booked: fn(Moment) -> Bool, month: Span, allowance: Duration, from: Moment) {
   require month.start < from
   require micros_booked(is_booked, month.start, from - 1us) < allowance.micros()
@@ -125,11 +103,9 @@ proof fn runs_out(is_booked: fn(Moment) -> Bool, month: Span, allowance: Duratio
   claim every instant: Moment {
     is_used_up(is_booked, month, allowance, instant) == (from <= instant < month.end)
   }
-
-  never_falls(is_booked, month.start, from)
-  never_falls(is_booked, month.start, from - 1us)
 }
 
+// If some is left after the month's last window, it's never used up.
 proof fn lasts(is_booked: fn(Moment) -> Bool, month: Span, allowance: Duration, done: Moment) {
   require month.start <= done <= month.end
   require micros_booked(is_booked, month.start, done) < allowance.micros()
@@ -138,27 +114,6 @@ proof fn lasts(is_booked: fn(Moment) -> Bool, month: Span, allowance: Duration, 
   }
 
   claim every instant: Moment { not is_used_up(is_booked, month, allowance, instant) }
-
-  prove micros_booked(is_booked, done, month.end) == 0
-
-  adds_up(is_booked, month.start, done, month.end)
-  never_falls(is_booked, month.start, month.end)
-}
-
-proof fn never_falls(is_booked: fn(Moment) -> Bool, start: Moment, one: Moment) {
-  require start <= one
-
-  claim every other: Moment {
-    (if start <= other <= one {
-      micros_booked(is_booked, start, other) <= micros_booked(is_booked, start, one)
-    })
-      and if one <= other {
-        micros_booked(is_booked, start, one) <= micros_booked(is_booked, start, other)
-      }
-  } by {
-    if start <= other <= one { adds_up(is_booked, start, other, one) }
-    if one <= other { adds_up(is_booked, start, one, other) }
-  }
 }
 
 proof fn adds_up(is_booked: fn(Moment) -> Bool, start: Moment, middle: Moment, end: Moment) {

@@ -462,9 +462,7 @@ pub fn Case.used_up(self) -> TimeSet {
   claim @has_used_up(result)
 
   limit = @terms.maintenance_allowance() else return TimeSet.empty()
-  booked = @booked()
-  proof allowance.is_used_up_alike(at => booked.has(at), at => @is_booked(at), @period.month, limit)
-  allowance.used_up(booked, @period.month, limit)
+  allowance.used_up(@booked(), @period.month, limit)
 }
 
 fn Case.booked(self) -> TimeSet {

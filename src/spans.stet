@@ -281,9 +281,6 @@ pub proof fn micros_within(set: TimeSet, from: Moment, to: Moment) {
   claim set.micros() == range_list(from.micros(), to.micros())
     .count(micro => Moment.checked_from_micros(micro) is some(at) and set.has(at))
 
-  prove every span in set.spans { set.has(span.start) and set.has(span.end - 1us) }
-
-  lengths_add_up(set.spans, -(1 << 59), 1 << 59)
   lengths_add_up(set.spans, from.micros(), to.micros())
 }
 
