@@ -121,7 +121,7 @@ pub fn TimeSet.without(self, other: TimeSet) -> TimeSet {
     result.has(instant) == (@has(instant) and not other.has(instant))
   }
 
-  if @spans.is_empty() { return self }
+  if @spans.is_empty() or other.spans.is_empty() { return self }
   extent = Span { start: @spans[0].start, end: @spans[@spans.size - 1].end }
   @gaps(extent).union(other).gaps(extent)
 }
