@@ -18,7 +18,7 @@ With your own servers:
 - The exit code is 1 if a server fails, 2 for a wrong argument, setting or contract, and 3 if the archive or the output fails.
 
 ## The contract
-[demo/contract.json](demo/contract.json) has every term that's required, which is all but `probes`.
+[demo/contract.json](demo/contract.json) has every term that's required, which is all but `maintenance_allowance_minutes` and `probes`.
 
 | Term | Meaning |
 |-|-|
@@ -28,8 +28,11 @@ With your own servers:
 | `down_when` | `any_region`, or `every_region` if all have to be down at once |
 | `minimum_outage_minutes` | A shorter outage doesn't count |
 | `maintenance_notice_hours` | How long before its window opens maintenance has to be announced |
+| `maintenance_allowance_minutes` | How much maintenance may be excused in a calendar month, in all of the regions together. A whole number from 0 to 44,640. Without it, there's no limit |
 | `credits` | Availability under `below` percent earns `percent` of the fee. The largest that applies wins |
 | `probes` | How the probes' checks are read, as in `{"interval_minutes": 5, "vote": "majority"}` |
+
+Timely maintenance uses the allowance in order of time, whether or not anything was down, and time that's in several windows or regions at once uses it once. After that, nothing more in the month is excused, and the claim says when maintenance first went past it.
 
 Each term in `probes` is optional, and its numbers are whole.
 
@@ -67,9 +70,12 @@ Downtime
 - A total of downtime counts each instant once, however its outages overlap. The claimed total is the admitted plus the disputed.
 - Given the saved history, the checks and the month's edges, admitted and observed downtime are exactly what the rules on verdicts, votes, gaps, regions, minimum length and maintenance say. An outage's length is its down time alone, and an admitted one has no gaps.
 - A region is excused only inside a window that was announced for it early enough, by the notice's own date and by the sync before we first saw it.
-- Time that such a notice has announced in every version since is excused if the notice is listed now, or was still listed once that time had passed. That leaves out the time for which it was missing.
+- Until any allowance is used up, time that such a notice has announced in every version since is excused if the notice is listed now, or was still listed once that time had passed. That leaves out the time for which it was missing.
 - A notice that came back doesn't excuse the time from the first sync that missed it to the last, unless our clock went back after seeing it later than that.
-- Apart from those, from when an edit takes effect is only tested. So is that putting a notice back unchanged never excuses more than leaving it up.
+- Apart from those, from when an edit takes effect is only tested. So is that putting a notice back unchanged never excuses more than leaving it up. With an allowance, that needs a clock that didn't go back (see NOTES.md).
+- A month never has more excused time than its allowance, and an allowance never excuses time that wouldn't be excused without it.
+- The allowance is used up exactly when the month's timely maintenance in the covered regions adds up to it, counting each instant once. Time that was never announced early enough uses none.
+- The time that's picked for "past the allowance" is the first reported time that would have been excused but for it, if there is any. Printing that line is only tested.
 - Every observed minute rests on at least `minimum_failing` different probes, each with a failed check in it, or on both sides of it within the interval. So a gap is never observed downtime, and no failure is carried past a probe's last.
 - A silent check changes nothing, and a check speaks only for its own probe and region. The numbers of probes that fail and pass don't depend on the order of the checks, or on repeats. That the printed report doesn't either is only tested.
 
@@ -99,6 +105,6 @@ The archive and the servers
 ## What's only tested
 - Reading the contract and both servers' JSON, turning the contract's minutes and hours into lengths, and the calendar.
 - That checks are fetched from far enough past the month's edges to measure an outage whole, and when a report stops being provisional.
-- Printing. On generated months, the table, the silent time, the time with too few failures, the claim, the stretches, their counts of checks and their outvoted probes are compared with a slow model. That has three probes in each region, each of the terms for them, half minutes, open, edited and deleted incidents, and notices that are edited, or go and come back. Each notice's verdict is tested on generated versions. The heading, the rest of the status history and the wording of errors are tested on examples.
+- Printing. On generated months, the table, the silent time, the time with too few failures, the claim, the stretches, their counts of checks and their outvoted probes are compared with a slow model. That has three probes in each region, each of the terms for them, an allowance, half minutes, open, edited and deleted incidents, and notices that are edited, or go and come back. Each notice's verdict is tested on generated versions. The heading, the rest of the status history and the wording of errors are tested on examples.
 - That the archive's file survives crashes, disk faults and syncs that overlap, and that a failing server gives an error and never a partial report. These run in simulation. A server that leaves something out and still answers as if its list were whole can't be caught.
-- A month of 2.7 million checks and 5,000 edited incidents, from 10 probes or 3,600, which takes a few seconds. With half of those checks failing it needs about 500 MB, since failures are kept as evidence.
+- A month of 2.7 million checks and 5,000 edited incidents or 5,000 maintenance windows, from 10 probes or 3,600, which takes a few seconds. With half of those checks failing it needs about 500 MB, since failures are kept as evidence.
