@@ -68,16 +68,19 @@ A real status page or monitoring system needs an adapter to these. NOTES.md has 
 ## What's proved
 Downtime
 - A total of downtime counts each instant once, however its outages overlap. The claimed total is the admitted plus the disputed.
-- Given the saved history, the checks and the month's edges, admitted and observed downtime are exactly what the rules on verdicts, votes, gaps, regions, minimum length and maintenance say. An outage's length is its down time alone, and an admitted one has no gaps.
-- A region is excused only inside a window that was announced for it early enough, by the notice's own date and by the sync before we first saw it.
-- Until any allowance is used up, time that such a notice has announced in every version since is excused if the notice is listed now, or was still listed once that time had passed. That leaves out the time for which it was missing.
-- A notice that came back doesn't excuse the time from the first sync that missed it to the last, unless our clock went back after seeing it later than that.
-- Apart from those, from when an edit takes effect is only tested. So is that putting a notice back unchanged never excuses more than leaving it up. With an allowance, that needs a clock that didn't go back (see NOTES.md).
-- A month never has more excused time than its allowance, and an allowance never excuses time that wouldn't be excused without it.
-- The allowance is used up exactly when the month's timely maintenance in the covered regions adds up to it, counting each instant once. Time that was never announced early enough uses none.
-- The time that's picked for "past the allowance" is the first reported time that would have been excused but for it, if there is any. Printing that line is only tested.
+- Given the saved history, the checks, the excused time and the month's edges, admitted and observed downtime are exactly what the rules on verdicts, votes, gaps, regions and minimum length say. Only down time counts toward an outage's length, and any break ends an admitted outage.
 - Every observed minute rests on at least `minimum_failing` different probes, each with a failed check in it, or on both sides of it within the interval. So a gap is never observed downtime, and no failure is carried past a probe's last.
 - A silent check changes nothing, and a check speaks only for its own probe and region. The numbers of probes that fail and pass don't depend on the order of the checks, or on repeats. That the printed report doesn't either is only tested.
+
+Maintenance
+- A region is excused only inside a window that was announced for it early enough. Both the notice's own date and the last sync before we saw it have to be that early.
+- While any allowance lasts, such a window is excused if its notice is listed now, or was still listed after that time. That covers the time which every later version kept, and for which the notice wasn't missing.
+- A notice that went missing and came back doesn't excuse the time from the first sync that missed it to the last, unless our clock went back.
+- A month never has more excused time than its allowance, and an allowance never excuses time that wouldn't be excused without it.
+- The allowance runs out exactly when the time that uses it adds up to it, counting each instant once. All excused time in the covered regions uses it. Time that was never announced early enough doesn't.
+- The time that's picked for "past the allowance" is the first reported time that would have been excused but for the allowance. Printing that line is only tested.
+
+The rest of what happens when a notice is edited, removed or put back is only tested. That includes when an edit takes effect, which time is called off and so uses no allowance, and that putting a notice back unchanged never excuses more than leaving it up. That last rule can fail if there's an allowance and our clock went back (see NOTES.md). **A supplier can also save its allowance for a later outage, by hiding a notice and putting it back with a later start** (see REVIEWS.md).
 
 The dispute
 - Disputed time is all of the observed downtime, apart from the minutes of which some part is counted as admitted. It was found down in a covered region that had no excuse.
@@ -93,11 +96,11 @@ The money
 - The table's Credit row has each of the three credits under its own heading, and the claim states the claimed credit and the part that rests on the dispute. How an amount is spelled, and the rest of the text, are only tested.
 
 The archive and the servers
-- A reading records exactly what was listed, and when. It changes no saved version, except to move the latest one's last sighting forward or to find it gone.
-- Only a sync writes files, and the history that it saves keeps all that it loaded. That the file reads back the same is only tested.
-- A reading is dated before the status history is asked.
-- A reading asks for at most 10,000 pages, not counting retries. That it accepts that many is only tested.
-- A page is only accepted with status 200, no `Content-Range` and a body that isn't known to be cut off. Nothing is printed after a list has failed to arrive. Following the cursors, using every entry on each page, and refusing JSON that's wrong or unfinished are only tested.
+- A sync records exactly what was listed, and when. It changes no saved version, except to note that the latest one was seen again, or has gone.
+- Only a sync writes files, and the history that it saves keeps all that it loaded. That the new versions reach the file, and that it reads back the same, are only tested.
+- A sync takes its date before it asks for the status history.
+- A sync asks for at most 10,000 pages of the status history, not counting retries. That it accepts that many is only tested.
+- A page is only accepted with status 200, no `Content-Range` and a body that isn't known to be cut off. No report is printed after a list has failed to arrive. Following the cursors, using every entry on each page, and refusing JSON that's wrong or unfinished are only tested.
 
 ## What's checked as it runs
 - That no covered region was left out of the working, and that no total is longer than the month. If either were false, the command would stop without a report. A region with no checks at all doesn't stop it: the report shows that region as silent for all of the time.
