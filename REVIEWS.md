@@ -24,7 +24,7 @@ So a supplier can announce the whole month once, take the notice down, and put i
 ### For the owner to decide
 Each of these follows a written rule or a stated gap, and could cost a user money or evidence.
 
-1. **Should calling a window off at the last moment give its allowance back?** M1 is announced for 4 to 30 November, and stays listed. If its start is moved later each time that it's about to open, none of the allowance is used until the supplier wants it. The outage on 10 November is then excused. The ticket says that time which is called off uses none, so this is left even when the bug is mended.
+1. **Should calling a window off at the last moment give its allowance back?** M1 is announced for 2 to 30 November, and stays listed. If its start is moved later each time that it's about to open, none of the allowance is used until the supplier wants it. The outage on 10 November is then excused. The ticket says that time which is called off uses none, so this is left even when the bug is mended.
 2. **Should an edit that may have come after a window give its allowance back?** M1 covers the outage, and M2 covers us on 5 November from 02:00 to 03:00. Syncs at midnight on 5 and 6 November find M2 whole, and then cut to no length, with its old date. No credit is due. Had M2 been deleted between those syncs, we'd claim USD 1,200.00. An edit is taken to be as early as it could have been, which now favours the supplier. NOTES.md's "A late edit to a notice can't add time or regions to what's excused" no longer holds across notices.
 3. **Should the report say when the archive began too late?** If the first sync is on 2 December, and M2 has been deleted by then, its hour uses no allowance, and no credit is due. Likewise, a mistyped `--archive` starts a new archive with no warning, and time that was edited out is then called "never admitted".
 4. **Should a corrected date count?** If a timely notice is later redated to an hour before its window, it still excuses it. The history says "same window as before", and doesn't show the new date.
