@@ -1069,3 +1069,43 @@ test "an allowance that ends with one window is only past from the next, after w
       """)
   })
 }
+
+// ## Notices that are corrected, hidden or stale
+
+fn m(start: Int, end: Int, dated: Int = october_20, regions: List<Text> = ["eu"]) -> Maintenance {
+  Maintenance { ..planned(start, end, dated, regions), id: "M" }
+}
+
+// A last sync, on 2 December, lists what the one before it did.
+fn report_after(syncs: [(Int, List<Maintenance>)], allowance: Int? = none) -> Text {
+  (_, latest) = syncs[syncs.size - 1]
+  have_synced(syncs + [(december_2, latest)])
+  report_allowing(allowance else return november_report(options: " --no-sync"))
+}
+
+// Returns the last line of each version, in a report that has one notice and no incidents.
+fn verdicts(output: Str) -> List<Text> {
+  output.split_text("\n  Version ").list()[1..].map(version => Text(version.lines()[3].trim()))
+}
+
+fn report_on_correction(first: Maintenance, corrected: Maintenance) -> Text {
+  Peers.observe(checks(tenth(2), tenth(3), :down))
+  report_after([(november(1), [first]), (tenth(3), [first]), (tenth(3, 5), [corrected])])
+}
+
+test "maintenance that finishes early isn't called too late" {
+  first = m(tenth(2), tenth(4), regions: [each("eu", "*")])
+  with_servers(() => {
+    output = report_on_correction(first, m(tenth(2), tenth(3)))
+    expect output.contains("No credit is due for 0 min") and not output.contains("too late")
+    expect verdicts(output)[1] == "within the window before"
+  })
+}
+
+test "a late correction that adds a region, or is backward, is too late" {
+  corrected = each(m(tenth(2), tenth(3), regions: ["eu", "us"]), m(tenth(2), november(9, 3)))
+  with_servers(() => {
+    expect verdicts(report_on_correction(m(tenth(2), tenth(4)), corrected))[1]
+      == "dated 2026-10-20T00:00:00Z, but not yet published at 2026-11-10T03:00:00Z: too late"
+  })
+}
