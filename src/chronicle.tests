@@ -42,10 +42,11 @@ test "each version of a notice says whether it came in time" {
     """
 }
 
-// There are few choices, so that one version often has the window of the last.
+// There are few choices, so that one version often has the window of the last, or a part of it. A
+// window may have no length, or be backward.
 data Draft {
-  starts_later: Bool,
-  ends_later: Bool,
+  start: Int where 500 <= it <= 502,
+  end: Int where 501 <= it <= 503,
   places: List<Place> where it.size <= 3,
   is_dated_late: Bool,
   comes_after_miss: Bool,
@@ -54,12 +55,17 @@ data Draft {
 type NearDeadline = Int where 395 <= it <= 405
 
 fn Draft.has_window_of(self, other: Draft) -> Bool {
-  @starts_later == other.starts_later
-    and @ends_later == other.ends_later
+  @start == other.start
+    and @end == other.end
     and Place.all.all(place => @places.has(place) == other.places.has(place))
 }
 
-test "a version is only called too late if its window differs from the one before" (
+fn Draft.adds_nothing_to(self, other: Draft) -> Bool {
+  other.start <= @start <= @end <= other.end
+    and (other.places.has(:everywhere) or Set.of(other.places).has_all(Set.of(@places)))
+}
+
+test "a late version is only called too late if it's backward, or goes beyond the one before" (
   drafts: List<Draft>,
   first_sync: NearDeadline,
 ) {
@@ -67,20 +73,20 @@ test "a version is only called too late if its window differs from the one befor
   for number, draft in drafts {
     if draft.comes_after_miss { readings.push((first_sync + readings.size, listing())) }
 
-    start = if draft.starts_later { 502 } else { 500 }
-    end = if draft.ends_later { 570 } else { 560 }
     dated = if draft.is_dated_late { 450 } else { 0 }
-    entry = planned(start, end, dated, draft.places.map(place => Text(place.listed)))
+    entry = planned(draft.start, draft.end, dated, draft.places.map(place => Text(place.listed)))
     published = if readings.last() is some((at, _)) { max(dated, at) } else { dated }
     readings.push(
       (first_sync + readings.size, listing([], [Maintenance { ..entry, title: "Draft {number}" }]))
     )
 
     expected.push(
-      if start - published >= 100 {
+      if draft.start - published >= 100 {
         "{moment(minute(published))}: in time"
       } else if number > 0 and draft.has_window_of(drafts[number - 1]) {
         "    same window as before"
+      } else if number > 0 and draft.adds_nothing_to(drafts[number - 1]) {
+        "    within the window before"
       } else {
         "{moment(minute(published))}: too late"
       }
