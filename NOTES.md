@@ -57,6 +57,7 @@
 - If some reported time would have been excused but for the allowance, the claim's opening says when the first of it begins, whether or not anything was down. That may be later than when the allowance ran out. The line comes after any "Not claimed" lines, and before any "Still open" lines.
 - `maintenance_allowance_minutes` can't be `null`, or be written with a fraction, even as `60.0`. The heading gives it, even if it's 0.
 - A late version of a notice is shown as "same window as before", with no date or verdict, if it has the start, end and regions of the version just before it. The order of the regions doesn't matter, nor does naming one twice.
+- Failing that, a late version is shown as "within the window before" if it starts no earlier and ends no later than the version just before it, isn't backward, and adds no region. `*` includes every region, and only `*` includes `*`. A window with no length isn't backward, and the version before may itself have been late.
 - A report is provisional until `minimum_outage_minutes` × (`gap_minutes` + 1) + `interval_minutes` − 1 minutes after the month ends. It goes up to the last whole minute before the sync, and the rest of the month counts as up. Checks from then on are ignored, so a later report may find more downtime in its last minutes, or less.
 - Availability is printed rounded down, to four places. Half a cent of credit is rounded up.
 - Names of regions and suppliers are compared exactly. An archive refuses a status history or a contract with another supplier's name.

@@ -1,4 +1,5 @@
 // Writes out the entries of the status history that bear on a month, with every version of each.
+import ./contract { names_region }
 import ./history { History, Incident, Maintenance, Version }
 import ./maintenance
 import ./spans { Span }
@@ -58,6 +59,8 @@ fn describe_notice(versions: [Version<Maintenance>], at: Int, notice: Duration) 
     "{announcement(version)}: in time"
   } else if at > 0 and have_same_window(versions[at - 1].content, entry) {
     "same window as before"
+  } else if at > 0 and is_within(entry, versions[at - 1].content) {
+    "within the window before"
   } else {
     "{announcement(version)}: too late"
   }
@@ -74,6 +77,20 @@ fn announcement(version: Version<Maintenance>) -> Text {
 
 fn have_same_window(one: Maintenance, other: Maintenance) -> Bool {
   one.start == other.start and one.end == other.end and Set.of(one.regions) == Set.of(other.regions)
+}
+
+fn is_within(entry: Maintenance, before: Maintenance) -> Bool {
+  // We never let an edit off if it adds any time or region.
+  claim every region: Text {
+    every instant: Moment {
+      if result and maintenance.announces(entry, region, instant) {
+        maintenance.announces(before, region, instant)
+      }
+    }
+  }
+
+  before.start <= entry.start <= entry.end <= before.end
+    and entry.regions.all(region => names_region(before.regions, region))
 }
 
 fn stated_times(start: Moment, end: Moment) -> Text {

@@ -176,7 +176,7 @@ fn window(entry: Maintenance, region: Str) -> TimeSet {
   TimeSet.of([Span.between(entry.start, entry.end) else return TimeSet.empty()])
 }
 
-spec fn announces(entry: Maintenance, region: Str, instant: Moment) -> Bool {
+pub spec fn announces(entry: Maintenance, region: Str, instant: Moment) -> Bool {
   names_region(entry.regions, region) and entry.start <= instant < entry.end
 }
 
