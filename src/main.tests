@@ -1109,3 +1109,35 @@ test "a late correction that adds a region, or is backward, is too late" {
       == "dated 2026-10-20T00:00:00Z, but not yet published at 2026-11-10T03:00:00Z: too late"
   })
 }
+
+test "a notice that's hidden, and comes back with a later start, doesn't save the allowance" {
+  syncs: List<(Int, List<Maintenance>)> = [
+    (november(1), [m(november(4), november(11))]),
+    (november(2), []),
+    (tenth(1, 55), []),
+    (tenth(2), [m(tenth(2), november(11))]),
+  ]
+  with_servers(() => {
+    Peers.observe(checks(tenth(2), tenth(3), :down))
+    output = report_after(syncs, allowance: 60)
+    expect output.contains("We claim USD 1,200.00 for 60 min")
+    expect output.contains(past_from("02:00:00"))
+    expect verdicts(output)[1] == "within the window before"
+
+    expect report_after(syncs).contains("No credit is due for 0 min")
+  })
+}
+
+test "a window stays called off if its notice comes back with none of that time" {
+  with_servers(() => {
+    Peers.observe(checks(tenth(2), tenth(3), :down))
+    syncs: List<(Int, List<Maintenance>)> = [
+      (november(1), [m(november(4), november(4, 1))]),
+      (november(2), []),
+      (november(6), []),
+      (november(6, 0, 5), [m(tenth(2), tenth(3), dated: november(6))]),
+    ]
+    output = report_after(syncs, allowance: 60)
+    expect output.contains("No credit is due for 0 min") and not output.contains("the allowance")
+  })
+}
