@@ -86,6 +86,23 @@ pub fn booked(entries: [Versions<Maintenance>], region: Str, notice: Duration) -
     }
   }
 
+  // Nor does it save any by hiding a timely notice, and bringing it back with some of its window.
+  claim every versions in entries {
+    every back in 1..versions.size {
+      every instant: Moment {
+        if has_announced(versions[..back], region, notice, instant)
+            and is_between_misses(versions[back - 1], versions[back], instant)
+            and instant < versions[back].first_seen
+            and any shared: Moment {
+              versions[back - 1].content.start <= shared < versions[back - 1].content.end
+                and versions[back].content.start <= shared < versions[back].content.end
+            } {
+          result.has(instant)
+        }
+      }
+    }
+  }
+
   TimeSet.union_of(entries.map(versions => effect_of(versions, region, notice).booked))
 }
 

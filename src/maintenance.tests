@@ -131,11 +131,11 @@ data Absence {
   later: List<Sync> where it.size <= 3,
 }
 
-fn Absence.syncs(self, meanwhile: Wording?) -> List<Sync> {
+fn Absence.syncs(self, meanwhile: Wording?, edited: Wording? = none) -> List<Sync> {
   @earlier
     + [Sync { at: @seen_at, finds: @notice }]
     + @missed_at.map(at => Sync { at, finds: meanwhile })
-    + [Sync { at: @back_at, finds: @notice }]
+    + [Sync { at: @back_at, finds: edited else @notice }]
     + @later
 }
 
@@ -182,4 +182,19 @@ test "whatever our clock does, that never excuses more than leaving it up" (abse
 test "it uses as much of the allowance as if it had been left up" (absence: Absence) {
   left_up = with_forward_clock(absence.syncs(absence.notice))
   expect booked_through(with_forward_clock(absence.syncs(none))) == booked_through(left_up)
+}
+
+fn Wording.overlaps(self, other: Wording) -> Bool {
+  @start < other.start + other.length and other.start < @start + @length
+}
+
+test "hiding a notice before an edit that overlaps it saves no allowance, and excuses no more" (
+  absence: Absence,
+  edited: Wording,
+) {
+  if not edited.overlaps(absence.notice) { return }
+  left_up = with_forward_clock(absence.syncs(absence.notice, edited))
+  hidden = with_forward_clock(absence.syncs(none, edited))
+  expect booked_through(hidden) == booked_through(left_up)
+  expect excused_through(hidden).without(excused_through(left_up)).spans == []
 }

@@ -86,6 +86,8 @@ fn Stretch.names(self, region: Place) -> Bool { @place == region or @place == :e
 
 fn Stretch.has(self, region: Place, n: Int) -> Bool { @names(region) and @start <= n < @end() }
 
+fn Stretch.overlaps(self, other: Stretch) -> Bool { @start < other.end() and other.start < @end() }
+
 fn minute_start(n: Int) -> Int { n - n.floor_mod(2) }
 
 // ## The rules
@@ -178,19 +180,27 @@ fn Story.is_up(self, region: Place, n: Int) -> Bool {
   not @is_down(:probe, region, n) and @votes(region, :up, n) > 0
 }
 
-// Unless it `heeds_misses`, a notice that came back loses nothing for having been missing.
-fn Story.excuses(self, edits: [Edit<Notice>], region: Place, heeds_misses: Bool, n: Int) -> Bool {
-  readings = @readings()
+// What each reading found of one notice.
+data Sighting { at: Int, finds: Notice? }
+
+fn Story.sightings(self, edits: [Edit<Notice>]) -> List<Sighting> {
+  List.filled_by(4, reading => Sighting {
+    at: @readings()[reading],
+    finds: wording_at(edits, reading),
+  })
+}
+
+fn excuses(sightings: [Sighting], region: Place, n: Int) -> Bool {
   var is_excused = false, was_excused = false, was_listed = false, first_miss: Int? = none
-  for reading, at in readings {
-    if wording_at(edits, reading) is some(notice) {
+  for reading, Sighting { at, finds } in sightings {
+    if finds is some(notice) {
       if first_miss.take() is some(from) {
-        if heeds_misses and from <= n < readings[reading - 1] { return false }
+        if from <= n < sightings[reading - 1].at { return false }
         if was_excused and notice.window.has(region, n) { is_excused = true }
       }
 
       dated = notice.window.start - notice.ticks_ahead
-      published = max(dated, readings.get(reading - 1) else dated)
+      published = max(dated, sightings.get(reading - 1)?.at else dated)
       is_timely = notice.window.start - published >= 120
       if n >= min(published, at) {
         is_excused = notice.window.has(region, n) and (is_timely or is_excused)
@@ -207,12 +217,25 @@ fn Story.excuses(self, edits: [Edit<Notice>], region: Place, heeds_misses: Bool,
   is_excused
 }
 
+// The allowance is used as if the notice had been left up, whenever it came back with an overlap.
+fn books(sightings: [Sighting], region: Place, n: Int) -> Bool {
+  var left_up = copy sightings
+  for reading, sighting in sightings {
+    if sighting.finds is not none { continue }
+    went = sightings[..reading].filter_map(one => one.finds).last() else continue
+    came_back = sightings[reading..].filter_map(one => one.finds).first() else continue
+    if went.window.overlaps(came_back.window) { left_up[reading].finds = went }
+  }
+
+  excuses(left_up, region, n)
+}
+
 fn Story.is_excusable(self, region: Place, n: Int) -> Bool {
-  @notices.any(edits => @excuses(edits, region, true, n))
+  @notices.any(edits => excuses(@sightings(edits), region, n))
 }
 
 fn Story.is_booked(self, n: Int) -> Bool {
-  [Place.eu, :us].any(region => @notices.any(edits => @excuses(edits, region, false, n)))
+  [Place.eu, :us].any(region => @notices.any(edits => books(@sightings(edits), region, n)))
 }
 
 // The month's ticks before this one have taken the whole allowance.
@@ -314,15 +337,16 @@ pub fn Story.disputes(self) -> List<Labeled> {
 }
 
 // A story seldom runs out of its allowance by chance, so this gives it two timely windows. One
-// that's hidden is missed by the middle two readings.
+// that's hidden is missed by the middle two readings, and the last may find it edited.
 pub data Busy { story: Story, allowance: Allowance, windows: [Timely; 2] }
-pub data Timely { window: Stretch, is_hidden: Bool }
+pub data Timely { window: Stretch, is_hidden: Bool, edited: Stretch? }
 
 pub fn Busy.told(self) -> Story {
   var notices = copy @story.notices.first_items(1)
-  for Timely { window, is_hidden } in @windows {
-    notice = Notice { window, ticks_ahead: 120 }
-    notices.push([:write(notice), if is_hidden { :delete } else { :leave }, :leave, :write(notice)])
+  for Timely { window, is_hidden, edited } in @windows {
+    first = Notice { window, ticks_ahead: 120 }
+    last = Notice { ..first, window: edited else window }
+    notices.push([:write(first), if is_hidden { :delete } else { :leave }, :leave, :write(last)])
   }
 
   Story { ..@story, allowance: @allowance, notices }
