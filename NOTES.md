@@ -1,12 +1,11 @@
 # Notes
 
 ## Open questions
-- Should the time for which a notice was missing, before it came back, use the allowance? For now it does, though it's never excused. If it didn't, a supplier could hide a notice through a quiet window, put it back, and have a later outage excused instead, which rule 2 forbids.
-- Does rule 2 have to hold for the allowance when our clock is wrong? Say that a clock which runs past a window misses its notice, is then set back, and the notice comes back and is called off. That uses no allowance. Left up, the fast clock would have seen the window as past, so it would have used some. Matching that would need the archive to keep more than the first and last syncs that missed a notice.
+None.
 
 ## Rules that must always hold
 1. No minute is counted twice, however incidents, regions and probes overlap.
-2. Maintenance is excused only within its announced window, and only when notice came early enough. Taking a notice down and putting it back unchanged never excuses more than leaving it up would have.
+2. Maintenance is excused only within its announced window, and only when notice came early enough. While our clock is right, hiding a notice and bringing it back with an overlapping window never excuses more than leaving it up and making the same edit.
 3. A silent probe is evidence of nothing: it shows neither that the service was down nor that it was up.
 4. Credit thresholds are tested before any rounding, and a credit is never more than the fee.
 5. A version of an incident that we've saved is never lost or rewritten, whatever the supplier does later. Nor is a notice's. A later reading can only lengthen the time for which the latest version was listed, or find it gone.
@@ -52,7 +51,8 @@
 - A notice that comes back under its id excuses again the time and regions that it did before it went, so far as it still announces them. Whatever it adds needs timely notice, and one that never comes back is called off.
 - A notice that came back never excuses the time from the first sync that missed it to the last. The exception needs a clock that went back: time that an earlier sync had found excused and past stays excused.
 - There's one maintenance allowance for all of the covered regions, and each calendar month has its own. Timely maintenance in any of them uses it up in order of time, to the exact instant, whether or not anything was down. Each month is charged its own part of a window.
-- Time that's in several windows or regions at once uses the allowance once. Time that was announced too late, or was called off, uses none. A notice that came back wasn't called off, so it uses as much as if it had been left up.
+- Time that's in several windows or regions at once uses the allowance once. Time that was announced too late, or was called off, uses none.
+- A notice that comes back with a window that shares any time with its last one, in whichever regions, uses the allowance as if it had been left up, and edited at that sync. So the time for which it was missing uses the allowance, though it's never excused. If the two windows share none, or only touch, the old one stays called off.
 - Once the allowance is used up, nothing more in that month is excused, in any region. Downtime then counts, and has evidence, as it would outside a window. The status history still calls such a notice "in time".
 - If some reported time would have been excused but for the allowance, the claim's opening says when the first of it begins, whether or not anything was down. That may be later than when the allowance ran out. The line comes after any "Not claimed" lines, and before any "Still open" lines.
 - `maintenance_allowance_minutes` can't be `null`, or be written with a fraction, even as `60.0`. The heading gives it, even if it's 0.

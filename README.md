@@ -76,11 +76,12 @@ Maintenance
 - A region is excused only inside a window that was announced for it early enough. Both the notice's own date and the last sync before we saw it have to be that early.
 - While any allowance lasts, such a window is excused if its notice is listed now, or was still listed after that time. That covers the time which every later version kept, and for which the notice wasn't missing.
 - A notice that went missing and came back doesn't excuse the time from the first sync that missed it to the last, unless our clock went back.
+- If a timely notice comes back with a window that overlaps its last one, whatever it had announced for that missing time uses the allowance.
 - A month never has more excused time than its allowance, and an allowance never excuses time that wouldn't be excused without it.
 - The allowance runs out exactly when the time that uses it adds up to it, counting each instant once. All excused time in the covered regions uses it. Time that was never announced early enough doesn't.
 - The time that's picked for "past the allowance" is the first reported time that would have been excused but for the allowance. Printing that line is only tested.
 
-The rest of what happens when a notice is edited, removed or put back is only tested. That includes when an edit takes effect, which time is called off and so uses no allowance, and that putting a notice back unchanged never excuses more than leaving it up. That last rule can fail if there's an allowance and our clock went back (see NOTES.md). **A supplier can also save its allowance for a later outage, by hiding a notice and putting it back with a later start** (see REVIEWS.md).
+The rest of what happens when a notice is edited, removed or put back is only tested. That includes when an edit takes effect, which time is called off and so uses no allowance, and that hiding a notice and bringing it back with an overlapping window never excuses more than leaving it up and making the same edit. That last rule assumes that our clock didn't go back.
 
 The dispute
 - Disputed time is all of the observed downtime, apart from the minutes of which some part is counted as admitted. It was found down in a covered region that had no excuse.

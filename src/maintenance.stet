@@ -129,7 +129,7 @@ fn effect_of(versions: [Version<Maintenance>], region: Str, notice: Duration) ->
   }
 
   var so_far = TimeSet.empty(), while_listed = TimeSet.empty(), settled = TimeSet.empty()
-  var forfeited = List<TimeSet>()
+  var hidden = TimeSet.empty(), forfeited = List<TimeSet>()
   for at, version in versions {
     // This is what would be excused if the entry had never been edited again.
     invariant every instant: Moment {
@@ -147,6 +147,11 @@ fn effect_of(versions: [Version<Maintenance>], region: Str, notice: Duration) ->
       settled.has(instant) == is_settled(versions[..at], region, notice, instant)
     }
 
+    // This had passed when the notice came back, so an edit then would have been too late for it.
+    invariant every instant: Moment {
+      hidden.has(instant) == was_hidden(versions[..at], region, notice, instant)
+    }
+
     invariant every instant: Moment {
       (any set in forfeited { set.has(instant) })
         == is_forfeited(versions[..at], region, notice, instant)
@@ -154,6 +159,10 @@ fn effect_of(versions: [Version<Maintenance>], region: Str, notice: Duration) ->
 
     if at > 0 and absence(versions[at - 1], version) is some(missing) {
       forfeited.push(settled.gaps(missing))
+    }
+
+    if at > 0 and resumes(versions[at - 1], version) {
+      hidden = TimeSet.union_of([hidden, while_listed.before(edited_at(version))])
     }
 
     // If our clock went back, a late notice that's only put back could otherwise seem timely.
@@ -174,12 +183,19 @@ fn effect_of(versions: [Version<Maintenance>], region: Str, notice: Duration) ->
   }
 
   kept = so_far.union(settled)
-  Effect { excused: kept.without(TimeSet.union_of(forfeited)), booked: kept }
+  Effect { excused: kept.without(TimeSet.union_of(forfeited)), booked: kept.union(hidden) }
 }
 
 // Returns the time from the first sync that missed a notice to the last, if there was any.
 fn absence(went: Version<Maintenance>, came_back: Version<Maintenance>) -> Span? {
   Span.between(try went.gone_at, try came_back.absent_at)
+}
+
+// The notice went missing, and came back with a window that shares some time with its last one.
+fn resumes(went: Version<Maintenance>, came_back: Version<Maintenance>) -> Bool {
+  went.gone_at is not none
+    and max(went.content.start, came_back.content.start)
+      < min(went.content.end, came_back.content.end)
 }
 
 fn edited_at(version: Version<Maintenance>) -> Moment {
@@ -237,7 +253,7 @@ pub spec fn excuses(
   notice: Duration,
   instant: Moment,
 ) -> Bool {
-  books(versions, region, notice, instant) and not is_forfeited(versions, region, notice, instant)
+  is_kept(versions, region, notice, instant) and not is_forfeited(versions, region, notice, instant)
 }
 
 pub spec fn books(
@@ -246,7 +262,30 @@ pub spec fn books(
   notice: Duration,
   instant: Moment,
 ) -> Bool {
+  is_kept(versions, region, notice, instant) or was_hidden(versions, region, notice, instant)
+}
+
+spec fn is_kept(
+  versions: [Version<Maintenance>],
+  region: Str,
+  notice: Duration,
+  instant: Moment,
+) -> Bool {
   stands(versions, region, notice, instant) or is_settled(versions, region, notice, instant)
+}
+
+// The instant would have passed under the notice, had that been left up until it was resumed.
+spec fn was_hidden(
+  versions: [Version<Maintenance>],
+  region: Str,
+  notice: Duration,
+  instant: Moment,
+) -> Bool {
+  any back in 1..versions.size {
+    resumes(versions[back - 1], versions[back])
+      and instant < edited_at(versions[back])
+      and stands_while_listed(versions[..back], region, notice, instant)
+  }
 }
 
 // The notice was missing at the instant, which hadn't been settled before it went.
