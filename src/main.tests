@@ -1141,3 +1141,53 @@ test "a window stays called off if its notice comes back with none of that time"
     expect output.contains("No credit is due for 0 min") and not output.contains("the allowance")
   })
 }
+
+fn original() -> Maintenance { m(tenth(2), tenth(3)) }
+
+fn extended() -> Maintenance { m(tenth(2), tenth(4), dated: november(-6)) }
+
+// M is extended by an hour on 25 October, in good time, and eu is down for both of its hours.
+fn report_on_extension(later_syncs: [(Int, Maintenance)], allowance: Int? = none) -> Text {
+  Peers.observe(checks(tenth(2), tenth(4), :down))
+  syncs = [(november(-10), original()), (november(-6, 0, 5), extended()), (november(9), extended())]
+  report_after((syncs + later_syncs).map(((when, notice)) => (when, [notice])), allowance)
+}
+
+test "one stale copy of a notice doesn't cancel a timely extension" {
+  with_servers(() => {
+    output =
+      report_on_extension([(november(9, 0, 5), original()), (november(9, 0, 10), extended())])
+    expect output.contains("No credit is due for 0 min") and not output.contains("too late")
+    expect verdicts(output)[2..] == ["same as version 1", "same as version 2"]
+  })
+}
+
+test "a change back that's never undone is believed" {
+  with_servers(() => {
+    output = report_on_extension([(november(9, 0, 5), original())])
+    expect output.contains("We claim USD 1,200.00 for 60 min")
+    expect verdicts(output)[2] == "within the window before"
+  })
+}
+
+test "an old window with a new title isn't a stale copy" {
+  retitled = Maintenance { ..original(), title: "Upgrade" }
+  with_servers(() => {
+    output = report_on_extension([(november(9, 0, 5), retitled), (november(9, 0, 10), extended())])
+    expect output.contains("We claim USD 1,200.00 for 60 min")
+    expect verdicts(output)[3].ends_with(": too late")
+  })
+}
+
+test "the syncs that find a stale copy miss just what it leaves out, which uses the allowance" {
+  syncs = [(tenth(2, 30), original()), (tenth(3, 20), original()), (tenth(3, 25), extended())]
+  with_servers(() => {
+    output = report_on_extension(syncs)
+    expect output.contains("No credit is due for 20 min")
+    expect output.contains("Disputed: 2026-11-10T03:00:00Z to 2026-11-10T03:20:00Z")
+
+    limited = report_on_extension(syncs, allowance: 100)
+    expect limited.contains("No credit is due for 40 min")
+      and limited.contains(past_from("03:40:00"))
+  })
+}
