@@ -98,6 +98,55 @@ test "a late version is only called too late if it's backward, or goes beyond th
   for number, verdict in expected { expect verdicts[4 * number + 4].ends_with(verdict) }
 }
 
+// Each wording differs from the first in one field. A sync may also miss the notice.
+type Change = first | title | regions | order | start | end | date | missing
+
+fn Change.listed(self) -> Listing {
+  usual = planned(500, 560, 0, ["eu", "us"])
+  listing(
+    [],
+    [
+      match self {
+        :first => usual
+        :title => Maintenance { ..usual, title: "Upgrade" }
+        :regions => Maintenance { ..usual, regions: ["eu"] }
+        :order => Maintenance { ..usual, regions: ["us", "eu"] }
+        :start => planned(501, 560, 0, usual.regions)
+        :end => planned(500, 561, 0, usual.regions)
+        :date => planned(500, 560, 1, usual.regions)
+        :missing => return listing()
+      },
+    ],
+  )
+}
+
+type OneOfFour = Int where 0 <= it <= 3
+
+test "stale copies, and the versions that undo them, name the first identical version" (
+  pair: [Change; 2],
+  picks: List<OneOfFour>,
+  first_sync: NearDeadline,
+) {
+  choices: List<Change> = [pair[0], pair[1], :first, :missing]
+  saved = history_of(List.filled_by(picks.size, n => (first_sync + n, choices[picks[n]].listed())))
+  said = (saved.maintenance.get("MNT-1") else return).map(version => version.content)
+  var expected = List.filled(said.size, false)
+  for before in 0..said.size {
+    between = said.get(before + 1) else continue
+    after = before + 1 + (said[before + 1..].find_where(entry => entry != between) else continue)
+    if said[after] == said[before] and said[..before].has(between) {
+      for at in before + 1..=after { expected[at] = true }
+    }
+  }
+
+  lines = written(saved).lines().filter(line => not line.starts_with("  No longer listed"))
+  for at, entry in said {
+    verdict = lines[4 * at + 4]
+    expect verdict.strip_prefix("    same as version ")?.to_int()
+      == if expected[at] { said.find(entry).map(first => first + 1) } else { none }
+  }
+}
+
 test "the supplier's text can't add a line or control the terminal" {
   hostile = "x\nCredit: 0\u{1b}[2J"
   entry = Incident { ..incident(0, 5, [hostile], hostile), title: hostile }

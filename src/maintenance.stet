@@ -2,6 +2,7 @@
 import ./contract { names_region }
 import ./history { Maintenance, Version, Versions }
 import ./spans { Span, TimeSet }
+import ./stale
 
 // A notice can't have been out at a reading that didn't find it, whatever date it gives itself.
 pub fn announced_at(version: Version<Maintenance>) -> Moment {
@@ -42,10 +43,11 @@ pub fn excused(entries: [Versions<Maintenance>], region: Str, notice: Duration) 
   claim every versions in entries {
     every at, version in versions {
       every instant: Moment {
-        if has_announced(versions[..at + 1], region, notice, instant)
+        if has_announced(versions, at + 1, region, notice, instant)
+            and announces(version.content, region, instant)
             and instant < version.last_seen
             and (if version.gone_at is some(removed) { instant < removed })
-            and not was_missing(versions[..at + 1], instant) {
+            and not was_missing(versions, at + 1, region, instant) {
           result.has(instant)
         }
       }
@@ -53,12 +55,12 @@ pub fn excused(entries: [Versions<Maintenance>], region: Str, notice: Duration) 
   }
 
   // The same goes for time that a timely notice still announces, unless it was missing at that
-  // time.
+  // time. So a stale copy costs no more than the time for which our syncs found it.
   claim every versions in entries {
     every instant: Moment {
-      if has_announced(versions, region, notice, instant)
+      if has_announced(versions, versions.size, region, notice, instant)
           and versions[versions.size - 1].gone_at is none
-          and not was_missing(versions, instant) {
+          and not was_missing(versions, versions.size, region, instant) {
         result.has(instant)
       }
     }
@@ -90,7 +92,7 @@ pub fn booked(entries: [Versions<Maintenance>], region: Str, notice: Duration) -
   claim every versions in entries {
     every back in 1..versions.size {
       every instant: Moment {
-        if has_announced(versions[..back], region, notice, instant)
+        if has_announced(versions, back, region, notice, instant)
             and is_between_misses(versions[back - 1], versions[back], instant)
             and instant < versions[back].first_seen
             and any shared: Moment {
@@ -220,22 +222,50 @@ spec fn gives_notice(versions: [Version<Maintenance>], at: Int, notice: Duration
     and (at == 0 or versions[at - 1].content != versions[at].content)
 }
 
-// Some version announced the instant early enough, and so has every version since.
+// Of the first `count` versions, one announced the instant early enough, and so has every one since
+// that isn't a stale copy.
 spec fn has_announced(
   versions: [Version<Maintenance>],
+  count: Int,
   region: Str,
   notice: Duration,
   instant: Moment,
 ) -> Bool {
-  any first in 0..versions.size {
-    gives_notice(versions, first, notice) and every later in first..versions.size {
-      announces(versions[later].content, region, instant)
-    }
+  any first in 0..count {
+    gives_notice(versions, first, notice)
+      and announces(versions[first].content, region, instant)
+      and every later in first + 1..count {
+        announces(versions[later].content, region, instant) or stale.is_copy(versions, later)
+      }
   }
 }
 
-spec fn was_missing(versions: [Version<Maintenance>], instant: Moment) -> Bool {
-  any at in 1..versions.size { is_between_misses(versions[at - 1], versions[at], instant) }
+spec fn was_missing(
+  versions: [Version<Maintenance>],
+  count: Int,
+  region: Str,
+  instant: Moment,
+) -> Bool {
+  any at in 1..count { is_missed(versions, at, region, instant) }
+}
+
+// The instant is between the misses just before this version, or the version is a stale copy that
+// leaves it out. Then the syncs that found it are misses too, along with any on either side.
+spec fn is_missed(versions: [Version<Maintenance>], at: Int, region: Str, instant: Moment) -> Bool {
+  is_between_misses(versions[at - 1], versions[at], instant)
+    or (is_stale_without(versions, at, region, instant)
+      and (versions[at - 1].gone_at else versions[at].first_seen) <= instant
+      and versions[at + 1].absent_at is some(last)
+      and instant < last)
+}
+
+spec fn is_stale_without(
+  versions: [Version<Maintenance>],
+  at: Int,
+  region: Str,
+  instant: Moment,
+) -> Bool {
+  stale.is_copy(versions, at) and not announces(versions[at].content, region, instant)
 }
 
 // The instant is from the first sync that missed the notice to the last, before it came back.

@@ -1,3 +1,6 @@
+import random
+import ./history { History }
+import ./model { Notice, Place, Sighting, Stretch, tick }
 import ./samples { history_of, listing, minutes, planned }
 
 // What's excused in eu with 100 minutes' notice, after readings that each find these entries.
@@ -188,13 +191,72 @@ fn Wording.overlaps(self, other: Wording) -> Bool {
   @start < other.start + other.length and other.start < @start + @length
 }
 
+fn expect_no_gain(hidden: [Sync], left_up: [Sync]) {
+  expect booked_through(hidden) == booked_through(left_up)
+  expect excused_through(hidden).without(excused_through(left_up)).spans == []
+}
+
 test "hiding a notice before an edit that overlaps it saves no allowance, and excuses no more" (
   absence: Absence,
   edited: Wording,
 ) {
   if not edited.overlaps(absence.notice) { return }
-  left_up = with_forward_clock(absence.syncs(absence.notice, edited))
-  hidden = with_forward_clock(absence.syncs(none, edited))
-  expect booked_through(hidden) == booked_through(left_up)
-  expect excused_through(hidden).without(excused_through(left_up)).spans == []
+  expect_no_gain(
+    with_forward_clock(absence.syncs(none, edited)),
+    with_forward_clock(absence.syncs(absence.notice, edited)),
+  )
+}
+
+// ## Stale copies
+
+// Puts one of the pair in place of each wording, so that a change often undoes the one before.
+fn flipping(syncs: [Sync], pair: [Wording; 2]) -> List<Sync> {
+  syncs.map(sync => Sync { ..sync, finds: sync.finds.map(wording => pair[wording.start % 2]) })
+}
+
+test "nor does hiding a notice that has stale copies" (
+  absence: Absence,
+  edited: Wording,
+  pair: [Wording; 2],
+) {
+  if not pair[edited.start % 2].overlaps(pair[absence.notice.start % 2]) { return }
+  expect_no_gain(
+    with_forward_clock(flipping(absence.syncs(none, edited), pair)),
+    with_forward_clock(flipping(absence.syncs(absence.notice, edited), pair)),
+  )
+}
+
+// Generated values lean toward small ones, and then few syncs fall inside a window. So these are
+// drawn evenly. Three syncs are around the deadlines for notice, and the rest are among the
+// windows.
+fn back_and_forth(seed: u32) -> List<Sighting> {
+  var rng = random.new(seed)
+  places = [Place.eu, :eu, :everywhere, :us]
+  wordings = List.filled_by(3, _ => Notice {
+    window: Stretch { place: places[rng.below(4)], start: rng.below(30), ticks: 1 + rng.below(28) },
+    ticks_ahead: 120,
+  })
+
+  times = List.filled_by(10, n => if n < 3 { rng.below(50) - 150 } else { rng.below(60) - 10 })
+  times.sorted().map(at => {
+    Sighting { at, finds: if rng.below(4) == 0 { none } else { wordings[rng.below(5) % 3] } }
+  })
+}
+
+test "a notice that goes back and forth agrees with the model" (seed: u32) {
+  sightings = back_and_forth(seed)
+  var saved = History.new("Acme")
+  for Sighting { at, finds } in sightings {
+    notices: List<Maintenance> = if finds is some(found) { [found.entry()] } else { [] }
+    saved.record(listing([], notices), tick(at))
+  }
+
+  excused_time = excused(saved.maintenance.values(), "eu", 1h)
+  booked_time = booked(saved.maintenance.values(), "eu", 1h)
+  for n in 0..60 {
+    believed = model.believed(sightings, :eu, n)
+    span = Span { start: tick(n), end: tick(n + 1) }
+    expect excused_time.overlaps(span) == model.excuses(believed, :eu, n)
+    expect booked_time.overlaps(span) == model.books(believed, :eu, n)
+  }
 }

@@ -181,7 +181,7 @@ fn Story.is_up(self, region: Place, n: Int) -> Bool {
 }
 
 // What each reading found of one notice.
-data Sighting { at: Int, finds: Notice? }
+pub data Sighting { at: Int, finds: Notice? }
 
 fn Story.sightings(self, edits: [Edit<Notice>]) -> List<Sighting> {
   List.filled_by(4, reading => Sighting {
@@ -190,7 +190,30 @@ fn Story.sightings(self, edits: [Edit<Notice>]) -> List<Sighting> {
   })
 }
 
-fn excuses(sightings: [Sighting], region: Place, n: Int) -> Bool {
+// The reading found a change back to an older wording, and the next change undid it.
+fn is_stale(sightings: [Sighting], reading: Int) -> Bool {
+  found = sightings[reading].finds else return false
+  var earlier = sightings[..reading].filter_map(one => one.finds)
+  while earlier.last() == found { _ = earlier.pop() }
+
+  changes = sightings[reading..].filter_map(one => one.finds).filter(notice => notice != found)
+  earlier.has(found) and changes.first() == earlier.last()
+}
+
+// For a tick that a stale copy leaves out, the readings that found it missed the notice.
+pub fn believed(sightings: [Sighting], region: Place, n: Int) -> List<Sighting> {
+  var all = copy sightings
+  for reading, sighting in sightings {
+    notice = sighting.finds else continue
+    if not notice.window.has(region, n) and is_stale(sightings, reading) {
+      all[reading].finds = none
+    }
+  }
+
+  all
+}
+
+pub fn excuses(sightings: [Sighting], region: Place, n: Int) -> Bool {
   var is_excused = false, was_excused = false, was_listed = false, first_miss: Int? = none
   for reading, Sighting { at, finds } in sightings {
     if finds is some(notice) {
@@ -218,7 +241,7 @@ fn excuses(sightings: [Sighting], region: Place, n: Int) -> Bool {
 }
 
 // The allowance is used as if the notice had been left up, whenever it came back with an overlap.
-fn books(sightings: [Sighting], region: Place, n: Int) -> Bool {
+pub fn books(sightings: [Sighting], region: Place, n: Int) -> Bool {
   var left_up = copy sightings
   for reading, sighting in sightings {
     if sighting.finds is not none { continue }
@@ -231,11 +254,13 @@ fn books(sightings: [Sighting], region: Place, n: Int) -> Bool {
 }
 
 fn Story.is_excusable(self, region: Place, n: Int) -> Bool {
-  @notices.any(edits => excuses(@sightings(edits), region, n))
+  @notices.any(edits => excuses(believed(@sightings(edits), region, n), region, n))
 }
 
 fn Story.is_booked(self, n: Int) -> Bool {
-  [Place.eu, :us].any(region => @notices.any(edits => books(@sightings(edits), region, n)))
+  [Place.eu, :us].any(
+    region => @notices.any(edits => books(believed(@sightings(edits), region, n), region, n))
+  )
 }
 
 // The month's ticks before this one have taken the whole allowance.
@@ -354,6 +379,15 @@ pub fn Busy.told(self) -> Story {
 
 // ## The same story, as the program gets it
 
+pub fn Notice.entry(self) -> Maintenance {
+  Maintenance {
+    ..planned(0, 0, 0, [@window.place.listed]),
+    start: tick(@window.start),
+    end: tick(@window.end()),
+    announced_at: tick(@window.start - @ticks_ahead),
+  }
+}
+
 fn Story.listing_at(self, reading: Int) -> Listing {
   var entries = List<Incident>(), windows = List<Maintenance>()
   for number, edits in @incidents {
@@ -366,14 +400,8 @@ fn Story.listing_at(self, reading: Int) -> Listing {
   }
 
   for number, edits in @notices {
-    Notice { window, ticks_ahead } = wording_at(edits, reading) else continue
-    windows.push(Maintenance {
-      ..planned(0, 0, 0, [window.place.listed]),
-      id: "MNT-{number}",
-      start: tick(window.start),
-      end: tick(window.end()),
-      announced_at: tick(window.start - ticks_ahead),
-    })
+    notice = wording_at(edits, reading) else continue
+    windows.push(Maintenance { ..notice.entry(), id: "MNT-{number}" })
   }
 
   listing(entries, windows)
