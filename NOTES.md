@@ -1,7 +1,7 @@
 # Notes
 
 ## Open questions
-None.
+- Can the version that undoes a stale copy be a stale copy too? In A, B, A, B, A, both the second A and the second B fit the definition, so for now both are. That protects a real change back to A from a stale B. But if B was real, and a stale A had come in time, then A's window uses the allowance while B is listed.
 
 ## Rules that must always hold
 1. No minute is counted twice, however incidents, regions and probes overlap.
@@ -50,13 +50,16 @@ None.
 - A late edit to a notice can't add time or regions to what's excused. Moving, shortening or removing it takes away only time that may still have been to come, and never time that had passed when a sync last found it excused.
 - A notice that comes back under its id excuses again the time and regions that it did before it went, so far as it still announces them. Whatever it adds needs timely notice, and one that never comes back is called off.
 - A notice that came back never excuses the time from the first sync that missed it to the last. The exception needs a clock that went back: time that an earlier sync had found excused and past stays excused.
+- A version of a notice is a stale copy if it changes back to exactly what an older version said, in every field that we save, and its next change exactly undoes that. Going missing isn't a change. Until it's undone it's believed, so a later report may claim less.
+- For the time and regions that a stale copy leaves out, the syncs that found it count as having missed the notice, along with any real misses just before or after. So that time isn't excused from the first of them to the last, and still uses the allowance. For what it does announce, it's like any other edit. Undoing it is never a new announcement.
 - There's one maintenance allowance for all of the covered regions, and each calendar month has its own. Timely maintenance in any of them uses it up in order of time, to the exact instant, whether or not anything was down. Each month is charged its own part of a window.
 - Time that's in several windows or regions at once uses the allowance once. Time that was announced too late, or was called off, uses none.
 - A notice that comes back with a window that shares any time with its last one, in whichever regions, uses the allowance as if it had been left up, and edited at that sync. So the time for which it was missing uses the allowance, though it's never excused. If the two windows share none, or only touch, the old one stays called off.
 - Once the allowance is used up, nothing more in that month is excused, in any region. Downtime then counts, and has evidence, as it would outside a window. The status history still calls such a notice "in time".
 - If some reported time would have been excused but for the allowance, the claim's opening says when the first of it begins, whether or not anything was down. That may be later than when the allowance ran out. The line comes after any "Not claimed" lines, and before any "Still open" lines.
 - `maintenance_allowance_minutes` can't be `null`, or be written with a fraction, even as `60.0`. The heading gives it, even if it's 0.
-- A late version of a notice is shown as "same window as before", with no date or verdict, if it has the start, end and regions of the version just before it. The order of the regions doesn't matter, nor does naming one twice.
+- A stale copy, and the version that undoes it, are shown as "same as version N", even if they were in time. N is the first identical version.
+- Any other late version of a notice is shown as "same window as before", with no date or verdict, if it has the start, end and regions of the version just before it. The order of the regions doesn't matter, nor does naming one twice.
 - Failing that, a late version is shown as "within the window before" if it starts no earlier and ends no later than the version just before it, isn't backward, and adds no region. `*` includes every region, and only `*` includes `*`. A window with no length isn't backward, and the version before may itself have been late.
 - A report is provisional until `minimum_outage_minutes` × (`gap_minutes` + 1) + `interval_minutes` − 1 minutes after the month ends. It goes up to the last whole minute before the sync, and the rest of the month counts as up. Checks from then on are ignored, so a later report may find more downtime in its last minutes, or less.
 - Availability is printed rounded down, to four places. Half a cent of credit is rounded up.

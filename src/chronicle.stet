@@ -3,6 +3,7 @@ import ./contract { names_region }
 import ./history { History, Incident, Maintenance, Version }
 import ./maintenance
 import ./spans { Span }
+import ./stale
 import ./wording { moment }
 
 // `times` has each version's start and end as the supplier gave them, which may be backward.
@@ -24,7 +25,7 @@ pub fn entries(saved: History, month: Span, notice: Duration) -> List<Entry> {
   notices = saved.maintenance.map((id, versions) => Entry {
     id,
     times: versions.map(one => (one.content.start, one.content.end)),
-    text: entry_text("Maintenance {id}", versions, at => describe_notice(versions, at, notice)),
+    text: notice_text(id, versions, notice),
   })
 
   (incidents + notices).filter(entry => entry.touches(month)).sorted_by(entry => entry.times[0].0)
@@ -52,10 +53,26 @@ fn describe_incident(version: Version<Incident>) -> Text {
   describe(entry.title, entry.regions, times)
 }
 
-fn describe_notice(versions: [Version<Maintenance>], at: Int, notice: Duration) -> Text {
+fn notice_text(id: Str, versions: [Version<Maintenance>], notice: Duration) -> Text {
+  originals = stale.originals(versions)
+  entry_text(
+    "Maintenance {id}",
+    versions,
+    at => describe_notice(versions, at, originals[at], notice),
+  )
+}
+
+fn describe_notice(
+  versions: [Version<Maintenance>],
+  at: Int,
+  original: Int?,
+  notice: Duration,
+) -> Text {
   version = versions[at]
   entry = version.content
-  verdict = if maintenance.is_timely(version, notice) {
+  verdict = if original is some(first) {
+    "same as version {first + 1}"
+  } else if maintenance.is_timely(version, notice) {
     "{announcement(version)}: in time"
   } else if at > 0 and have_same_window(versions[at - 1].content, entry) {
     "same window as before"

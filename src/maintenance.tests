@@ -260,3 +260,45 @@ test "a notice that goes back and forth agrees with the model" (seed: u32) {
     expect booked_time.overlaps(span) == model.books(believed, :eu, n)
   }
 }
+
+test "each copy is stale if it flips back and forth, so neither window is lost" {
+  first = planned(500, 560, announced: 0)
+  moved = planned(600, 660, announced: 0)
+  flips: List<(Int, List<Maintenance>)> = [
+    (10, [first]),
+    (20, [moved]),
+    (30, [first]),
+    (450, [first]),
+    (460, [moved]),
+  ]
+  expect excused_after(flips + [(470, [first])]) == [minutes(500, 560)]
+  expect excused_after(flips + [(470, [first]), (480, [moved])]) == [minutes(600, 660)]
+}
+
+test "a stale copy gains the supplier nothing, though our clock goes back" {
+  short = planned(500, 530, announced: 0)
+  long = planned(500, 560, announced: 0)
+
+  // The longer window was late, and undoing a stale copy doesn't announce it again.
+  expect excused_after([
+    (10, [short]),
+    (450, [short]),
+    (460, [long]),
+    (100, [short]),
+    (105, [long]),
+  ]) == [minutes(500, 530)]
+
+  // A fast clock only saw the stale copy's part as past, so the rest can still be called off.
+  expect excused_after([(10, [short]), (20, [long]), (900, [short]), (100, [long]), (105, [])])
+    == [minutes(500, 530)]
+}
+
+test "hiding a stale copy excuses no more than leaving it up, though our clock goes back" {
+  short = planned(500, 530, announced: 0)
+  long = planned(500, 560, announced: 0)
+  stale_from: List<(Int, List<Maintenance>)> = [(10, [short]), (20, [long]), (100, [short])]
+  meanwhile: List<Maintenance> = each([short], [])
+  expect excused_after(
+    stale_from + [(900, meanwhile), (200, meanwhile), (950, [short]), (960, [long])]
+  ) == [minutes(500, 530)]
+}
