@@ -1191,3 +1191,39 @@ test "the syncs that find a stale copy miss just what it leaves out, which uses 
       and limited.contains(past_from("03:40:00"))
   })
 }
+
+// ## Text that's cut in the middle of a character
+
+// The title goes into the page's JSON as it is, with any escapes.
+fn send_title(title: Str) {
+  entry = incident(november(12, 2), november(12, 2, 10), id: "I1")
+  body = history_page([entry], [], 0).replace(entry.title, title)
+  set_peer_behavior("status", Behavior { body })
+}
+
+test "half of a surrogate pair, from either server, is saved and printed as U+FFFD" {
+  (sent, read) = each(
+    (`Errors \ud83d`, "Errors \u{fffd}"),
+    (`\ud83d\ud83d\ude00`, "\u{fffd}\u{1f600}"),
+    (`C:\\ud83d`, `C:\ud83d`),
+  )
+  failures = json.object().put("checks", checks(tenth(2), tenth(3), :down)).finish()
+  with_servers(() => {
+    send_title(sent)
+    set_peer_behavior("probes", Behavior { body: failures.replace("HTTP 503", `HTTP 503 \ude00`) })
+    for _ in 0..2 { expect run_command(sync_command).exit_code == 0 }
+    expect saved_versions("I1").map(version => version.title) == [Text(read)]
+
+    output = november_report()
+    expect output.contains("We claim USD 1,200.00 for 70 min")
+    expect output.contains("\"{read}\" in eu") and output.contains("\"HTTP 503 \u{fffd}\"")
+  })
+}
+
+test "a contract with half of a surrogate pair is refused" {
+  with_servers(() => {
+    write_file("contract.json", contract_json.replace("Acme", `Acme \ud83d`))
+    result = run_command(report_command)
+    expect result.exit_code == 2 and result.stdout == "" and result.stderr.contains("surrogate")
+  })
+}
