@@ -64,4 +64,4 @@
 - A report is provisional until `minimum_outage_minutes` × (`gap_minutes` + 1) + `interval_minutes` − 1 minutes after the month ends. It goes up to the last whole minute before the sync, and the rest of the month counts as up. Checks from then on are ignored, so a later report may find more downtime in its last minutes, or less.
 - Availability is printed rounded down, to four places. Half a cent of credit is rounded up.
 - Names of regions and suppliers are compared exactly. An archive refuses a status history or a contract with another supplier's name.
-- A sync saves nothing if the history lists one id twice with different contents.
+- A sync saves nothing if the history lists one id twice with different contents. Halves of surrogate pairs become U+FFFD first, so two ids that differ only in those are one id.

@@ -46,7 +46,7 @@ Each term in `probes` is optional, and its numbers are whole.
 The report also shows the time in which probes failed but were too few to count, and the probes that were outvoted in each disputed stretch.
 
 ## The servers
-Both send JSON pages of up to 16 MiB, with times in RFC 3339. `cursor` is empty for the first page, and then it's the last page's `next`, until that's null, empty or missing. Each page has to come with status 200 and no `Content-Range`. Anything else, even another 2xx, is a failure of that server. Redirects aren't followed, so if one comes, correct `STATUS_URL` or `PROBES_URL`.
+Both send JSON pages of up to 16 MiB, with times in RFC 3339. `cursor` is empty for the first page, and then it's the last page's `next`, until that's null, empty or missing. Each page has to come with status 200 and no `Content-Range`. Anything else, even another 2xx, is a failure of that server. Redirects aren't followed, so if one comes, correct `STATUS_URL` or `PROBES_URL`. Half of a surrogate pair, as when an emoji is cut in two, is read as U+FFFD in any text from either server. Other bad JSON is refused, and so is a contract with such a half.
 
 `GET $STATUS_URL/history?cursor=` lists the whole history as it stands, in up to 10,000 pages. If the 10,000th names another, the sync fails and saves nothing. An open incident has no `end`, and the claim names it as still open. The region `*` means all of them.
 

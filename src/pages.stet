@@ -35,14 +35,22 @@ pub fn read_all<Page: Json + Owned>(
 
     if not used.add(cursor) { fail error.other("the pages go round in a circle") }
 
-    // A lenient reader would take a count of seconds for a time, and misplace it in silence.
     body = fetch(api, setting, path(cursor))
-    page = json.decode_strict<Page>(body, ignores_unknown_names: true) catch e {
-      fail error.other("a page isn't valid: {e}")
-    }
-
+    page = decode<Page>(body) catch e { fail error.other("a page isn't valid: {e}") }
     cursor = follow(page, handle) else return
   }
+}
+
+// Half of a surrogate pair, as when a server cuts an emoji in two, is read as U+FFFD. All else is
+// strict, since a lenient reader would take a count of seconds for a time, and misplace it.
+fn decode<Page: Json + Owned>(body: [u8]) -> Page {
+  if not json.has_lone_surrogate(body) {
+    return json.decode_strict<Page>(body, ignores_unknown_names: true)
+  }
+
+  // make_strict would also mend comments, trailing commas and NaN, so those are refused first.
+  _ = json.parse(body)
+  json.decode_strict<Page>(json.make_strict(body, :null), ignores_unknown_names: true)
 }
 
 // Returns the cursor of the next page, or none after the last.
