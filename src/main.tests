@@ -1227,3 +1227,23 @@ test "a contract with half of a surrogate pair is refused" {
     expect result.exit_code == 2 and result.stdout == "" and result.stderr.contains("surrogate")
   })
 }
+
+// ## Counting edits
+
+fn sync_finding(incidents: [Incident]) -> Text {
+  Peers.publish(incidents)
+  run_command(sync_command).stdout
+}
+
+test "an incident that was only missing isn't counted as edited, but an edit that's undone is" {
+  first = incident(0, 60, id: "I1")
+  second = incident(90, 99, id: "I2")
+  (returned, edited) = each((second, 0), (incident(90, 95, id: "I2"), 1))
+  summary = "The archive has 2 incidents ({edited} edited) and 0 maintenance notices.\n"
+  with_servers(() => {
+    _ = sync_finding([first, second])
+    _ = sync_finding([])
+    expect sync_finding([first, returned]) == summary
+    expect sync_finding([first, second]) == summary
+  })
+}
