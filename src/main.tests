@@ -1247,3 +1247,33 @@ test "an incident that was only missing isn't counted as edited, but an edit tha
     expect sync_finding([first, second]) == summary
   })
 }
+
+// What one sync finds of an incident. Each wording differs from the usual one in a single field.
+type Found = missing | usual | retitled | moved | reordered | started_later | ended_later | reopened
+type Syncs = List<Found> where it.size <= 5
+
+fn Found.listed(self) -> List<Incident> {
+  usual = incident(0, 60, ["eu", "us"])
+  match self {
+    :missing => []
+    :usual => [usual]
+    :retitled => [Incident { ..usual, title: "Errors" }]
+    :moved => [Incident { ..usual, regions: ["eu"] }]
+    :reordered => [Incident { ..usual, regions: ["us", "eu"] }]
+    :started_later => [Incident { ..usual, start: minute(1) }]
+    :ended_later => [Incident { ..usual, end: minute(61) }]
+    :reopened => [Incident { ..usual, end: none }]
+  }
+}
+
+test "an incident is counted as edited just when our syncs have found two wordings of it" (
+  syncs: Syncs,
+) {
+  with_servers(() => {
+    var wordings = Set<Found>()
+    for found in syncs {
+      if found != :missing { wordings.add(found) }
+      expect sync_finding(found.listed()).contains("({Int(wordings.size > 1)} edited)")
+    }
+  })
+}
