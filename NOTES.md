@@ -43,6 +43,7 @@
 - Closing an incident doesn't edit time out. For the total that's called edited out, and nothing else, an open version stops at the first end that a later version gives, if that's sooner than its last sighting, and even if it's before the start. The labels of disputed minutes still go by its last sighting.
 - With `every_region`, moving an incident from one region to the other counts as editing an outage out.
 - Any change to an entry is a new version, even putting its regions in a new order.
+- `sync` counts an incident as edited if any two of its versions differ in title, regions, start or end. Closing it counts, and so does a new order of its regions, or an edit that was later undone. Going missing doesn't.
 - A sync is dated when it began to read, however long it takes.
 - If our clock goes back, a version stays last seen at the later time, and can't have gone or been edited before that. So an open incident that a fast clock saw, and that's then deleted, admits up to that clock's time, and a window that such a clock saw as past can't be called off.
 - A notice's own date is believed, unless the sync before the one that found that version came later. So the first sync believes every date. If our clock went back between the two syncs, the earlier of their times is used, so a clock that's far behind can let a backdated notice through.

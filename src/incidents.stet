@@ -17,6 +17,11 @@ pub fn latest(entries: [Versions<Incident>]) -> List<Version<Incident>> {
   entries.map(versions => versions[versions.size - 1])
 }
 
+// An incident that goes missing and comes back has a new version, even if nobody changed it.
+pub fn was_edited(versions: Versions<Incident>) -> Bool {
+  versions.any(version => version.content != versions[0].content)
+}
+
 // Returns the versions of one incident, giving each open one the first end that a later one has.
 pub fn with_later_ends(versions: [Version<Incident>]) -> List<Version<Incident>> {
   claim result.size == versions.size

@@ -12,6 +12,7 @@ import ./archive
 import ./assessment { Case, Period }
 import ./contract { Contract }
 import ./history { History }
+import ./incidents
 import ./pages
 import ./probe_api { ProbeApi }
 import ./report
@@ -71,10 +72,10 @@ fn saved_history(folder: Path) -> History {
 
 fn sync(options: Sync) -> Text {
   saved = synced_history(options.archive.path())
-  incidents = saved.incidents.size.with_noun("incident", "incidents")
-  edited = saved.incidents.count((_, versions) => versions.size > 1)
+  total = saved.incidents.size.with_noun("incident", "incidents")
+  edited = saved.incidents.count((_, versions) => incidents.was_edited(versions))
   notices = saved.maintenance.size.with_noun("maintenance notice", "maintenance notices")
-  "The archive has {incidents} ({edited} edited) and {notices}.\n"
+  "The archive has {total} ({edited} edited) and {notices}.\n"
 }
 
 fn report_on(month: time.YearMonth, options: Report) -> Text {
