@@ -24,8 +24,10 @@ pub fn undone_by(versions: [Version<Maintenance>]) -> List<Int?> {
     every after: Int { (undoing == after) == is_undone_by(versions, at, after) }
   }
 
-  firsts = first_identical(versions)
   var found = List<Int?>.filled(versions.size, none), changed = 0
+  if versions.size < 4 { return found }  // It takes three changes, which few notices have.
+
+  firsts = first_identical(versions)
   for at, version in versions {
     // `changed` is the latest change so far. Only the next can show that it was to a stale copy.
     invariant 0 <= changed < max(at, 1) and found.size == versions.size
