@@ -1,7 +1,8 @@
 #!/usr/bin/env python3
 # Reports on a very busy month: 2.7 million checks, 5,000 edited incidents, and a service that's
 # down in every other minute. Then it reads as many checks from 3,600 probes, with the contract's
-# terms at their limits. Last, 5,000 maintenance windows run through an allowance.
+# terms at their limits. Next, 5,000 maintenance windows run through an allowance. Last, every other
+# sync of the month has found a stale copy of a notice.
 import http.server
 import json
 import os
@@ -132,3 +133,18 @@ report = run("report 2026-10 --contract contract.json --archive limited")
 assert "We claim EUR 100.00 for 17,419 min of downtime: 200 min admitted and 17,219 min disputed." in report
 assert f"Maintenance is past the allowance from {at(8 * 2500 + 6)}." in report
 assert report.count(": 6 failed checks") == 17_219 * len(REGIONS)
+
+# A day's window was extended to the whole month in good time, and then a sync ran every five minutes.
+wordings = [{**notices[0], "start": at(0), "end": at(end)} for end in [24 * 60, MINUTES]]
+syncs = [at(minute) for minute in [-8000, -7000, *range(5, MINUTES + 5, 5)]]
+versions = [
+    {"content": wordings[n % 2], "absent_at": syncs[n - 1] if n else None, "first_seen": time, "last_seen": time}
+    for n, time in enumerate(syncs)
+]
+with open("limited/history.json", "w") as file:
+    json.dump({"supplier": "Acme", "read_at": syncs[-1], "incidents": {}, "maintenance": {"MNT-0": versions}}, file)
+
+report = run("report 2026-10 --contract contract.json --archive limited --no-sync")
+assert "We claim EUR 100.00 for 17,319 min of downtime" in report
+assert f"Maintenance is past the allowance from {at(10_002)}." in report
+assert report.count("same as version 1\n") == report.count("same as version 2\n") == MINUTES // 10

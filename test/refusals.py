@@ -74,3 +74,7 @@ for path, setting in SETTINGS.items():
 
     assert report(path, (200, {}, PAGE.ljust(LIMIT))).returncode == 0
     assert report(path, (200, GZIP, gzip.compress(PAGE.ljust(LIMIT)))).returncode == 0
+
+    # The largest page may be full of halves of surrogate pairs.
+    halves = PAGE[:-1] + b', "note": "' + b"\\ud83d" * (LIMIT // 6 - 20) + b'"}'
+    assert report(path, (200, {}, halves.ljust(LIMIT))).returncode == 0
