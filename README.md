@@ -65,6 +65,11 @@ Both send JSON pages of up to 16 MiB, with times in RFC 3339. `cursor` is empty 
 
 A real status page or monitoring system needs an adapter to these. NOTES.md has the finer rules.
 
+## Limits
+- Time that's called off uses no allowance, even at the last moment.
+- An edit or a backdated notice in a long gap between syncs can favour the supplier.
+- A stale page is believed, unless it changes a notice back to exactly what an older version said, and the notice's next change exactly undoes that. Only then is it a *stale copy*, and the syncs that found it count as having missed whatever it leaves out.
+
 ## What's proved
 Downtime
 - A total of downtime counts each instant once, however its outages overlap. The claimed total is the admitted plus the disputed.
@@ -76,7 +81,7 @@ Maintenance
 - A region is excused only inside a window that was announced for it early enough. Both the notice's own date and the last sync before we saw it have to be that early.
 - While any allowance lasts, such a window is excused if its notice is listed now, or was still listed after that time. That covers the time which every later version kept, apart from stale copies, and for which the notice wasn't missing. A stale copy counts as missing for what it leaves out.
 - A notice that went missing and came back doesn't excuse the time from the first sync that missed it to the last, unless our clock went back. The same goes for what a stale copy leaves out.
-- The versions that are picked as stale copies, and the N for each "same as version N", are exactly those that NOTES.md describes. Printing that line is only tested.
+- The versions that are picked as stale copies, and the N for each "same as version N", are exactly those that NOTES.md describes. An edit that adds time or a region is never picked as "within the window before". Printing those lines is only tested.
 - If a timely notice comes back with a window that overlaps its last one, whatever it had announced for that missing time uses the allowance.
 - A month never has more excused time than its allowance, and an allowance never excuses time that wouldn't be excused without it.
 - The allowance runs out exactly when the time that uses it adds up to it, counting each instant once. All excused time in the covered regions uses it. Time that was never announced early enough doesn't.
@@ -108,7 +113,8 @@ The archive and the servers
 - That no covered region was left out of the working, and that no total is longer than the month. If either were false, the command would stop without a report. A region with no checks at all doesn't stop it: the report shows that region as silent for all of the time.
 
 ## What's only tested
-- Reading the contract and both servers' JSON, turning the contract's minutes and hours into lengths, and the calendar.
+- Which incidents `sync` counts as edited.
+- Reading the contract and both servers' JSON, including halves of surrogate pairs, turning the contract's minutes and hours into lengths, and the calendar.
 - That checks are fetched from far enough past the month's edges to measure an outage whole, and when a report stops being provisional.
 - Printing. On generated months, the table, the silent time, the time with too few failures, the claim, the stretches, their counts of checks and their outvoted probes are compared with a slow model. That has three probes in each region, each of the terms for them, an allowance, half minutes, open, edited and deleted incidents, and notices that are edited, or go and come back. What a notice excuses, and how much allowance it uses, are also compared with the model on ten syncs that may find stale copies. Each notice's verdict is tested on generated versions. The heading, the rest of the status history and the wording of errors are tested on examples.
 - That the archive's file survives crashes, disk faults and syncs that overlap, and that a failing server gives an error and never a partial report. These run in simulation. A server that leaves something out and still answers as if its list were whole can't be caught.
