@@ -60,10 +60,7 @@ pub proof fn fits(is_booked: fn(Moment) -> Bool, month: Span, allowance: Duratio
 
   claim part.micros() <= allowance.micros()
 
-  if part.spans.last() is some(last) {
-    prove micros_booked(is_booked, month.start, last.end) <= allowance.micros()
-    spans.micros_within(part, month.start, last.end)
-  }
+  if part.spans.last() is some(last) { spans.micros_within(part, month.start, last.end) }
 }
 
 // If nothing is booked from `done` up to a span that's all booked, the total grows only in it.
