@@ -1269,6 +1269,7 @@ fn Found.listed(self) -> List<Incident> {
 test "an incident is counted as edited just when our syncs have found two wordings of it" (
   syncs: Syncs,
 ) {
+  set_time_limit(120s)
   with_servers(() => {
     var wordings = Set<Found>()
     for found in syncs {
