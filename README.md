@@ -69,6 +69,7 @@ A real status page or monitoring system needs an adapter to these. NOTES.md has 
 - Time that's called off uses no allowance, even at the last moment.
 - An edit or a backdated notice in a long gap between syncs can favour the supplier.
 - A stale page is believed, unless it changes a notice back to exactly what an older version said, and the notice's next change exactly undoes that. Only then is it a *stale copy*, and the syncs that found it count as having missed whatever it leaves out.
+- If a notice flips between two wordings more than once, we can't know which was real, so both windows may use the allowance.
 
 ## What's proved
 Downtime
