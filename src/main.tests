@@ -9,7 +9,7 @@ import ./history { Incident, Listing, Maintenance }
 import ./probes { Check, Outcome }
 import ./samples {
   checks, contract_json, contract_with_allowance, contract_with_probes, history_of, incident,
-  listing, minute, planned,
+  listing, minute, notices, planned,
 }
 import ./wording
 
@@ -449,20 +449,27 @@ fn november(day: Int, hour: Int = 0, minutes: Int = 0) -> Int {
   ((day - 93) * 24 + hour) * 60 + minutes
 }
 
-fn november_report(terms: Str = contract_json, options: Str = "") -> Text {
-  full_credit = `[{"below": 95, "percent": 100}, `
-  write_file("contract.json", terms.replace(`[{"below"`, full_credit + `{"below"`))
-  result = run_command(report_command.replace("2027-02", "2026-11") + options)
-  expect result.exit_code == 0
-  result.stdout
-}
-
-// Reports from an archive that has these syncs. The history is still as the last one found it.
-fn november_report_after(syncs: [(Int, Listing)]) -> Text {
+// Writes the archive that these syncs would have left, since they're from before the test's clock
+// began. The status history is then still as the last one found it.
+fn have_synced(syncs: [(Int, Listing)]) {
   write_file("acme/history.json", json.encode(history_of(syncs)))
   (_, latest) = syncs[syncs.size - 1]
   Peers.publish(latest.incidents.values(), latest.maintenance.values())
-  november_report()
+}
+
+// Adds a last sync, on 2 December, which lists what the one before it did.
+fn until_december(syncs: [(Int, Listing)]) -> List<(Int, Listing)> {
+  (_, latest) = syncs[syncs.size - 1]
+  syncs + [(december_2, latest)]
+}
+
+// Returns the report under this contract, and expects it to succeed.
+fn run_report(terms: Str = contract_json, month: Str = "2026-11", no_sync: Bool = false) -> Text {
+  write_file("contract.json", terms)
+  option = if no_sync { " --no-sync" } else { "" }
+  result = run_command("report {month} --contract contract.json --archive acme{option}")
+  expect result.exit_code == 0
+  result.stdout
 }
 
 fn upgrade(hours: Int = 2) -> Maintenance {
@@ -470,18 +477,16 @@ fn upgrade(hours: Int = 2) -> Maintenance {
 }
 
 // A sync saves the notice in time, and eu is down for this long from when its window opens.
-fn report_on_upgrade(later_syncs: [(Int, List<Maintenance>)], hours_down: Int = 2) -> Text {
+fn have_an_upgrade(later_syncs: [(Int, Listing)], hours_down: Int = 2) {
   Peers.observe(checks(november(5), november(5, hours_down), :down))
-  november_report_after(
-    [(november(1, 0, 5), listing([], [upgrade()]))]
-      + later_syncs.map(((at, notices)) => (at, listing([], notices)))
-  )
+  have_synced([(november(1, 0, 5), notices([upgrade()]))] + later_syncs)
 }
 
 test "a notice that one sync missed still excuses its window" {
   returned = each(upgrade(), Maintenance { ..upgrade(), title: "Upgrade" })
   with_servers(() => {
-    output = report_on_upgrade([(november(4), []), (november(4, 0, 5), [returned])])
+    have_an_upgrade([(november(4), listing()), (november(4, 0, 5), notices([returned]))])
+    output = run_report()
     expect output.contains("No credit is due for 0 min of downtime")
     expect output.contains("  Version 1, first seen 2026-11-01T00:05:00Z\n")
     expect output.contains("""
@@ -494,7 +499,8 @@ test "a notice that one sync missed still excuses its window" {
 
 test "a notice that comes back longer doesn't excuse the time that it adds" {
   with_servers(() => {
-    output = report_on_upgrade([(november(4), []), (november(4, 0, 5), [upgrade(3)])], 3)
+    have_an_upgrade([(november(4), listing()), (november(4, 0, 5), notices([upgrade(3)]))], 3)
+    output = run_report()
     expect output.contains("We claim USD 1,200.00 for 60 min of downtime")
     expect output.contains("Disputed: 2026-11-05T02:00:00Z to 2026-11-05T03:00:00Z")
     expect output.ends_with("but not yet published at 2026-11-04T00:00:00Z: too late\n")
@@ -503,7 +509,8 @@ test "a notice that comes back longer doesn't excuse the time that it adds" {
 
 test "a notice that never comes back is called off" {
   with_servers(() => {
-    output = report_on_upgrade([(november(4), [])])
+    have_an_upgrade([(november(4), listing())])
+    output = run_report()
     expect output.contains("We claim USD 1,200.00 for 120 min of downtime")
   })
 }
@@ -515,20 +522,17 @@ test "a notice doesn't excuse the time from the first sync that missed it to the
     (november(5, 1), november(5, 1), "No credit is due for 0 min of downtime"),
   )
   with_servers(() => {
-    misses: List<(Int, List<Maintenance>)> = if first == last {
-      [(first, [])]
-    } else {
-      [(first, []), (last, [])]
-    }
-
-    expect report_on_upgrade(misses + [(last + 5, [upgrade()])]).contains(expected)
+    misses: List<Int> = if first == last { [first] } else { [first, last] }
+    have_an_upgrade(misses.map(when => (when, listing())) + [(last + 5, notices([upgrade()]))])
+    expect run_report().contains(expected)
   })
 }
 
 test "a timely notice that's retitled after its deadline isn't called too late" {
   retitled = Maintenance { ..upgrade(), title: "Upgrade" }
   with_servers(() => {
-    output = report_on_upgrade([(november(4), [upgrade()]), (november(4, 0, 5), [retitled])])
+    have_an_upgrade([(november(4), notices([upgrade()])), (november(4, 0, 5), notices([retitled]))])
+    output = run_report()
     expect output.contains("No credit is due") and not output.contains("too late")
     expect output.ends_with("""
           announced 2026-11-01T00:00:00Z: in time
@@ -548,12 +552,14 @@ test "closing an incident doesn't edit time out of it, but moving its end does" 
     (november(3, 15, 5), listing([incident(start, november(3, 11))])),
   ]
   with_servers(() => {
-    output = november_report_after(closed)
+    have_synced(closed)
+    output = run_report()
     expect output.contains("We claim USD 1,200.00 for 120 min of downtime")
     expect not output.contains("Not claimed")
 
     moved = (november(4), listing([incident(start, november(3, 10))]))
-    expect november_report_after(closed + [moved]).contains("""
+    have_synced(closed + [moved])
+    expect run_report().contains("""
       We claim USD 1,200.00 for 60 min of downtime: 60 min admitted and 0 min disputed.
       Not claimed: 60 min edited out of incidents, which the probes don't confirm.
       """)
@@ -570,7 +576,7 @@ test "the claim names an incident that has no end, since that may explain its si
     `
   with_servers(() => {
     set_peer_behavior("status", Behavior { body })
-    expect november_report().contains("""
+    expect run_report().contains("""
       We claim USD 12,000.00 for 39,780 min of downtime: 39,780 min admitted and 0 min disputed.
       Still open: I
 
@@ -583,11 +589,11 @@ test "open incidents are named last and in order of id, even if they're short or
   start = november(3, 9)
   open = [incident(start + 59, none, ["*"], "B"), incident(start, none, ["us"], "A\nCLAIM")]
   with_servers(() => {
-    output = november_report_after([
+    have_synced([
       (start + 60, listing([incident(start - 60, start - 30)] + open)),
       (start + 65, listing([incident(start - 60, start - 40)])),
     ])
-    expect output.contains("""
+    expect run_report().contains("""
       Not claimed: 10 min edited out of incidents, which the probes don't confirm.
       Still open: {wording.safe("A\nCLAIM")}
       Still open: B
@@ -638,8 +644,6 @@ fn checks_at(
     .map(check => Check { ..check, at: check.at - 10s, detail: none })
 }
 
-fn report_with(probes: Str) -> Text { november_report(contract_with_probes(probes)) }
-
 const every_five = `{"interval_minutes": 5}`
 
 fn fail_every_five_minutes(silent_at: Int? = none) {
@@ -652,7 +656,7 @@ fn fail_every_five_minutes(silent_at: Int? = none) {
 test "a probe that runs every five minutes shows an outage, if the contract allows that long" {
   with_servers(() => {
     fail_every_five_minutes()
-    output = report_with(every_five)
+    output = run_report(contract_with_probes(every_five))
     expect output.contains("Probes: every 5 min, unanimous, at least 1 failing, gaps up to 0 min\n")
     expect output.contains("  eu: 43,082 min\n")
     expect output.contains("""
@@ -664,14 +668,15 @@ test "a probe that runs every five minutes shows an outage, if the contract allo
 
       STATUS HISTORY
       """)
-    expect report_with(`{"interval_minutes": 4}`).contains("No credit is due for 0 min")
+    expect run_report(contract_with_probes(`{"interval_minutes": 4}`))
+      .contains("No credit is due for 0 min")
   })
 }
 
 test "a failure doesn't hold across a check that was silent, if the next is too far off" {
   with_servers(() => {
     fail_every_five_minutes(silent_at: at(10))
-    output = report_with(every_five)
+    output = run_report(contract_with_probes(every_five))
     expect output.contains("We claim USD 1,200.00 for 107 min")
     expect output.contains("Disputed: 2026-11-03T09:00:00Z to 2026-11-03T09:56:00Z")
     expect output.contains("Disputed: 2026-11-03T10:05:00Z to 2026-11-03T10:56:00Z")
@@ -682,7 +687,7 @@ test "a stretch with no check of its own cites those on both sides" {
   with_servers(() => {
     fail_every_five_minutes()
     Peers.publish([incident(at(9), at(10, 1)), incident(at(10, 4), at(11), id: "INC-2")])
-    output = report_with(every_five)
+    output = run_report(contract_with_probes(every_five))
     expect output.contains("117 min admitted and 3 min disputed")
     expect output.contains("""
       Disputed: 2026-11-03T10:01:00Z to 2026-11-03T10:04:00Z, 3 min, never admitted
@@ -695,7 +700,7 @@ test "a failure isn't carried past its last check, and out of a maintenance wind
   with_servers(() => {
     fail_every_five_minutes()
     Peers.publish([], [planned(at(9), at(10, 57), announced: november(-9))])
-    expect report_with(every_five).contains("No credit is due for 0 min")
+    expect run_report(contract_with_probes(every_five)).contains("No credit is due for 0 min")
   })
 }
 
@@ -704,9 +709,8 @@ test "a verdict holds across the month's end, once a sync has passed the later c
     each((2, 0, true), (8, 3, true), (9, 3, false), (1440, 3, false))
   with_servers(() => {
     Peers.observe(checks_at([november(30, 23, 57), november(31, 0, 2)], :down))
-    expect run_command(sync_command).exit_code == 0
-    write_file("acme/history.json", json.encode(history_of([(november(31, 0, synced), listing())])))
-    output = november_report(contract_with_probes(every_five), " --no-sync")
+    have_synced([(november(31, 0, synced), listing())])
+    output = run_report(contract_with_probes(every_five), no_sync: true)
     expect output.contains("No credit is due for {minutes} min")
     expect output.contains("PROVISIONAL") == is_provisional
     expect output.contains("2 failed checks from 2026-11-30T23:57:00Z to 2026-12-01T00:02:00Z")
@@ -729,7 +733,7 @@ fn hold_a_vote(lima: Outcome, pune: Outcome) {
 test "two probes that fail outvote one that passes, however often it checks" {
   with_servers(() => {
     hold_a_vote(lima: :down, pune: :up)
-    output = report_with(by_majority)
+    output = run_report(contract_with_probes(by_majority))
     expect output.contains("We claim USD 1,200.00 for 120 min") and not output.contains("too few")
     expect output.contains("""
       Disputed: 2026-11-03T09:00:00Z to 2026-11-03T11:00:00Z, 120 min, never admitted
@@ -746,7 +750,7 @@ test "failures that are too few to count are shown, whatever the contract" {
     each(contract_with_probes(`{"vote": "majority", "minimum_failing": 3}`), Text(contract_json))
   with_servers(() => {
     hold_a_vote(lima: :down, pune: :up)
-    expect november_report(terms).contains("""
+    expect run_report(terms).contains("""
         us: 43,200 min (all of it)
 
       Time in which probes failed, but too few to count:
@@ -767,7 +771,7 @@ test "a tie isn't a majority, and a probe that's alone is one only if the contra
   )
   with_servers(() => {
     hold_a_vote(lima: :silent, pune: pune)
-    expect report_with(probes).contains(opening)
+    expect run_report(contract_with_probes(probes)).contains(opening)
   })
 }
 
@@ -785,7 +789,7 @@ test "outvoted probes are in order of region and name, for the time that wasn't 
     window = Maintenance { ..planned(at(9), 0, november(-9), ["us"]), end: minute(at(9, 1)) + 30s }
     Peers.publish([], [window])
     terms = contract_with_probes(`{"vote": "majority", "interval_minutes": 5}`)
-    expect november_report(terms.replace(`"eu", "us"`, `"us", "eu"`)).contains("""
+    expect run_report(terms.replace(`"eu", "us"`, `"us", "eu"`)).contains("""
       starting with "HTTP 503"
         Outvoted: pune in us, 3 min 30 s
         Outvoted: Zug\u{fffd} in eu, 1 min
@@ -806,11 +810,11 @@ fn lose_one_check_in_five() -> List<Int> {
 test "lost checks don't end an outage or count as part of it, but passed ones end it" {
   with_servers(() => {
     missed = lose_one_check_in_five()
-    output = report_with(gaps_of_one)
+    output = run_report(contract_with_probes(gaps_of_one))
     expect output.contains("We claim USD 1,200.00 for 96 min") and output.count("Disputed:") == 24
 
     Peers.observe(checks_at(missed, :up))
-    expect report_with(gaps_of_one).contains("No credit is due for 0 min")
+    expect run_report(contract_with_probes(gaps_of_one)).contains("No credit is due for 0 min")
   })
 }
 
@@ -818,7 +822,7 @@ test "a gap doesn't count toward the minimum, and doesn't join incidents" {
   with_servers(() => {
     Peers.observe(checks_at([at(9), at(9, 1), at(9, 3), at(9, 4)], :down))
     Peers.publish([incident(at(12), at(12, 4)), incident(at(12, 5), at(12, 9), id: "INC-2")])
-    expect report_with(gaps_of_one).contains("No credit is due for 0 min")
+    expect run_report(contract_with_probes(gaps_of_one)).contains("No credit is due for 0 min")
   })
 }
 
@@ -827,17 +831,18 @@ test "when every region has to be down, a gap in one is joined unless another is
   with_servers(() => {
     missed = lose_one_check_in_five()
     Peers.observe(checks(at(9), at(11), :down, "us"))
-    expect november_report(terms).contains("We claim USD 1,200.00 for 96 min")
+    expect run_report(terms).contains("We claim USD 1,200.00 for 96 min")
 
     Peers.observe(checks_at(missed, :up, region: "us"))
-    expect november_report(terms).contains("No credit is due for 0 min")
+    expect run_report(terms).contains("No credit is due for 0 min")
   })
 }
 
 test "an outage with gaps is measured whole across the month's start" {
   with_servers(() => {
     Peers.observe(checks_at(List.filled_by(5, n => november(1) - 3 * n), :down))
-    expect report_with(`{"gap_minutes": 2}`).contains("No credit is due for 1 min")
+    expect run_report(contract_with_probes(`{"gap_minutes": 2}`))
+      .contains("No credit is due for 1 min")
   })
 }
 
@@ -847,10 +852,8 @@ test "the heading gives the terms for the probes, which say how long a report is
     each((17, "PROVISIONAL: nothing after 2027-03-01T00:17:00Z is counted yet.\n\n"), (18, "\n"))
   probes = `{"interval_minutes": 4, "vote": "majority", "minimum_failing": 3, "gap_minutes": 2}`
   with_servers(() => {
-    write_file("contract.json", contract_with_probes(probes))
-    expect run_command(sync_command).exit_code == 0
-    write_file("acme/history.json", json.encode(history_of([(40_320 + synced, listing())])))
-    expect run_command("{report_command} --no-sync").stdout.contains("""
+    have_synced([(40_320 + synced, listing())])
+    expect run_report(contract_with_probes(probes), "2027-02", no_sync: true).contains("""
       Excused: maintenance announced 72 h or more ahead
       Probes: every 4 min, majority, at least 3 failing, gaps up to 2 min
       {ending}
@@ -893,18 +896,7 @@ fn fail_throughout_m1(region: Str = "eu") {
   Peers.observe(checks(tenth(2), tenth(4), :down, region))
 }
 
-// Writes an archive with just these syncs, each of which finds its notices and these incidents.
-fn have_synced(syncs: [(Int, List<Maintenance>)], incidents: [Incident] = []) {
-  expect run_command(sync_command).exit_code == 0
-  readings = syncs.map(((when, notices)) => (when, listing(incidents, notices)))
-  write_file("acme/history.json", json.encode(history_of(readings)))
-}
-
 const december_2 = november(32)
-
-fn report_allowing(minutes: Int) -> Text {
-  november_report(contract_with_allowance("{minutes}"), " --no-sync")
-}
 
 fn past_from(time_of_day: Str) -> Text {
   "\nMaintenance is past the allowance from 2026-11-10T{time_of_day}Z.\n"
@@ -913,8 +905,8 @@ fn past_from(time_of_day: Str) -> Text {
 test "downtime past the allowance is claimed, with the usual evidence" {
   with_servers(() => {
     fail_throughout_m1()
-    have_synced([(december_2, [m1()])])
-    output = report_allowing(60)
+    have_synced([(december_2, notices([m1()]))])
+    output = run_report(contract_with_allowance("60"), no_sync: true)
     expect output.contains("We claim USD 1,200.00 for 60 min") and output.count("Disputed:") == 1
     expect output.contains(
       "\nExcused: maintenance announced 72 h or more ahead, up to 60 min a month\n"
@@ -933,16 +925,19 @@ test "downtime past the allowance is claimed, with the usual evidence" {
 test "an allowance excuses as much as it says, and the outage is still measured whole" {
   with_servers(() => {
     fail_throughout_m1()
-    have_synced([(december_2, [m1()])])
-    for output in [report_allowing(120), november_report(options: " --no-sync")] {
+    have_synced([(december_2, notices([m1()]))])
+    for output in [
+      run_report(contract_with_allowance("120"), no_sync: true),
+      run_report(no_sync: true),
+    ] {
       expect output.contains("No credit is due for 0 min") and not output.contains("the allowance")
     }
 
-    output = report_allowing(118)
+    output = run_report(contract_with_allowance("118"), no_sync: true)
     expect output.contains("No credit is due for 2 min")
     expect output.contains("Disputed: 2026-11-10T03:58:00Z to 2026-11-10T04:00:00Z")
 
-    strict = report_allowing(0)
+    strict = run_report(contract_with_allowance("0"), no_sync: true)
     expect strict.contains("We claim USD 1,200.00 for 120 min")
     expect strict.contains(", up to 0 min a month\n") and strict.contains(past_from("02:00:00"))
   })
@@ -950,12 +945,12 @@ test "an allowance excuses as much as it says, and the outage is still measured 
 
 test "maintenance past the allowance isn't downtime, unless an incident admits some" {
   with_servers(() => {
-    have_synced([(december_2, [m1()])])
-    output = report_allowing(60)
+    have_synced([(december_2, notices([m1()]))])
+    output = run_report(contract_with_allowance("60"), no_sync: true)
     expect output.contains("No credit is due for 0 min") and output.contains(past_from("03:00:00"))
 
-    have_synced([(december_2, [m1()])], [incident(tenth(2), tenth(4))])
-    expect report_allowing(60)
+    have_synced([(december_2, listing([incident(tenth(2), tenth(4))], [m1()]))])
+    expect run_report(contract_with_allowance("60"), no_sync: true)
       .contains("We claim USD 1,200.00 for 60 min of downtime: 60 min admitted and 0 min disputed")
   })
 }
@@ -964,31 +959,36 @@ test "the allowance also runs out when every region has to be down" {
   terms = contract_with_allowance("60").replace("any_region", "every_region")
   with_servers(() => {
     for region in ["eu", "us"] { fail_throughout_m1(region) }
-    have_synced([(december_2, [m1()])])
-    expect november_report(terms, " --no-sync").contains("We claim USD 1,200.00 for 60 min")
+    have_synced([(december_2, notices([m1()]))])
+    expect run_report(terms, no_sync: true).contains("We claim USD 1,200.00 for 60 min")
   })
 }
 
 test "a quiet window in another covered region uses the allowance, to the second" {
   with_servers(() => {
     fail_throughout_m1()
-    have_synced([(december_2, [m1(), m2()])])
-    output = report_allowing(60)
+    have_synced([(december_2, notices([m1(), m2()]))])
+    output = run_report(contract_with_allowance("60"), no_sync: true)
     expect output.contains("We claim USD 1,200.00 for 105 min 30 s")
     expect output.contains(past_from("02:14:30"))
   })
 }
 
 test "a window uses none if it's late, isn't in a covered region or was called off" {
-  syncs: List<(Int, List<Maintenance>)> = each(
-    [(december_2, [m1(), m2(announced: november(4))])],
-    [(december_2, [m1(), m2(region: "asia")])],
-    [(november(1), [m1(), m2()]), (november(2), [m1()]), (december_2, [m1()])],
+  syncs: List<(Int, Listing)> = each(
+    [(december_2, notices([m1(), m2(announced: november(4))]))],
+    [(december_2, notices([m1(), m2(region: "asia")]))],
+    [
+      (november(1), notices([m1(), m2()])),
+      (november(2), notices([m1()])),
+      (december_2, notices([m1()])),
+    ],
   )
   with_servers(() => {
     fail_throughout_m1()
     have_synced(syncs)
-    expect report_allowing(60).contains("We claim USD 1,200.00 for 60 min")
+    expect run_report(contract_with_allowance("60"), no_sync: true)
+      .contains("We claim USD 1,200.00 for 60 min")
   })
 }
 
@@ -998,14 +998,14 @@ test "hiding a notice through its window, and putting it back, doesn't save the 
     fail_throughout_m1()
     Peers.observe(checks(november(5, 2), november(5, 2, 10), :down, "us"))
     have_synced([
-      (november(1), [m1(), m2()]),
-      (november(4), [m1()]),
-      (november(6), [m1()]),
-      (december_2, [m1(), returned]),
+      (november(1), notices([m1(), m2()])),
+      (november(4), notices([m1()])),
+      (november(6), notices([m1()])),
+      (december_2, notices([m1(), returned])),
     ])
 
     // Nothing is excused while it's missing, and M1 gets no more than if it had been left up.
-    output = report_allowing(60)
+    output = run_report(contract_with_allowance("60"), no_sync: true)
     expect output.contains("We claim USD 1,200.00 for 115 min 30 s")
     expect output.contains("Disputed: 2026-11-05T02:00:00Z to 2026-11-05T02:10:00Z")
     expect output.contains("Disputed: 2026-11-10T02:14:30Z to 2026-11-10T04:00:00Z")
@@ -1016,8 +1016,9 @@ test "time that's in two windows or regions at once uses the allowance once" {
   twin = Maintenance { ..m1(), id: "M2", regions: [each("eu", "us", "*")] }
   with_servers(() => {
     fail_throughout_m1()
-    have_synced([(december_2, [m1(), twin])])
-    expect report_allowing(60).contains("We claim USD 1,200.00 for 60 min")
+    have_synced([(december_2, notices([m1(), twin]))])
+    expect run_report(contract_with_allowance("60"), no_sync: true)
+      .contains("We claim USD 1,200.00 for 60 min")
   })
 }
 
@@ -1025,12 +1026,12 @@ test "each month has its own allowance, for its own part of a window" {
   (start, end) = (november(0, 22), november(1, 1, 30))
   with_servers(() => {
     Peers.observe(checks(start, end, :down))
-    have_synced([(december_2, [planned(start, end, october_20)])])
-    output = report_allowing(60)
+    have_synced([(december_2, notices([planned(start, end, october_20)]))])
+    output = run_report(contract_with_allowance("60"), no_sync: true)
     expect output.contains("No credit is due for 30 min")
     expect output.contains("Disputed: 2026-11-01T01:00:00Z to 2026-11-01T01:30:00Z")
 
-    october = run_command(report_command.replace("2027-02", "2026-10") + " --no-sync").stdout
+    october = run_report(contract_with_allowance("60"), "2026-10", no_sync: true)
     expect october.contains("We claim USD 1,200.00 for 60 min")
     expect october.contains("Disputed: 2026-10-31T23:00:00Z to 2026-11-01T00:00:00Z")
   })
@@ -1040,8 +1041,8 @@ test "a provisional report goes past the allowance only once its sync has" {
   minutes = each(0, 10)
   with_servers(() => {
     fail_throughout_m1()
-    have_synced([(tenth(3, minutes), [m1()])])
-    output = report_allowing(60)
+    have_synced([(tenth(3, minutes), notices([m1()]))])
+    output = run_report(contract_with_allowance("60"), no_sync: true)
     expect output.contains("PROVISIONAL") and output.contains("No credit is due for {minutes} min")
     expect output.contains("the allowance") == (minutes > 0)
     expect output.contains(past_from("03:00:00")) == (minutes > 0)
@@ -1049,16 +1050,14 @@ test "a provisional report goes past the allowance only once its sync has" {
 }
 
 test "an allowance that ends with one window is only past from the next, after what's not claimed" {
-  notices = [planned(november(5), november(6), october_20), m1()]
+  windows = [planned(november(5), november(6), october_20), m1()]
   edited = [incident(at(0), at(0, 5)), incident(november(30), none, id: "INC-2")]
-  saved = history_of([
-    (november(4), listing([incident(at(0), at(0, 10))], notices)),
-    (december_2, listing(edited, notices)),
-  ])
   with_servers(() => {
-    expect run_command(sync_command).exit_code == 0
-    write_file("acme/history.json", json.encode(saved))
-    output = report_allowing(1440)
+    have_synced([
+      (november(4), listing([incident(at(0), at(0, 10))], windows)),
+      (december_2, listing(edited, windows)),
+    ])
+    output = run_report(contract_with_allowance("1440"), no_sync: true)
     expect output.contains(
       "Excused: maintenance announced 72 h or more ahead, up to 1,440 min a month\n"
     )
@@ -1076,27 +1075,26 @@ fn m(start: Int, end: Int, dated: Int = october_20, regions: List<Text> = ["eu"]
   Maintenance { ..planned(start, end, dated, regions), id: "M" }
 }
 
-// A last sync, on 2 December, lists what the one before it did.
-fn report_after(syncs: [(Int, List<Maintenance>)], allowance: Int? = none) -> Text {
-  (_, latest) = syncs[syncs.size - 1]
-  have_synced(syncs + [(december_2, latest)])
-  report_allowing(allowance else return november_report(options: " --no-sync"))
-}
-
 // Returns the last line of each version, in a report that has one notice and no incidents.
 fn verdicts(output: Str) -> List<Text> {
   output.split_text("\n  Version ").list()[1..].map(version => Text(version.lines()[3].trim()))
 }
 
-fn report_on_correction(first: Maintenance, corrected: Maintenance) -> Text {
+// An outage ends at 03:00, and the next sync finds its notice corrected.
+fn have_a_correction(first: Maintenance, corrected: Maintenance) {
   Peers.observe(checks(tenth(2), tenth(3), :down))
-  report_after([(november(1), [first]), (tenth(3), [first]), (tenth(3, 5), [corrected])])
+  have_synced(until_december([
+    (november(1), notices([first])),
+    (tenth(3), notices([first])),
+    (tenth(3, 5), notices([corrected])),
+  ]))
 }
 
 test "maintenance that finishes early isn't called too late" {
   first = m(tenth(2), tenth(4), regions: [each("eu", "*")])
   with_servers(() => {
-    output = report_on_correction(first, m(tenth(2), tenth(3)))
+    have_a_correction(first, m(tenth(2), tenth(3)))
+    output = run_report(no_sync: true)
     expect output.contains("No credit is due for 0 min") and not output.contains("too late")
     expect verdicts(output)[1] == "within the window before"
   })
@@ -1105,39 +1103,42 @@ test "maintenance that finishes early isn't called too late" {
 test "a late correction that adds a region, or is backward, is too late" {
   corrected = each(m(tenth(2), tenth(3), regions: ["eu", "us"]), m(tenth(2), november(9, 3)))
   with_servers(() => {
-    expect verdicts(report_on_correction(m(tenth(2), tenth(4)), corrected))[1]
+    have_a_correction(m(tenth(2), tenth(4)), corrected)
+    expect verdicts(run_report(no_sync: true))[1]
       == "dated 2026-10-20T00:00:00Z, but not yet published at 2026-11-10T03:00:00Z: too late"
   })
 }
 
 test "a notice that's hidden, and comes back with a later start, doesn't save the allowance" {
-  syncs: List<(Int, List<Maintenance>)> = [
-    (november(1), [m(november(4), november(11))]),
-    (november(2), []),
-    (tenth(1, 55), []),
-    (tenth(2), [m(tenth(2), november(11))]),
+  syncs = [
+    (november(1), notices([m(november(4), november(11))])),
+    (november(2), listing()),
+    (tenth(1, 55), listing()),
+    (tenth(2), notices([m(tenth(2), november(11))])),
   ]
   with_servers(() => {
     Peers.observe(checks(tenth(2), tenth(3), :down))
-    output = report_after(syncs, allowance: 60)
+    have_synced(until_december(syncs))
+    output = run_report(contract_with_allowance("60"), no_sync: true)
     expect output.contains("We claim USD 1,200.00 for 60 min")
     expect output.contains(past_from("02:00:00"))
     expect verdicts(output)[1] == "within the window before"
 
-    expect report_after(syncs).contains("No credit is due for 0 min")
+    expect run_report(no_sync: true).contains("No credit is due for 0 min")
   })
 }
 
 test "a window stays called off if its notice comes back with none of that time" {
   with_servers(() => {
     Peers.observe(checks(tenth(2), tenth(3), :down))
-    syncs: List<(Int, List<Maintenance>)> = [
-      (november(1), [m(november(4), november(4, 1))]),
-      (november(2), []),
-      (november(6), []),
-      (november(6, 0, 5), [m(tenth(2), tenth(3), dated: november(6))]),
+    syncs = [
+      (november(1), notices([m(november(4), november(4, 1))])),
+      (november(2), listing()),
+      (november(6), listing()),
+      (november(6, 0, 5), notices([m(tenth(2), tenth(3), dated: november(6))])),
     ]
-    output = report_after(syncs, allowance: 60)
+    have_synced(until_december(syncs))
+    output = run_report(contract_with_allowance("60"), no_sync: true)
     expect output.contains("No credit is due for 0 min") and not output.contains("the allowance")
   })
 }
@@ -1147,16 +1148,23 @@ fn original() -> Maintenance { m(tenth(2), tenth(3)) }
 fn extended() -> Maintenance { m(tenth(2), tenth(4), dated: november(-6)) }
 
 // M is extended by an hour on 25 October, in good time, and eu is down for both of its hours.
-fn report_on_extension(later_syncs: [(Int, Maintenance)], allowance: Int? = none) -> Text {
+fn have_an_extension(later_syncs: [(Int, Listing)]) {
   Peers.observe(checks(tenth(2), tenth(4), :down))
-  syncs = [(november(-10), original()), (november(-6, 0, 5), extended()), (november(9), extended())]
-  report_after((syncs + later_syncs).map(((when, notice)) => (when, [notice])), allowance)
+  syncs = [
+    (november(-10), notices([original()])),
+    (november(-6, 0, 5), notices([extended()])),
+    (november(9), notices([extended()])),
+  ]
+  have_synced(until_december(syncs + later_syncs))
 }
 
 test "one stale copy of a notice doesn't cancel a timely extension" {
   with_servers(() => {
-    output =
-      report_on_extension([(november(9, 0, 5), original()), (november(9, 0, 10), extended())])
+    have_an_extension([
+      (november(9, 0, 5), notices([original()])),
+      (november(9, 0, 10), notices([extended()])),
+    ])
+    output = run_report(no_sync: true)
     expect output.contains("No credit is due for 0 min") and not output.contains("too late")
     expect verdicts(output)[2..] == ["same as version 1", "same as version 2"]
   })
@@ -1164,7 +1172,8 @@ test "one stale copy of a notice doesn't cancel a timely extension" {
 
 test "a change back that's never undone is believed" {
   with_servers(() => {
-    output = report_on_extension([(november(9, 0, 5), original())])
+    have_an_extension([(november(9, 0, 5), notices([original()]))])
+    output = run_report(no_sync: true)
     expect output.contains("We claim USD 1,200.00 for 60 min")
     expect verdicts(output)[2] == "within the window before"
   })
@@ -1173,20 +1182,29 @@ test "a change back that's never undone is believed" {
 test "an old window with a new title isn't a stale copy" {
   retitled = Maintenance { ..original(), title: "Upgrade" }
   with_servers(() => {
-    output = report_on_extension([(november(9, 0, 5), retitled), (november(9, 0, 10), extended())])
+    have_an_extension([
+      (november(9, 0, 5), notices([retitled])),
+      (november(9, 0, 10), notices([extended()])),
+    ])
+    output = run_report(no_sync: true)
     expect output.contains("We claim USD 1,200.00 for 60 min")
     expect verdicts(output)[3].ends_with(": too late")
   })
 }
 
 test "the syncs that find a stale copy miss just what it leaves out, which uses the allowance" {
-  syncs = [(tenth(2, 30), original()), (tenth(3, 20), original()), (tenth(3, 25), extended())]
+  syncs = [
+    (tenth(2, 30), notices([original()])),
+    (tenth(3, 20), notices([original()])),
+    (tenth(3, 25), notices([extended()])),
+  ]
   with_servers(() => {
-    output = report_on_extension(syncs)
+    have_an_extension(syncs)
+    output = run_report(no_sync: true)
     expect output.contains("No credit is due for 20 min")
     expect output.contains("Disputed: 2026-11-10T03:00:00Z to 2026-11-10T03:20:00Z")
 
-    limited = report_on_extension(syncs, allowance: 100)
+    limited = run_report(contract_with_allowance("100"), no_sync: true)
     expect limited.contains("No credit is due for 40 min")
       and limited.contains(past_from("03:40:00"))
   })
@@ -1214,7 +1232,7 @@ test "half of a surrogate pair, from either server, is saved and printed as U+FF
     for _ in 0..2 { expect run_command(sync_command).exit_code == 0 }
     expect saved_versions("I1").map(version => version.title) == [Text(read)]
 
-    output = november_report()
+    output = run_report()
     expect output.contains("We claim USD 1,200.00 for 70 min")
     expect output.contains("\"{read}\" in eu") and output.contains("\"HTTP 503 \u{fffd}\"")
   })

@@ -8,6 +8,7 @@ pub fn minute(n: Int) -> Moment { Moment.from_seconds(1_801_440_000) + 1m * n }
 
 pub fn minutes(start: Int, end: Int) -> Span { Span { start: minute(start), end: minute(end) } }
 
+// The tiers are out of order, since the largest credit has to win wherever it's written.
 pub const contract_json = `
   {
     "supplier": "Acme",
@@ -17,7 +18,11 @@ pub const contract_json = `
     "down_when": "any_region",
     "minimum_outage_minutes": 5,
     "maintenance_notice_hours": 72,
-    "credits": [{"below": 99.9, "percent": 10}, {"below": 99, "percent": 25}]
+    "credits": [
+      {"below": 99.9, "percent": 10},
+      {"below": 95, "percent": 100},
+      {"below": 99, "percent": 25}
+    ]
   }
   `
 
@@ -61,6 +66,9 @@ pub fn listing(incidents: [Incident] = [], maintenance: [Maintenance] = []) -> L
     maintenance: Map.of(maintenance, entry => (entry.id, entry)),
   }
 }
+
+// A listing with no incidents.
+pub fn notices(maintenance: [Maintenance]) -> Listing { listing([], maintenance) }
 
 // Each reading is the minute at which it's made, and what it finds.
 pub fn history_of(readings: [(Int, Listing)]) -> History {
