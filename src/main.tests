@@ -9,7 +9,7 @@ import ./history { Incident, Listing, Maintenance }
 import ./probes { Check, Outcome }
 import ./samples {
   checks, contract_json, contract_with_allowance, contract_with_probes, history_of, incident,
-  listing, minute, notices, planned,
+  listing, minute, notices, planned, october, november, december,
 }
 import ./wording
 
@@ -444,11 +444,6 @@ test "time isn't called edited out and unconfirmed if it's still posted, or the 
 
 // ## Histories that change from one sync to the next
 
-// The sample minute for a time in November 2026, which began 92 days before February.
-fn november(day: Int, hour: Int = 0, minutes: Int = 0) -> Int {
-  ((day - 93) * 24 + hour) * 60 + minutes
-}
-
 // Writes the archive that these syncs would have left, since they're from before the test's clock
 // began. The status history is then still as the last one found it.
 fn have_synced(syncs: [(Int, Listing)]) {
@@ -460,7 +455,7 @@ fn have_synced(syncs: [(Int, Listing)]) {
 // Adds a last sync, on 2 December, which lists what the one before it did.
 fn until_december(syncs: [(Int, Listing)]) -> List<(Int, Listing)> {
   (_, latest) = syncs[syncs.size - 1]
-  syncs + [(december_2, latest)]
+  syncs + [(december(2), latest)]
 }
 
 // Returns the report under this contract, and expects it to succeed.
@@ -472,20 +467,21 @@ fn run_report(terms: Str = contract_json, month: Str = "2026-11", no_sync: Bool 
   result.stdout
 }
 
-fn upgrade(hours: Int = 2) -> Maintenance {
+// This is dated 1 November, and its window opens at midnight on the 5th.
+fn window_lasting(hours: Int) -> Maintenance {
   planned(november(5), november(5, hours), announced: november(1))
 }
 
-// A sync saves the notice in time, and eu is down for this long from when its window opens.
-fn have_an_upgrade(later_syncs: [(Int, Listing)], hours_down: Int = 2) {
+// A sync saves the two-hour window in time, and eu is down for this long from when it opens.
+fn have_a_timely_notice(later_syncs: [(Int, Listing)], hours_down: Int = 2) {
   Peers.observe(checks(november(5), november(5, hours_down), :down))
-  have_synced([(november(1, 0, 5), notices([upgrade()]))] + later_syncs)
+  have_synced([(november(1, 0, 5), notices([window_lasting(2)]))] + later_syncs)
 }
 
 test "a notice that one sync missed still excuses its window" {
-  returned = each(upgrade(), Maintenance { ..upgrade(), title: "Upgrade" })
+  returned = each(window_lasting(2), Maintenance { ..window_lasting(2), title: "Upgrade" })
   with_servers(() => {
-    have_an_upgrade([(november(4), listing()), (november(4, 0, 5), notices([returned]))])
+    have_a_timely_notice([(november(4), listing()), (november(4, 0, 5), notices([returned]))])
     output = run_report()
     expect output.contains("No credit is due for 0 min of downtime")
     expect output.contains("  Version 1, first seen 2026-11-01T00:05:00Z\n")
@@ -499,7 +495,10 @@ test "a notice that one sync missed still excuses its window" {
 
 test "a notice that comes back longer doesn't excuse the time that it adds" {
   with_servers(() => {
-    have_an_upgrade([(november(4), listing()), (november(4, 0, 5), notices([upgrade(3)]))], 3)
+    have_a_timely_notice(
+      [(november(4), listing()), (november(4, 0, 5), notices([window_lasting(3)]))],
+      3,
+    )
     output = run_report()
     expect output.contains("We claim USD 1,200.00 for 60 min of downtime")
     expect output.contains("Disputed: 2026-11-05T02:00:00Z to 2026-11-05T03:00:00Z")
@@ -509,7 +508,7 @@ test "a notice that comes back longer doesn't excuse the time that it adds" {
 
 test "a notice that never comes back is called off" {
   with_servers(() => {
-    have_an_upgrade([(november(4), listing())])
+    have_a_timely_notice([(november(4), listing())])
     output = run_report()
     expect output.contains("We claim USD 1,200.00 for 120 min of downtime")
   })
@@ -523,15 +522,20 @@ test "a notice doesn't excuse the time from the first sync that missed it to the
   )
   with_servers(() => {
     misses: List<Int> = if first == last { [first] } else { [first, last] }
-    have_an_upgrade(misses.map(when => (when, listing())) + [(last + 5, notices([upgrade()]))])
+    have_a_timely_notice(
+      misses.map(at => (at, listing())) + [(last + 5, notices([window_lasting(2)]))]
+    )
     expect run_report().contains(expected)
   })
 }
 
 test "a timely notice that's retitled after its deadline isn't called too late" {
-  retitled = Maintenance { ..upgrade(), title: "Upgrade" }
+  retitled = Maintenance { ..window_lasting(2), title: "Upgrade" }
   with_servers(() => {
-    have_an_upgrade([(november(4), notices([upgrade()])), (november(4, 0, 5), notices([retitled]))])
+    have_a_timely_notice([
+      (november(4), notices([window_lasting(2)])),
+      (november(4, 0, 5), notices([retitled])),
+    ])
     output = run_report()
     expect output.contains("No credit is due") and not output.contains("too late")
     expect output.ends_with("""
@@ -630,9 +634,7 @@ test "an unknown term for the probes is refused, and a wrong value by its name" 
   })
 }
 
-// The sample minute for a time on 3 November.
-fn at(hour: Int, minutes: Int = 0) -> Int { november(3, hour, minutes) }
-
+// One check at the very start of each of these minutes, with no detail.
 fn checks_at(
   times: [Int],
   outcome: Outcome,
@@ -644,11 +646,11 @@ fn checks_at(
     .map(check => Check { ..check, at: check.at - 10s, detail: none })
 }
 
-const every_five = `{"interval_minutes": 5}`
+const every_five_minutes = `{"interval_minutes": 5}`
 
 fn fail_every_five_minutes(silent_at: Int? = none) {
-  Peers.observe(checks_at([at(8, 55), at(11)], :up))
-  for n in at(9)..at(11) by 5 {
+  Peers.observe(checks_at([november(3, 8, 55), november(3, 11)], :up))
+  for n in november(3, 9)..november(3, 11) by 5 {
     Peers.observe(checks_at([n], if silent_at == n { :silent } else { :down }))
   }
 }
@@ -656,7 +658,7 @@ fn fail_every_five_minutes(silent_at: Int? = none) {
 test "a probe that runs every five minutes shows an outage, if the contract allows that long" {
   with_servers(() => {
     fail_every_five_minutes()
-    output = run_report(contract_with_probes(every_five))
+    output = run_report(contract_with_probes(every_five_minutes))
     expect output.contains("Probes: every 5 min, unanimous, at least 1 failing, gaps up to 0 min\n")
     expect output.contains("  eu: 43,082 min\n")
     expect output.contains("""
@@ -675,8 +677,8 @@ test "a probe that runs every five minutes shows an outage, if the contract allo
 
 test "a failure doesn't hold across a check that was silent, if the next is too far off" {
   with_servers(() => {
-    fail_every_five_minutes(silent_at: at(10))
-    output = run_report(contract_with_probes(every_five))
+    fail_every_five_minutes(silent_at: november(3, 10))
+    output = run_report(contract_with_probes(every_five_minutes))
     expect output.contains("We claim USD 1,200.00 for 107 min")
     expect output.contains("Disputed: 2026-11-03T09:00:00Z to 2026-11-03T09:56:00Z")
     expect output.contains("Disputed: 2026-11-03T10:05:00Z to 2026-11-03T10:56:00Z")
@@ -686,8 +688,11 @@ test "a failure doesn't hold across a check that was silent, if the next is too 
 test "a stretch with no check of its own cites those on both sides" {
   with_servers(() => {
     fail_every_five_minutes()
-    Peers.publish([incident(at(9), at(10, 1)), incident(at(10, 4), at(11), id: "INC-2")])
-    output = run_report(contract_with_probes(every_five))
+    Peers.publish([
+      incident(november(3, 9), november(3, 10, 1)),
+      incident(november(3, 10, 4), november(3, 11), id: "INC-2"),
+    ])
+    output = run_report(contract_with_probes(every_five_minutes))
     expect output.contains("117 min admitted and 3 min disputed")
     expect output.contains("""
       Disputed: 2026-11-03T10:01:00Z to 2026-11-03T10:04:00Z, 3 min, never admitted
@@ -699,8 +704,9 @@ test "a stretch with no check of its own cites those on both sides" {
 test "a failure isn't carried past its last check, and out of a maintenance window" {
   with_servers(() => {
     fail_every_five_minutes()
-    Peers.publish([], [planned(at(9), at(10, 57), announced: november(-9))])
-    expect run_report(contract_with_probes(every_five)).contains("No credit is due for 0 min")
+    Peers.publish([], [planned(november(3, 9), november(3, 10, 57), announced: october(22))])
+    expect run_report(contract_with_probes(every_five_minutes))
+      .contains("No credit is due for 0 min")
   })
 }
 
@@ -708,9 +714,9 @@ test "a verdict holds across the month's end, once a sync has passed the later c
   (synced, minutes, is_provisional) =
     each((2, 0, true), (8, 3, true), (9, 3, false), (1440, 3, false))
   with_servers(() => {
-    Peers.observe(checks_at([november(30, 23, 57), november(31, 0, 2)], :down))
-    have_synced([(november(31, 0, synced), listing())])
-    output = run_report(contract_with_probes(every_five), no_sync: true)
+    Peers.observe(checks_at([november(30, 23, 57), december(1, 0, 2)], :down))
+    have_synced([(december(1, 0, synced), listing())])
+    output = run_report(contract_with_probes(every_five_minutes), no_sync: true)
     expect output.contains("No credit is due for {minutes} min")
     expect output.contains("PROVISIONAL") == is_provisional
     expect output.contains("2 failed checks from 2026-11-30T23:57:00Z to 2026-12-01T00:02:00Z")
@@ -722,7 +728,7 @@ const by_majority = `{"vote": "majority"}`
 
 // For two hours, oslo fails and lima checks once a minute, and pune checks six times.
 fn hold_a_vote(lima: Outcome, pune: Outcome) {
-  times = List.filled_by(120, n => at(9) + n)
+  times = List.filled_by(120, n => november(3, 9) + n)
   Peers.observe(checks_at(times, :down) + checks_at(times, lima, "lima"))
   for n in 0..6 {
     Peers.observe(checks_at(times, pune, "pune")
@@ -779,14 +785,19 @@ test "outvoted probes are in order of region and name, for the time that wasn't 
   with_servers(() => {
     for region in ["eu", "us"] {
       for probe in ["a", "b", "c", "d"] {
-        Peers.observe(checks(at(9), at(9, 10), :down, region, probe))
+        Peers.observe(checks(november(3, 9), november(3, 9, 10), :down, region, probe))
       }
 
-      Peers.observe(checks_at([at(8, 59), at(9, 4)], :up, "pune", region))
+      Peers.observe(checks_at([november(3, 8, 59), november(3, 9, 4)], :up, "pune", region))
     }
 
-    Peers.observe(checks_at([at(9, 9)], :up, "Zug\n") + checks_at([at(9, 10)], :up, "later"))
-    window = Maintenance { ..planned(at(9), 0, november(-9), ["us"]), end: minute(at(9, 1)) + 30s }
+    Peers.observe(checks_at([november(3, 9, 9)], :up, "Zug\n"))
+    Peers.observe(checks_at([november(3, 9, 10)], :up, "later"))
+    window = Maintenance {
+      ..planned(november(3, 9), 0, october(22), ["us"]),
+      end: minute(november(3, 9, 1)) + 30s,
+    }
+
     Peers.publish([], [window])
     terms = contract_with_probes(`{"vote": "majority", "interval_minutes": 5}`)
     expect run_report(terms.replace(`"eu", "us"`, `"us", "eu"`)).contains("""
@@ -803,8 +814,8 @@ const gaps_of_one = `{"gap_minutes": 1}`
 
 // For two hours, oslo fails in four minutes of every five. Returns the minutes that it misses.
 fn lose_one_check_in_five() -> List<Int> {
-  for n in at(9)..at(11) by 5 { Peers.observe(checks(n, n + 4, :down)) }
-  List.filled_by(24, n => at(9, 4) + 5 * n)
+  for n in november(3, 9)..november(3, 11) by 5 { Peers.observe(checks(n, n + 4, :down)) }
+  List.filled_by(24, n => november(3, 9, 4) + 5 * n)
 }
 
 test "lost checks don't end an outage or count as part of it, but passed ones end it" {
@@ -820,8 +831,11 @@ test "lost checks don't end an outage or count as part of it, but passed ones en
 
 test "a gap doesn't count toward the minimum, and doesn't join incidents" {
   with_servers(() => {
-    Peers.observe(checks_at([at(9), at(9, 1), at(9, 3), at(9, 4)], :down))
-    Peers.publish([incident(at(12), at(12, 4)), incident(at(12, 5), at(12, 9), id: "INC-2")])
+    Peers.observe(checks_at([0, 1, 3, 4].map(past => november(3, 9, past)), :down))
+    Peers.publish([
+      incident(november(3, 12), november(3, 12, 4)),
+      incident(november(3, 12, 5), november(3, 12, 9), id: "INC-2"),
+    ])
     expect run_report(contract_with_probes(gaps_of_one)).contains("No credit is due for 0 min")
   })
 }
@@ -830,7 +844,7 @@ test "when every region has to be down, a gap in one is joined unless another is
   terms = contract_with_probes(gaps_of_one).replace("any_region", "every_region")
   with_servers(() => {
     missed = lose_one_check_in_five()
-    Peers.observe(checks(at(9), at(11), :down, "us"))
+    Peers.observe(checks(november(3, 9), november(3, 11), :down, "us"))
     expect run_report(terms).contains("We claim USD 1,200.00 for 96 min")
 
     Peers.observe(checks_at(missed, :up, region: "us"))
@@ -852,7 +866,7 @@ test "the heading gives the terms for the probes, which say how long a report is
     each((17, "PROVISIONAL: nothing after 2027-03-01T00:17:00Z is counted yet.\n\n"), (18, "\n"))
   probes = `{"interval_minutes": 4, "vote": "majority", "minimum_failing": 3, "gap_minutes": 2}`
   with_servers(() => {
-    have_synced([(40_320 + synced, listing())])
+    have_synced([(28 * 24 * 60 + synced, listing())])
     expect run_report(contract_with_probes(probes), "2027-02", no_sync: true).contains("""
       Excused: maintenance announced 72 h or more ahead
       Probes: every 4 min, majority, at least 3 failing, gaps up to 2 min
@@ -874,17 +888,13 @@ test "a wrong allowance is refused by its name" {
   })
 }
 
-const october_20 = november(-11)
-
-// The sample minute for a time on 10 November.
-fn tenth(hour: Int, minutes: Int = 0) -> Int { november(10, hour, minutes) }
-
-fn m1() -> Maintenance {
-  Maintenance { ..planned(tenth(2), tenth(4), october_20), id: "M1" }
+// This is the window in which these tests have an outage.
+fn outage_window() -> Maintenance {
+  Maintenance { ..planned(november(10, 2), november(10, 4), october(20)), id: "M1" }
 }
 
 // This lasts for 45 min 30 s, and nothing is down in it.
-fn m2(announced: Int = october_20, region: Str = "us") -> Maintenance {
+fn quiet_window(announced: Int = october(20), region: Str = "us") -> Maintenance {
   Maintenance {
     ..planned(november(5, 2), 0, announced, [region]),
     id: "M2",
@@ -892,26 +902,22 @@ fn m2(announced: Int = october_20, region: Str = "us") -> Maintenance {
   }
 }
 
-fn fail_throughout_m1(region: Str = "eu") {
-  Peers.observe(checks(tenth(2), tenth(4), :down, region))
+fn fail_throughout_outage_window(region: Str = "eu") {
+  Peers.observe(checks(november(10, 2), november(10, 4), :down, region))
 }
 
-const december_2 = november(32)
-
-fn past_from(time_of_day: Str) -> Text {
-  "\nMaintenance is past the allowance from 2026-11-10T{time_of_day}Z.\n"
-}
+fn past_allowance_line(from: Str) -> Text { "\nMaintenance is past the allowance from {from}.\n" }
 
 test "downtime past the allowance is claimed, with the usual evidence" {
   with_servers(() => {
-    fail_throughout_m1()
-    have_synced([(december_2, notices([m1()]))])
+    fail_throughout_outage_window()
+    have_synced([(december(2), notices([outage_window()]))])
     output = run_report(contract_with_allowance("60"), no_sync: true)
     expect output.contains("We claim USD 1,200.00 for 60 min") and output.count("Disputed:") == 1
     expect output.contains(
       "\nExcused: maintenance announced 72 h or more ahead, up to 60 min a month\n"
     )
-    expect output.contains(past_from("03:00:00"))
+    expect output.contains(past_allowance_line("2026-11-10T03:00:00Z"))
     expect output.contains("  less maintenance        0 min        60 min\n")
     expect output.contains("""
       Disputed: 2026-11-10T03:00:00Z to 2026-11-10T04:00:00Z, 60 min, never admitted
@@ -924,8 +930,8 @@ test "downtime past the allowance is claimed, with the usual evidence" {
 
 test "an allowance excuses as much as it says, and the outage is still measured whole" {
   with_servers(() => {
-    fail_throughout_m1()
-    have_synced([(december_2, notices([m1()]))])
+    fail_throughout_outage_window()
+    have_synced([(december(2), notices([outage_window()]))])
     for output in [
       run_report(contract_with_allowance("120"), no_sync: true),
       run_report(no_sync: true),
@@ -939,17 +945,21 @@ test "an allowance excuses as much as it says, and the outage is still measured 
 
     strict = run_report(contract_with_allowance("0"), no_sync: true)
     expect strict.contains("We claim USD 1,200.00 for 120 min")
-    expect strict.contains(", up to 0 min a month\n") and strict.contains(past_from("02:00:00"))
+    expect strict.contains(", up to 0 min a month\n")
+    expect strict.contains(past_allowance_line("2026-11-10T02:00:00Z"))
   })
 }
 
 test "maintenance past the allowance isn't downtime, unless an incident admits some" {
   with_servers(() => {
-    have_synced([(december_2, notices([m1()]))])
+    have_synced([(december(2), notices([outage_window()]))])
     output = run_report(contract_with_allowance("60"), no_sync: true)
-    expect output.contains("No credit is due for 0 min") and output.contains(past_from("03:00:00"))
+    expect output.contains("No credit is due for 0 min")
+    expect output.contains(past_allowance_line("2026-11-10T03:00:00Z"))
 
-    have_synced([(december_2, listing([incident(tenth(2), tenth(4))], [m1()]))])
+    have_synced([
+      (december(2), listing([incident(november(10, 2), november(10, 4))], [outage_window()])),
+    ])
     expect run_report(contract_with_allowance("60"), no_sync: true)
       .contains("We claim USD 1,200.00 for 60 min of downtime: 60 min admitted and 0 min disputed")
   })
@@ -958,34 +968,34 @@ test "maintenance past the allowance isn't downtime, unless an incident admits s
 test "the allowance also runs out when every region has to be down" {
   terms = contract_with_allowance("60").replace("any_region", "every_region")
   with_servers(() => {
-    for region in ["eu", "us"] { fail_throughout_m1(region) }
-    have_synced([(december_2, notices([m1()]))])
+    for region in ["eu", "us"] { fail_throughout_outage_window(region) }
+    have_synced([(december(2), notices([outage_window()]))])
     expect run_report(terms, no_sync: true).contains("We claim USD 1,200.00 for 60 min")
   })
 }
 
 test "a quiet window in another covered region uses the allowance, to the second" {
   with_servers(() => {
-    fail_throughout_m1()
-    have_synced([(december_2, notices([m1(), m2()]))])
+    fail_throughout_outage_window()
+    have_synced([(december(2), notices([outage_window(), quiet_window()]))])
     output = run_report(contract_with_allowance("60"), no_sync: true)
     expect output.contains("We claim USD 1,200.00 for 105 min 30 s")
-    expect output.contains(past_from("02:14:30"))
+    expect output.contains(past_allowance_line("2026-11-10T02:14:30Z"))
   })
 }
 
 test "a window uses none if it's late, isn't in a covered region or was called off" {
   syncs: List<(Int, Listing)> = each(
-    [(december_2, notices([m1(), m2(announced: november(4))]))],
-    [(december_2, notices([m1(), m2(region: "asia")]))],
+    [(december(2), notices([outage_window(), quiet_window(announced: november(4))]))],
+    [(december(2), notices([outage_window(), quiet_window(region: "asia")]))],
     [
-      (november(1), notices([m1(), m2()])),
-      (november(2), notices([m1()])),
-      (december_2, notices([m1()])),
+      (november(1), notices([outage_window(), quiet_window()])),
+      (november(2), notices([outage_window()])),
+      (december(2), notices([outage_window()])),
     ],
   )
   with_servers(() => {
-    fail_throughout_m1()
+    fail_throughout_outage_window()
     have_synced(syncs)
     expect run_report(contract_with_allowance("60"), no_sync: true)
       .contains("We claim USD 1,200.00 for 60 min")
@@ -993,18 +1003,18 @@ test "a window uses none if it's late, isn't in a covered region or was called o
 }
 
 test "hiding a notice through its window, and putting it back, doesn't save the allowance" {
-  returned = each(m2(), Maintenance { ..m2(), title: "Done" })
+  returned = each(quiet_window(), Maintenance { ..quiet_window(), title: "Done" })
   with_servers(() => {
-    fail_throughout_m1()
+    fail_throughout_outage_window()
     Peers.observe(checks(november(5, 2), november(5, 2, 10), :down, "us"))
     have_synced([
-      (november(1), notices([m1(), m2()])),
-      (november(4), notices([m1()])),
-      (november(6), notices([m1()])),
-      (december_2, notices([m1(), returned])),
+      (november(1), notices([outage_window(), quiet_window()])),
+      (november(4), notices([outage_window()])),
+      (november(6), notices([outage_window()])),
+      (december(2), notices([outage_window(), returned])),
     ])
 
-    // Nothing is excused while it's missing, and M1 gets no more than if it had been left up.
+    // Nothing is excused while it's missing, and no more allowance is left than if it had stayed.
     output = run_report(contract_with_allowance("60"), no_sync: true)
     expect output.contains("We claim USD 1,200.00 for 115 min 30 s")
     expect output.contains("Disputed: 2026-11-05T02:00:00Z to 2026-11-05T02:10:00Z")
@@ -1013,49 +1023,49 @@ test "hiding a notice through its window, and putting it back, doesn't save the 
 }
 
 test "time that's in two windows or regions at once uses the allowance once" {
-  twin = Maintenance { ..m1(), id: "M2", regions: [each("eu", "us", "*")] }
+  twin = Maintenance { ..outage_window(), id: "M2", regions: [each("eu", "us", "*")] }
   with_servers(() => {
-    fail_throughout_m1()
-    have_synced([(december_2, notices([m1(), twin]))])
+    fail_throughout_outage_window()
+    have_synced([(december(2), notices([outage_window(), twin]))])
     expect run_report(contract_with_allowance("60"), no_sync: true)
       .contains("We claim USD 1,200.00 for 60 min")
   })
 }
 
 test "each month has its own allowance, for its own part of a window" {
-  (start, end) = (november(0, 22), november(1, 1, 30))
+  (start, end) = (october(31, 22), november(1, 1, 30))
   with_servers(() => {
     Peers.observe(checks(start, end, :down))
-    have_synced([(december_2, notices([planned(start, end, october_20)]))])
+    have_synced([(december(2), notices([planned(start, end, october(20))]))])
     output = run_report(contract_with_allowance("60"), no_sync: true)
     expect output.contains("No credit is due for 30 min")
     expect output.contains("Disputed: 2026-11-01T01:00:00Z to 2026-11-01T01:30:00Z")
 
-    october = run_report(contract_with_allowance("60"), "2026-10", no_sync: true)
-    expect october.contains("We claim USD 1,200.00 for 60 min")
-    expect october.contains("Disputed: 2026-10-31T23:00:00Z to 2026-11-01T00:00:00Z")
+    month_before = run_report(contract_with_allowance("60"), "2026-10", no_sync: true)
+    expect month_before.contains("We claim USD 1,200.00 for 60 min")
+    expect month_before.contains("Disputed: 2026-10-31T23:00:00Z to 2026-11-01T00:00:00Z")
   })
 }
 
 test "a provisional report goes past the allowance only once its sync has" {
   minutes = each(0, 10)
   with_servers(() => {
-    fail_throughout_m1()
-    have_synced([(tenth(3, minutes), notices([m1()]))])
+    fail_throughout_outage_window()
+    have_synced([(november(10, 3, minutes), notices([outage_window()]))])
     output = run_report(contract_with_allowance("60"), no_sync: true)
     expect output.contains("PROVISIONAL") and output.contains("No credit is due for {minutes} min")
     expect output.contains("the allowance") == (minutes > 0)
-    expect output.contains(past_from("03:00:00")) == (minutes > 0)
+    expect output.contains(past_allowance_line("2026-11-10T03:00:00Z")) == (minutes > 0)
   })
 }
 
 test "an allowance that ends with one window is only past from the next, after what's not claimed" {
-  windows = [planned(november(5), november(6), october_20), m1()]
-  edited = [incident(at(0), at(0, 5)), incident(november(30), none, id: "INC-2")]
+  windows = [planned(november(5), november(6), october(20)), outage_window()]
+  edited = [incident(november(3, 0), november(3, 0, 5)), incident(november(30), none, id: "INC-2")]
   with_servers(() => {
     have_synced([
-      (november(4), listing([incident(at(0), at(0, 10))], windows)),
-      (december_2, listing(edited, windows)),
+      (november(4), listing([incident(november(3, 0), november(3, 0, 10))], windows)),
+      (december(2), listing(edited, windows)),
     ])
     output = run_report(contract_with_allowance("1440"), no_sync: true)
     expect output.contains(
@@ -1071,7 +1081,13 @@ test "an allowance that ends with one window is only past from the next, after w
 
 // ## Notices that are corrected, hidden or stale
 
-fn m(start: Int, end: Int, dated: Int = october_20, regions: List<Text> = ["eu"]) -> Maintenance {
+// Each call gives a wording of the same notice.
+fn notice(
+  start: Int,
+  end: Int,
+  dated: Int = october(20),
+  regions: List<Text> = ["eu"],
+) -> Maintenance {
   Maintenance { ..planned(start, end, dated, regions), id: "M" }
 }
 
@@ -1082,18 +1098,18 @@ fn verdicts(output: Str) -> List<Text> {
 
 // An outage ends at 03:00, and the next sync finds its notice corrected.
 fn have_a_correction(first: Maintenance, corrected: Maintenance) {
-  Peers.observe(checks(tenth(2), tenth(3), :down))
+  Peers.observe(checks(november(10, 2), november(10, 3), :down))
   have_synced(until_december([
     (november(1), notices([first])),
-    (tenth(3), notices([first])),
-    (tenth(3, 5), notices([corrected])),
+    (november(10, 3), notices([first])),
+    (november(10, 3, 5), notices([corrected])),
   ]))
 }
 
 test "maintenance that finishes early isn't called too late" {
-  first = m(tenth(2), tenth(4), regions: [each("eu", "*")])
+  first = notice(november(10, 2), november(10, 4), regions: [each("eu", "*")])
   with_servers(() => {
-    have_a_correction(first, m(tenth(2), tenth(3)))
+    have_a_correction(first, notice(november(10, 2), november(10, 3)))
     output = run_report(no_sync: true)
     expect output.contains("No credit is due for 0 min") and not output.contains("too late")
     expect verdicts(output)[1] == "within the window before"
@@ -1101,9 +1117,12 @@ test "maintenance that finishes early isn't called too late" {
 }
 
 test "a late correction that adds a region, or is backward, is too late" {
-  corrected = each(m(tenth(2), tenth(3), regions: ["eu", "us"]), m(tenth(2), november(9, 3)))
+  corrected = each(
+    notice(november(10, 2), november(10, 3), regions: ["eu", "us"]),
+    notice(november(10, 2), november(9, 3)),
+  )
   with_servers(() => {
-    have_a_correction(m(tenth(2), tenth(4)), corrected)
+    have_a_correction(notice(november(10, 2), november(10, 4)), corrected)
     expect verdicts(run_report(no_sync: true))[1]
       == "dated 2026-10-20T00:00:00Z, but not yet published at 2026-11-10T03:00:00Z: too late"
   })
@@ -1111,17 +1130,17 @@ test "a late correction that adds a region, or is backward, is too late" {
 
 test "a notice that's hidden, and comes back with a later start, doesn't save the allowance" {
   syncs = [
-    (november(1), notices([m(november(4), november(11))])),
+    (november(1), notices([notice(november(4), november(11))])),
     (november(2), listing()),
-    (tenth(1, 55), listing()),
-    (tenth(2), notices([m(tenth(2), november(11))])),
+    (november(10, 1, 55), listing()),
+    (november(10, 2), notices([notice(november(10, 2), november(11))])),
   ]
   with_servers(() => {
-    Peers.observe(checks(tenth(2), tenth(3), :down))
+    Peers.observe(checks(november(10, 2), november(10, 3), :down))
     have_synced(until_december(syncs))
     output = run_report(contract_with_allowance("60"), no_sync: true)
     expect output.contains("We claim USD 1,200.00 for 60 min")
-    expect output.contains(past_from("02:00:00"))
+    expect output.contains(past_allowance_line("2026-11-10T02:00:00Z"))
     expect verdicts(output)[1] == "within the window before"
 
     expect run_report(no_sync: true).contains("No credit is due for 0 min")
@@ -1130,12 +1149,12 @@ test "a notice that's hidden, and comes back with a later start, doesn't save th
 
 test "a window stays called off if its notice comes back with none of that time" {
   with_servers(() => {
-    Peers.observe(checks(tenth(2), tenth(3), :down))
+    Peers.observe(checks(november(10, 2), november(10, 3), :down))
     syncs = [
-      (november(1), notices([m(november(4), november(4, 1))])),
+      (november(1), notices([notice(november(4), november(4, 1))])),
       (november(2), listing()),
       (november(6), listing()),
-      (november(6, 0, 5), notices([m(tenth(2), tenth(3), dated: november(6))])),
+      (november(6, 0, 5), notices([notice(november(10, 2), november(10, 3), dated: november(6))])),
     ]
     have_synced(until_december(syncs))
     output = run_report(contract_with_allowance("60"), no_sync: true)
@@ -1143,17 +1162,18 @@ test "a window stays called off if its notice comes back with none of that time"
   })
 }
 
-fn original() -> Maintenance { m(tenth(2), tenth(3)) }
+fn before_extension() -> Maintenance { notice(november(10, 2), november(10, 3)) }
 
-fn extended() -> Maintenance { m(tenth(2), tenth(4), dated: november(-6)) }
+fn after_extension() -> Maintenance { notice(november(10, 2), november(10, 4), dated: october(25)) }
 
-// M is extended by an hour on 25 October, in good time, and eu is down for both of its hours.
+// The notice is extended by an hour on 25 October, in good time, and eu is down for both of its
+// hours.
 fn have_an_extension(later_syncs: [(Int, Listing)]) {
-  Peers.observe(checks(tenth(2), tenth(4), :down))
+  Peers.observe(checks(november(10, 2), november(10, 4), :down))
   syncs = [
-    (november(-10), notices([original()])),
-    (november(-6, 0, 5), notices([extended()])),
-    (november(9), notices([extended()])),
+    (october(21), notices([before_extension()])),
+    (october(25, 0, 5), notices([after_extension()])),
+    (november(9), notices([after_extension()])),
   ]
   have_synced(until_december(syncs + later_syncs))
 }
@@ -1161,8 +1181,8 @@ fn have_an_extension(later_syncs: [(Int, Listing)]) {
 test "one stale copy of a notice doesn't cancel a timely extension" {
   with_servers(() => {
     have_an_extension([
-      (november(9, 0, 5), notices([original()])),
-      (november(9, 0, 10), notices([extended()])),
+      (november(9, 0, 5), notices([before_extension()])),
+      (november(9, 0, 10), notices([after_extension()])),
     ])
     output = run_report(no_sync: true)
     expect output.contains("No credit is due for 0 min") and not output.contains("too late")
@@ -1172,7 +1192,7 @@ test "one stale copy of a notice doesn't cancel a timely extension" {
 
 test "a change back that's never undone is believed" {
   with_servers(() => {
-    have_an_extension([(november(9, 0, 5), notices([original()]))])
+    have_an_extension([(november(9, 0, 5), notices([before_extension()]))])
     output = run_report(no_sync: true)
     expect output.contains("We claim USD 1,200.00 for 60 min")
     expect verdicts(output)[2] == "within the window before"
@@ -1180,11 +1200,11 @@ test "a change back that's never undone is believed" {
 }
 
 test "an old window with a new title isn't a stale copy" {
-  retitled = Maintenance { ..original(), title: "Upgrade" }
+  retitled = Maintenance { ..before_extension(), title: "Upgrade" }
   with_servers(() => {
     have_an_extension([
       (november(9, 0, 5), notices([retitled])),
-      (november(9, 0, 10), notices([extended()])),
+      (november(9, 0, 10), notices([after_extension()])),
     ])
     output = run_report(no_sync: true)
     expect output.contains("We claim USD 1,200.00 for 60 min")
@@ -1194,9 +1214,9 @@ test "an old window with a new title isn't a stale copy" {
 
 test "the syncs that find a stale copy miss just what it leaves out, which uses the allowance" {
   syncs = [
-    (tenth(2, 30), notices([original()])),
-    (tenth(3, 20), notices([original()])),
-    (tenth(3, 25), notices([extended()])),
+    (november(10, 2, 30), notices([before_extension()])),
+    (november(10, 3, 20), notices([before_extension()])),
+    (november(10, 3, 25), notices([after_extension()])),
   ]
   with_servers(() => {
     have_an_extension(syncs)
@@ -1206,7 +1226,7 @@ test "the syncs that find a stale copy miss just what it leaves out, which uses 
 
     limited = run_report(contract_with_allowance("100"), no_sync: true)
     expect limited.contains("No credit is due for 40 min")
-      and limited.contains(past_from("03:40:00"))
+    expect limited.contains(past_allowance_line("2026-11-10T03:40:00Z"))
   })
 }
 
@@ -1225,7 +1245,7 @@ test "half of a surrogate pair, from either server, is saved and printed as U+FF
     (`\ud83d\ud83d\ude00`, "\u{fffd}\u{1f600}"),
     (`C:\\ud83d`, `C:\ud83d`),
   )
-  failures = json.object().put("checks", checks(tenth(2), tenth(3), :down)).finish()
+  failures = json.object().put("checks", checks(november(10, 2), november(10, 3), :down)).finish()
   with_servers(() => {
     send_title(sent)
     set_peer_behavior("probes", Behavior { body: failures.replace("HTTP 503", `HTTP 503 \ude00`) })

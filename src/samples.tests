@@ -1,12 +1,25 @@
 // Sample data that the tests of several modules share.
+import time
 import ./history { History, Incident, Listing, Maintenance }
 import ./probes { Check, Outcome }
 import ./spans { Span }
 
-// Counts minutes from the start of February 2027, which is the month that the tests report on.
+// Counts minutes from the start of February 2027, which is the month that most tests report on.
 pub fn minute(n: Int) -> Moment { Moment.from_seconds(1_801_440_000) + 1m * n }
 
 pub fn minutes(start: Int, end: Int) -> Span { Span { start: minute(start), end: minute(end) } }
+
+// These give a time in 2026 as a count for `minute`.
+pub fn october(day: Int, hour: Int = 0, past: Int = 0) -> Int { in_2026(10, day, hour, past) }
+
+pub fn november(day: Int, hour: Int = 0, past: Int = 0) -> Int { in_2026(11, day, hour, past) }
+
+pub fn december(day: Int, hour: Int = 0, past: Int = 0) -> Int { in_2026(12, day, hour, past) }
+
+fn in_2026(month: Int, day: Int, hour: Int, past: Int) -> Int {
+  date = time.Date.of(2026, month, day) else panic("there's no such day")
+  (date.start_of_day() - minute(0)) / 1m + 60 * hour + past
+}
 
 // The tiers are out of order, since the largest credit has to win wherever it's written.
 pub const contract_json = `
