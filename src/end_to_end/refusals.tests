@@ -1,0 +1,65 @@
+// Arguments and contracts that are refused.
+import server/scenarios { Peers, run_command, write_file }
+import ../main { Servers, report_command, with_servers }
+import ../samples { contract_json, contract_with_allowance, contract_with_probes }
+
+with scenarios
+with Peers = Servers {}
+
+test "a wrong month or contract is refused" {
+  (right, wrong, reason) = each(
+    ("2027-02", "2027-13", "MONTH"),
+    ("2027-02", "2027-04", "nothing to report"),
+    ("contract.json", "missing.json", "can't read the contract"),
+    ("contract.json", "zenith.json", "the contract is with Zenith"),
+  )
+  with_servers(() => {
+    write_file("zenith.json", contract_json.replace("Acme", "Zenith"))
+    result = run_command(report_command.replace(right, wrong))
+    expect result.exit_code == 2 and result.stdout == "" and result.stderr.contains(reason)
+  })
+}
+
+test "an unknown term for the probes is refused, and a wrong value by its name" {
+  (written, term) = each(
+    (`{"interval_minutes": 61}`, "interval_minutes"),
+    (`{"interval_minutes": 5, "vote": "most"}`, "vote"),
+    (`{"vote": "majority", "minimum_failing": 0}`, "minimum_failing"),
+    (`{"gap_minutes": -1}`, "gap_minutes"),
+    (`{"interval_minutes": 0}`, "interval_minutes"),
+    (`{"interval_minutes": 1.5}`, "interval_minutes"),
+    (`{"interval_minutes": "5"}`, "interval_minutes"),
+    (`{"vote": null}`, "vote"),
+    (`{"vote": {"majority": []}}`, "vote"),
+    (`{"minimum_failing": true}`, "minimum_failing"),
+    (`{"gap_minutes": 61}`, "gap_minutes"),
+    (`{"gap_minutes": null}`, "gap_minutes"),
+    (`{"quorum": 2}`, "isn't allowed"),
+    ("[]", "probes"),
+    ("null", "probes"),
+  )
+  with_servers(() => {
+    write_file("contract.json", contract_with_probes(written))
+    result = run_command(report_command)
+    expect result.exit_code == 2 and result.stdout == "" and result.stderr.contains(term)
+  })
+}
+
+test "a wrong allowance is refused by its name" {
+  written =
+    each("-1", "44641", "90.5", "null", "60.0", `"60"`, "true", "[60]", "1e99", "9".repeat(30))
+  with_servers(() => {
+    write_file("contract.json", contract_with_allowance(written))
+    result = run_command(report_command)
+    expect result.exit_code == 2 and result.stdout == ""
+    expect result.stderr.contains("maintenance_allowance_minutes")
+  })
+}
+
+test "a contract with half of a surrogate pair is refused" {
+  with_servers(() => {
+    write_file("contract.json", contract_json.replace("Acme", `Acme \ud83d`))
+    result = run_command(report_command)
+    expect result.exit_code == 2 and result.stdout == "" and result.stderr.contains("surrogate")
+  })
+}
