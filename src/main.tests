@@ -86,6 +86,9 @@ pub fn with_servers(story: fn()) {
   )
 }
 
+// None of the servers' settings is set.
+pub fn without_servers(story: fn()) { scenarios.run(main, autostart: false, story) }
+
 pub const sync_command = "sync --archive acme"
 
 pub const report_command = "report 2027-02 --contract contract.json --archive acme"

@@ -1,8 +1,11 @@
 // Incidents that are edited, closed or left open.
 import server/scenarios { Behavior, Peers, run_command, set_peer_behavior }
-import ../main { Servers, have_synced, report_command, run_report, sync_command, with_servers }
+import ../history { Maintenance }
+import ../main {
+  Servers, have_synced, report_command, run_report, sync_command, until_december, with_servers,
+}
 import ../probes { Check }
-import ../samples { checks, incident, listing, november }
+import ../samples { checks, december, incident, listing, november, october, planned }
 import ../wording
 
 with scenarios
@@ -78,5 +81,23 @@ test "open incidents are named last and in order of id, even if they're short or
 
       STATUS HISTORY
       """)
+  })
+}
+
+test "open incidents are in order of id, byte by byte, and the status history in order of time" {
+  open = [
+    incident(november(30, 23), none, id: "INC-10"),
+    incident(november(30, 22), none, id: "INC-9"),
+  ]
+  window = planned(november(30, 22), november(30, 22, 30), announced: october(20))
+  with_servers(() => {
+    have_synced(until_december([(december(1), listing(open, [Maintenance { ..window, id: "M" }]))]))
+    output = run_report(no_sync: true)
+    expect output.contains("We claim USD 1,200.00 for 90 min")
+    expect output.contains("Still open: INC-10\nStill open: INC-9\n")
+
+    headings = output.lines()
+      .filter(line => line.starts_with("Incident ") or line.starts_with("Maintenance "))
+    expect headings == ["Incident INC-9", "Maintenance M", "Incident INC-10"]
   })
 }

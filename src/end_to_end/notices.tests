@@ -122,6 +122,26 @@ test "a window stays called off if its notice comes back with none of that time"
   })
 }
 
+test "a hidden notice uses the allowance if it comes back overlapping in any region, not touching" {
+  (start, is_overlap) = each((november(4, 3), false), (november(4, 2, 59), true))
+  other = Maintenance { ..notice(november(10, 2), november(10, 3)), id: "N" }
+  returned = notice(start, november(4, 4), regions: ["asia"])
+  with_servers(() => {
+    Peers.observe(checks(november(10, 2), november(10, 3), :down))
+    have_synced(until_december([
+      (november(1), notices([other, notice(november(4, 2), november(4, 3))])),
+      (november(2), notices([other])),
+      (november(6), notices([other])),
+      (november(6, 0, 5), notices([other, returned])),
+    ]))
+    output = run_report(contract_with_allowance("60"), no_sync: true)
+    expect output.contains(
+      if is_overlap { "We claim USD 1,200.00 for 60 min" } else { "No credit is due for 0 min" }
+    )
+    expect output.contains(past_allowance_line("2026-11-10T02:00:00Z")) == is_overlap
+  })
+}
+
 // ## Late corrections
 
 // An outage ends at 03:00, and the next sync finds its notice corrected.
@@ -243,5 +263,31 @@ test "the syncs that find a stale copy miss just what it leaves out, which uses 
     limited = run_report(contract_with_allowance("100"), no_sync: true)
     expect limited.contains("No credit is due for 40 min")
     expect limited.contains(past_allowance_line("2026-11-10T03:40:00Z"))
+  })
+}
+
+test "both windows use the allowance if a notice flips between them more than once" {
+  first = notices([notice(november(4, 2), november(4, 3))])
+  moved = notices([notice(november(10, 2), november(10, 3), dated: october(25))])
+  flipped_once: List<(Int, Listing)> = [
+    (october(21), first),
+    (october(25, 0, 5), moved),
+    (october(26), first),
+    (october(26, 0, 5), moved),
+    (november(5), moved),
+  ]
+  flipped_twice = flipped_once + [(november(5, 0, 5), first), (november(5, 0, 10), moved)]
+  with_servers(() => {
+    Peers.observe(checks(november(10, 2), november(10, 3), :down))
+    have_synced(until_december(flipped_twice))
+    twice = run_report(contract_with_allowance("60"), no_sync: true)
+    expect twice.contains("We claim USD 1,200.00 for 60 min")
+    expect twice.contains(past_allowance_line("2026-11-10T02:00:00Z"))
+    expect verdicts(twice)[2..] == [1, 2, 1, 2].map(number => "same as version {number}")
+    expect run_report(no_sync: true).contains("No credit is due for 0 min")
+
+    have_synced(until_december(flipped_once))
+    once = run_report(contract_with_allowance("60"), no_sync: true)
+    expect once.contains("No credit is due for 0 min") and not once.contains("past the allowance")
   })
 }

@@ -1,4 +1,4 @@
-// Contracts that say how probes are read.
+// How the probes' checks are read and cited, under each of the contract's terms for them.
 import server/scenarios { Peers }
 import ../history { Maintenance }
 import ../main { Servers, have_synced, run_report, with_servers }
@@ -21,6 +21,21 @@ fn checks_at(
   times
     .flat_map(n => checks(n, n + 1, outcome, region, probe))
     .map(check => Check { ..check, at: check.at - 10s, detail: none })
+}
+
+test "of a probe's first failures at the same time, the one that arrived first is quoted" {
+  (first, second) = each(("b", "a"), ("a", "b"))
+  failures = checks_at(List.filled_by(60, past => november(10, 2, past)), :down)
+  with_servers(() => {
+    Peers.observe([first, second].map(detail => Check { ..failures[0], detail }))
+    Peers.observe(failures[1..])
+    have_synced([(december(2), listing())])
+    output = run_report(no_sync: true)
+    expect output.contains("We claim USD 1,200.00 for 60 min")
+    expect output.contains(
+      ": 61 failed checks from 2026-11-10T02:00:00Z to 2026-11-10T02:59:00Z, starting with \"{first}\"\n"
+    )
+  })
 }
 
 const every_five_minutes = `{"interval_minutes": 5}`

@@ -1,6 +1,6 @@
 // Arguments and contracts that are refused.
 import server/scenarios { Peers, run_command, write_file }
-import ../main { Servers, report_command, with_servers }
+import ../main { Servers, report_command, with_servers, without_servers }
 import ../samples { contract_json, contract_with_allowance, contract_with_probes }
 
 with scenarios
@@ -16,6 +16,14 @@ test "a wrong month or contract is refused" {
   with_servers(() => {
     write_file("zenith.json", contract_json.replace("Acme", "Zenith"))
     result = run_command(report_command.replace(right, wrong))
+    expect result.exit_code == 2 and result.stdout == "" and result.stderr.contains(reason)
+  })
+}
+
+fn expect_refusal(terms: Str, reason: Str) {
+  with_servers(() => {
+    write_file("contract.json", terms)
+    result = run_command(report_command)
     expect result.exit_code == 2 and result.stdout == "" and result.stderr.contains(reason)
   })
 }
@@ -38,28 +46,33 @@ test "an unknown term for the probes is refused, and a wrong value by its name" 
     ("[]", "probes"),
     ("null", "probes"),
   )
-  with_servers(() => {
-    write_file("contract.json", contract_with_probes(written))
-    result = run_command(report_command)
-    expect result.exit_code == 2 and result.stdout == "" and result.stderr.contains(term)
-  })
+  expect_refusal(contract_with_probes(written), term)
 }
 
 test "a wrong allowance is refused by its name" {
   written =
     each("-1", "44641", "90.5", "null", "60.0", `"60"`, "true", "[60]", "1e99", "9".repeat(30))
-  with_servers(() => {
-    write_file("contract.json", contract_with_allowance(written))
-    result = run_command(report_command)
-    expect result.exit_code == 2 and result.stdout == ""
-    expect result.stderr.contains("maintenance_allowance_minutes")
-  })
+  expect_refusal(contract_with_allowance(written), "maintenance_allowance_minutes")
 }
 
 test "a contract with half of a surrogate pair is refused" {
-  with_servers(() => {
-    write_file("contract.json", contract_json.replace("Acme", `Acme \ud83d`))
+  expect_refusal(contract_json.replace("Acme", `Acme \ud83d`), "surrogate")
+}
+
+test "a contract with no tiers is refused" {
+  (other_terms, _) = contract_json.cut_text(`"credits"`)
+  expect_refusal("{other_terms}\"credits\": []\}", "at least one tier")
+}
+
+test "a minimum outage that no month could hold is refused" {
+  expect_refusal(contract_json.replace(": 5,", ": 44641,"), "minimum_outage_minutes")
+}
+
+test "the longest minimum outage is accepted, and the report then needs PROBES_URL" {
+  without_servers(() => {
+    write_file("contract.json", contract_json.replace(": 5,", ": 44640,"))
     result = run_command(report_command)
-    expect result.exit_code == 2 and result.stdout == "" and result.stderr.contains("surrogate")
+    expect result.exit_code == 2 and result.stdout == ""
+    expect result.stderr.contains("PROBES_URL isn't set")
   })
 }

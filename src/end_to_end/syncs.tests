@@ -4,7 +4,7 @@ import tasks
 import server/scenarios {
   Behavior, CommandResult, Peers, read_file, run_command, set_peer_behavior, write_file,
 }
-import ../history { History, Incident }
+import ../history { History, Incident, Maintenance }
 import ../main { Servers, history_page, run_report, sync_command, with_servers }
 import ../samples { checks, incident, minute, november }
 
@@ -166,5 +166,39 @@ test "half of a surrogate pair, from either server, is saved and printed as U+FF
     output = run_report()
     expect output.contains("We claim USD 1,200.00 for 70 min")
     expect output.contains("\"{read}\" in eu") and output.contains("\"HTTP 503 \u{fffd}\"")
+  })
+}
+
+// Sends two incidents whose ids differ only in half of a surrogate pair.
+fn send_cut_ids(second_title: Str) {
+  twins = [
+    incident(0, 60, id: "first"),
+    Incident { ..incident(0, 60, id: "second"), title: second_title },
+  ]
+  page = json.object()
+    .put("supplier", "Acme")
+    .put("incidents", copy twins[..])
+    .put("maintenance", List<Maintenance>())
+    .finish()
+  set_peer_behavior("status", Behavior {
+    body: page.replace("first", `I\ud83d`).replace("second", `I\ud83e`),
+  })
+}
+
+test "two ids that differ only in half of a surrogate pair are one" {
+  with_servers(() => {
+    send_cut_ids(second_title: incident(0, 60).title)
+    expect run_command(sync_command) == CommandResult {
+      stdout: "The archive has 1 incident (0 edited) and 0 maintenance notices.\n",
+    }
+  })
+}
+
+test "a sync saves nothing if ids that differ only in half of a pair have different contents" {
+  with_servers(() => {
+    send_cut_ids(second_title: "Network fault")
+    result = run_command(sync_command)
+    expect result.exit_code == 1 and result.stderr.contains("listed twice")
+    expect read_file("acme/history.json") is none
   })
 }
