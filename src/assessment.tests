@@ -2,21 +2,14 @@ import ./history { Incident }
 import ./evidence { Evidence }
 import ./model { Busy, Posted, Story, Stretch, tick }
 import ./probes { Check }
-import ./samples { checks, contract_json, history_of, incident, listing, minute, minutes }
+import ./samples {
+  checks, contract_json, february, february_case, findings_by_region, history_of, incident, listing,
+  minute, minutes,
+}
 
-const february = time.YearMonth { year: 2027, month: 2 }
 const month_end = 28 * 24 * 60
 
-fn assessed(saved: History, all: [Check] = []) -> Assessment {
-  terms = Contract.parse(contract_json)
-  period = Period.of(february, terms, minute(50_000)) else panic("February is over")
-  var findings = Map.of(terms.regions, region => (region, Findings.new()))
-  for check in all {
-    if edit findings.get(check.region) is some(found) { found.record(check) }
-  }
-
-  assess(Case { terms, period, saved, findings })
-}
+fn assessed(saved: History, all: [Check] = []) -> Assessment { assess(february_case(saved, all)) }
 
 test "overlapping incidents count once, and those in other regions not at all" {
   entries = [
@@ -115,10 +108,12 @@ fn expect_agreement(story: Story) {
 
 test "an assessment agrees with the model" (story: Story) { expect_agreement(story) }
 
-test "it agrees in a month with more maintenance" (busy: Busy) { expect_agreement(busy.told()) }
+test "an assessment agrees with the model in a month with more maintenance" (busy: Busy) {
+  expect_agreement(busy.told())
+}
 
 // A story seldom has such an incident by chance.
-test "it agrees on what's edited out of an incident that was open" (
+test "an assessment agrees with the model on what's edited out of an incident that was open" (
   story: Story,
   begun: Stretch,
   edited: Posted,
@@ -131,16 +126,14 @@ test "it agrees on what's edited out of an incident that was open" (
 // The story is moved so that its checks lie across the month's start, or its end.
 test "checks from beyond the watched time would change nothing" (story: Story, is_at_end: Bool) {
   shift = if is_at_end { 1m * (month_end - 4) } else { -8m }
-  terms = story.case().terms
-  period = Period.of(february, terms, minute(50_000)) else panic("February is over")
-  outcomes = [period.watched, minutes(-99, 50_000)].map(asked => {
-    var findings = Map.of(terms.regions, region => (region, Findings.new()))
-    for check in story.all_checks() {
-      at = check.at + shift
-      if asked.start <= at < asked.end { findings[check.region].record(Check { ..check, at }) }
-    }
+  moved = story.all_checks().map(check => Check { ..check, at: check.at + shift })
+  as_usual = february_case(history_of([]), moved, story.case().terms)
+  with_more = Case {
+    ..as_usual,
+    findings: findings_by_region(as_usual.terms.regions, moved, minutes(-99, 50_000)),
+  }
 
-    case = Case { terms, period, saved: history_of([]), findings }
+  outcomes = [as_usual, with_more].map(case => {
     result = assess(case)
     evidence = Evidence.of(case, result.standings)
     (result.observed, result.disputes.map(dispute => evidence.lines(dispute.span)))

@@ -1,12 +1,11 @@
 // A slow model of a month, written from NOTES.md. It asks about each tick of 30 seconds in turn,
 // and knows nothing of spans or versions. Tick 0 is the start of February.
 import random
-import time
-import ./assessment { Admission, Case, Period }
+import ./assessment { Admission, Case }
 import ./contract { Contract, ProbeTerms, RegionRule, Vote }
 import ./history { Incident, Listing, Maintenance }
-import ./probes { Check, Findings, Outcome }
-import ./samples { contract_json, incident, listing, minute, planned }
+import ./probes { Check, Outcome }
+import ./samples { contract_json, february_case, incident, listing, minute, planned }
 
 pub fn tick(n: Int) -> Moment { minute(0) + 30s * n }
 
@@ -456,14 +455,5 @@ pub fn Story.case_with(self, checks: [Check]) -> Case {
   var saved = history.History.new("Acme")
   for reading, at in @readings() { saved.record(@listing_at(reading), tick(at)) }
 
-  february = time.YearMonth { year: 2027, month: 2 }
-  period = Period.of(february, terms, tick(@readings()[3])) else panic("February has begun")
-  var findings = Map.of(terms.regions, region => (region, Findings.new()))
-  for check in checks {
-    if period.watched.start <= check.at < period.watched.end {
-      findings[check.region].record(check)
-    }
-  }
-
-  Case { terms, period, saved, findings }
+  february_case(saved, checks, terms, now: tick(@readings()[3]))
 }

@@ -1,8 +1,12 @@
 // Sample data that the tests of several modules share.
 import time
+import ./assessment { Case, Period }
+import ./contract { Contract, Name }
 import ./history { History, Incident, Listing, Maintenance }
-import ./probes { Check, Outcome }
+import ./probes { Check, Findings, Outcome }
 import ./spans { Span }
+
+pub const february = time.YearMonth { year: 2027, month: 2 }
 
 // Counts minutes from the start of February 2027, which is the month that most tests report on.
 pub fn minute(n: Int) -> Moment { Moment.from_seconds(1_801_440_000) + 1m * n }
@@ -109,4 +113,33 @@ pub fn checks(
     outcome,
     detail,
   })
+}
+
+pub fn findings_of(all: [Check]) -> Findings {
+  var findings = Findings.new()
+  for check in all { findings.record(check) }
+  findings
+}
+
+// What each region's probes are known to have found, if only this time is asked about.
+pub fn findings_by_region(regions: [Name], all: [Check], asked: Span) -> Map<Name, Findings> {
+  Map.of(regions, region => {
+    (
+      region,
+      findings_of(
+        all.filter(check => check.region == region and asked.start <= check.at < asked.end)
+      ),
+    )
+  })
+}
+
+// What a report on February is made from. By default, it's made well after the month has ended.
+pub fn february_case(
+  saved: History,
+  all: [Check] = [],
+  terms: Contract = Contract.parse(contract_json),
+  now: Moment = minute(50_000),
+) -> Case {
+  period = Period.of(february, terms, now) else panic("February hasn't begun")
+  Case { terms, period, saved, findings: findings_by_region(terms.regions, all, period.watched) }
 }

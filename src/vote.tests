@@ -1,11 +1,5 @@
 import ./probes { Check }
-import ./samples { checks, minute, minutes }
-
-fn findings_of(all: [Check]) -> Findings {
-  var findings = Findings.new()
-  for check in all { findings.record(check) }
-  findings
-}
+import ./samples { checks, findings_of, minute, minutes }
 
 fn standing_of(all: [Check], terms: ProbeTerms = ProbeTerms {}) -> Standing {
   Standing.of(findings_of(all), terms)
