@@ -6,6 +6,13 @@ fn written(saved: History) -> Text {
   entries(saved, minutes(0, 1000), 100m).map(entry => entry.text).join("")
 }
 
+// Returns the verdict on each version, in a history that has one notice and no incidents. It's the
+// line after the version's heading, its title and its window.
+fn verdicts(saved: History) -> List<Text> {
+  text = written(saved)
+  text.split_text("\n  Version ").list()[1..].map(version => Text(version.lines()[3]))
+}
+
 test "an incident that's edited out of the month, and then deleted, is shown with all its versions" {
   saved = history_of([
     (20, listing([incident(10, none), incident(-90, -80, id: "January")])),
@@ -93,9 +100,9 @@ test "a late version is only called too late if it's backward, or goes beyond th
     )
   }
 
-  lines = written(history_of(readings)).lines()
-  verdicts = lines.filter(line => not line.starts_with("  No longer listed"))
-  for number, verdict in expected { expect verdicts[4 * number + 4].ends_with(verdict) }
+  given = verdicts(history_of(readings))
+  expect given.size == expected.size
+  for number, ending in expected { expect given[number].ends_with(ending) }
 }
 
 // Each wording differs from the first in one field. A sync may also miss the notice.
@@ -139,10 +146,9 @@ test "stale copies, and the versions that undo them, name the first identical ve
     }
   }
 
-  lines = written(saved).lines().filter(line => not line.starts_with("  No longer listed"))
+  given = verdicts(saved)
   for at, entry in said {
-    verdict = lines[4 * at + 4]
-    expect verdict.strip_prefix("    same as version ")?.to_int()
+    expect given[at].strip_prefix("    same as version ")?.to_int()
       == if expected[at] { said.find(entry).map(first => first + 1) } else { none }
   }
 }
