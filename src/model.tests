@@ -179,18 +179,18 @@ fn Story.is_up(self, region: Place, n: Int) -> Bool {
   not @is_down(:probe, region, n) and @votes(region, :up, n) > 0
 }
 
-// What each reading found of one notice.
-pub data Sighting { at: Int, finds: Notice? }
+// What one reading found of a notice, which is none if it wasn't listed.
+pub data Sighting<T> { at: Moment, finds: T? }
 
-fn Story.sightings(self, edits: [Edit<Notice>]) -> List<Sighting> {
+fn Story.sightings(self, edits: [Edit<Notice>]) -> List<Sighting<Notice>> {
   List.filled_by(4, reading => Sighting {
-    at: @readings()[reading],
+    at: tick(@readings()[reading]),
     finds: wording_at(edits, reading),
   })
 }
 
 // The reading found a change back to an older wording, and the next change undid it.
-fn is_stale(sightings: [Sighting], reading: Int) -> Bool {
+fn is_stale(sightings: [Sighting<Notice>], reading: Int) -> Bool {
   found = sightings[reading].finds else return false
   var earlier = sightings[..reading].filter_map(one => one.finds)
   while earlier.last() == found { _ = earlier.pop() }
@@ -200,7 +200,7 @@ fn is_stale(sightings: [Sighting], reading: Int) -> Bool {
 }
 
 // For a tick that a stale copy leaves out, the readings that found it missed the notice.
-pub fn believed(sightings: [Sighting], region: Place, n: Int) -> List<Sighting> {
+pub fn believed(sightings: [Sighting<Notice>], region: Place, n: Int) -> List<Sighting<Notice>> {
   var all = copy sightings
   for reading, sighting in sightings {
     notice = sighting.finds else continue
@@ -212,19 +212,19 @@ pub fn believed(sightings: [Sighting], region: Place, n: Int) -> List<Sighting> 
   all
 }
 
-pub fn excuses(sightings: [Sighting], region: Place, n: Int) -> Bool {
-  var is_excused = false, was_excused = false, was_listed = false, first_miss: Int? = none
+pub fn excuses(sightings: [Sighting<Notice>], region: Place, n: Int) -> Bool {
+  var is_excused = false, was_excused = false, was_listed = false, first_miss: Moment? = none
   for reading, Sighting { at, finds } in sightings {
     if finds is some(notice) {
       if first_miss.take() is some(from) {
-        if from <= n < sightings[reading - 1].at { return false }
+        if from <= tick(n) < sightings[reading - 1].at { return false }
         if was_excused and notice.window.has(region, n) { is_excused = true }
       }
 
-      dated = notice.window.start - notice.ticks_ahead
+      dated = tick(notice.window.start - notice.ticks_ahead)
       published = max(dated, sightings.get(reading - 1)?.at else dated)
-      is_timely = notice.window.start - published >= 120
-      if n >= min(published, at) {
+      is_timely = tick(notice.window.start) - published >= 1h
+      if tick(n) >= min(published, at) {
         is_excused = notice.window.has(region, n) and (is_timely or is_excused)
       }
 
@@ -232,7 +232,7 @@ pub fn excuses(sightings: [Sighting], region: Place, n: Int) -> Bool {
       was_excused = is_excused
     } else {
       if was_listed and first_miss is none { first_miss = at }
-      if n >= at { is_excused = false }
+      if tick(n) >= at { is_excused = false }
     }
   }
 
@@ -240,7 +240,7 @@ pub fn excuses(sightings: [Sighting], region: Place, n: Int) -> Bool {
 }
 
 // The allowance is used as if the notice had been left up, whenever it came back with an overlap.
-pub fn books(sightings: [Sighting], region: Place, n: Int) -> Bool {
+pub fn books(sightings: [Sighting<Notice>], region: Place, n: Int) -> Bool {
   var left_up = copy sightings
   for reading, sighting in sightings {
     if sighting.finds is not none { continue }
