@@ -1,6 +1,9 @@
 // Stretches of time, and sets of them. All downtime is held in a TimeSet, which can't hold an
 // instant twice.
 
+// No Moment is more microseconds than this from 1970, in either direction.
+const max_micros = 1 << 59
+
 // The time from `start` up to, but not including, `end`.
 pub data Span { start: Moment, end: Moment } where start < end
 
@@ -151,7 +154,7 @@ pub fn TimeSet.gaps(self, period: Span) -> TimeSet {
 pub fn TimeSet.rounded_out(self) -> TimeSet {
   // No span can have the very last Moment, since it would have to end after it.
   claim every instant: Moment {
-    result.has(instant) == (@has_part_of_minute(instant) and instant.micros() < 1 << 59)
+    result.has(instant) == (@has_part_of_minute(instant) and instant.micros() < max_micros)
   }
 
   prove every span in @spans {
@@ -198,14 +201,14 @@ pub fn TimeSet.length(self) -> Duration {
   // The length is the number of microseconds in the set, each counted once.
   claim result.micros() == @micros()
 
-  proof lengths_add_up(@spans, -(1 << 59), 1 << 59)
+  proof lengths_add_up(@spans, -max_micros, max_micros)
   var total = 0s
   for span in @spans { total += span.length() }
 
   total
 }
 
-pub spec fn TimeSet.micros(self) -> Int { micros_covered(@spans, -(1 << 59), 1 << 59) }
+pub spec fn TimeSet.micros(self) -> Int { micros_covered(@spans, -max_micros, max_micros) }
 
 // The two parts have no instant in common, and together they're the whole set.
 pub spec fn TimeSet.is_made_of(self, one: TimeSet, other: TimeSet) -> Bool {
@@ -220,7 +223,7 @@ pub proof fn lengths_of_parts(whole: TimeSet, one: TimeSet, other: TimeSet) {
 
   claim whole.length().micros() == one.length().micros() + other.length().micros()
 
-  prove every micro in -(1 << 59)..1 << 59 {
+  prove every micro in -max_micros..max_micros {
     covers_micro(whole.spans, micro)
         == (covers_micro(one.spans, micro) or covers_micro(other.spans, micro))
       and not (covers_micro(one.spans, micro) and covers_micro(other.spans, micro))
@@ -238,7 +241,7 @@ pub proof fn part_is_no_longer(part: TimeSet, whole: TimeSet) {
 
   claim part.micros() <= whole.micros()
 
-  prove every micro in -(1 << 59)..1 << 59 {
+  prove every micro in -max_micros..max_micros {
     if covers_micro(part.spans, micro) { covers_micro(whole.spans, micro) }
   }
 }
@@ -259,7 +262,7 @@ pub proof fn span_as_set(span: Span) {
   }
 
   spec set = TimeSet { spans: [span] }
-  lengths_add_up(set.spans, -(1 << 59), 1 << 59)
+  lengths_add_up(set.spans, -max_micros, max_micros)
   prove every part: TimeSet {
     if every instant: Moment {
       if part.has(instant) { set.has(instant) }
