@@ -45,9 +45,17 @@ Report is cli.Cli { contract as "--contract FILE", archive as "--archive FOLDER"
 // The ways that a run can fail. Each one holds the message for the user.
 type Failure = server(LogLine) | usage(LogLine) | storage(LogLine)
 
-fn synced_history(folder: Path) -> History {
-  status = StatusApi.configured() catch e { fail Failure.usage("{e}") }
-  archive.sync(folder, status) catch e {
+const empty_archive = Failure.usage("the archive is empty, so sync it first")
+
+fn status_server() -> StatusApi {
+  StatusApi.configured() catch e { fail Failure.usage("{e}") }
+}
+
+// Returns the archive's history, after syncing it if there's a `status` to read.
+fn history_in(folder: Path, status: StatusApi?) -> History {
+  found: History? = {
+    if status is some(api) { archive.sync(folder, api) } else { archive.load(folder) }
+  } catch e {
     fail match e {
       error.Error(reason) => Failure.server("can't read the status history: {reason}")
       io.Error(reason) => Failure.storage("can't use the archive: {reason}")
@@ -57,21 +65,12 @@ fn synced_history(folder: Path) -> History {
       }
     }
   }
-}
 
-fn saved_history(folder: Path) -> History {
-  saved = archive.load(folder) catch e {
-    fail match e {
-      io.Error(reason) => Failure.storage("can't use the archive: {reason}")
-      json.Error(reason) => Failure.storage("the archive is damaged: {reason}")
-    }
-  }
-
-  saved else fail Failure.usage("the archive is empty, so sync it first")
+  found else fail empty_archive
 }
 
 fn sync(options: Sync) -> Text {
-  saved = synced_history(options.archive.path())
+  saved = history_in(options.archive.path(), status_server())
   total = saved.incidents.size.with_noun("incident", "incidents")
   edited = saved.incidents.count((_, versions) => incidents.was_edited(versions))
   notices = saved.maintenance.size.with_noun("maintenance notice", "maintenance notices")
@@ -97,8 +96,7 @@ fn report_on(month: time.YearMonth, options: Report) -> Text {
 
   probe_server = ProbeApi.configured() catch e { fail Failure.usage("{e}") }
 
-  folder = options.archive.path()
-  saved = if options.no_sync { saved_history(folder) } else { synced_history(folder) }
+  saved = history_in(options.archive.path(), if options.no_sync { none } else { status_server() })
   if saved.supplier != terms.supplier {
     fail Failure.usage(
       "the contract is with {terms.supplier}, but the archive is for {saved.supplier}"
@@ -106,7 +104,7 @@ fn report_on(month: time.YearMonth, options: Report) -> Text {
   }
 
   // An outage after the last reading may well have been admitted since, so it can't be disputed.
-  read_at = saved.read_at else fail Failure.usage("the archive is empty, so sync it first")
+  read_at = saved.read_at else fail empty_archive
   period = Period.of(month, terms, read_at)
     else fail Failure.usage("there's nothing to report for {month} as of the sync at {read_at}")
 
