@@ -5,17 +5,21 @@ import web
 
 const max_page_mib = 16
 
+// `setting` is the name under which the user gave the server's address, for errors to point to.
+pub type Server { client: web.Client, setting: Literal }
+
 // Every call only reads, so one that fails can simply be made again.
-pub fn client(url: Url, take auth: web.Auth? = none) -> web.Client {
-  web.Client { site: web.site(url), auth, timeout: 30s, retry: web.Retry {} }
+pub fn Server.new(setting: Literal, url: Url, take auth: web.Auth? = none) -> Server {
+  Server {
+    client: web.Client { site: web.site(url), auth, timeout: 30s, retry: web.Retry {} },
+    setting,
+  }
 }
 
 // Passes each page to `handle`, which returns the cursor of the next. Fails unless it reaches the
-// last page, within any `max_pages`, since half of a list would give a wrong answer. `setting`
-// is the name under which the user gave the server's address.
+// last page, within any `max_pages`, since half of a list would give a wrong answer.
 pub fn read_all<Page: Json + Owned>(
-  api: web.Client,
-  setting: Literal,
+  server: Server,
   max_pages: Size?,
   path: fn(Str) -> Url,
   handle: fn(take Page) -> Text? fails error.Error,
@@ -35,7 +39,7 @@ pub fn read_all<Page: Json + Owned>(
 
     if not used.add(cursor) { fail error.other("the pages go round in a circle") }
 
-    body = fetch(api, setting, path(cursor))
+    body = fetch(server, path(cursor))
     page = decode<Page>(body) catch e { fail error.other("a page isn't valid: {e}") }
     cursor = follow(page, handle) else return
   }
@@ -60,7 +64,7 @@ fn follow<Page: Owned>(take page: Page, handle: fn(take Page) -> Text? fails err
 }
 
 // Returns a page's body. A 2xx other than 200 may be valid JSON and still not be the whole answer.
-fn fetch(api: web.Client, setting: Literal, path: Url) -> List<u8> {
+fn fetch(server: Server, path: Url) -> List<u8> {
   claim if succeeds {
     last web.Client.send returned :response(response)
       and response.status == 200
@@ -71,9 +75,11 @@ fn fetch(api: web.Client, setting: Literal, path: Url) -> List<u8> {
 
   // A body that's too long is cut, and refused below, or the library would log its own setting.
   call = web.Request { decompress: true, max_body: max_page_mib << 20, truncate_body: true }
-  answer = api.send(path, call)
+  answer = server.client.send(path, call)
   if answer.status() is some(status) and status is 301 | 302 | 303 | 307 | 308 {
-    fail error.other("the server answered with a redirect (status {status}), so correct {setting}")
+    fail error.other(
+      "the server answered with a redirect (status {status}), so correct {server.setting}"
+    )
   }
 
   if answer is :too_large(200..=299, :headers) { fail error.other("a page's headers are too long") }

@@ -4,8 +4,7 @@ fn text_of(body: Str) -> Text {
   var text = ""
   with Http = web.FakeHttp { replies: [web.reply(200, body)] } {
     read_all<Sample>(
-      client("https://status.example"),
-      "STATUS_URL",
+      Server("STATUS_URL", "https://status.example"),
       none,
       _ => "/",
       page => {

@@ -8,17 +8,19 @@ import ./pages
 import ./probes { Check, Findings }
 import ./spans { Span }
 
-pub type ProbeApi { api: web.Client }
+const url_setting: Literal = "PROBES_URL"
+
+pub type ProbeApi { server: pages.Server }
 
 pub fn ProbeApi.configured() -> ProbeApi {
-  url = settings.url("PROBES_URL") else fail error.other("PROBES_URL isn't set")
+  url = settings.url(url_setting) else fail error.other("{url_setting} isn't set")
   auth: web.Auth? = if settings.has("PROBES_TOKEN") {
     web.bearer_from_env("PROBES_TOKEN", url)
   } else {
     none
   }
 
-  ProbeApi { api: pages.client(url, auth) }
+  ProbeApi { server: pages.Server(url_setting, url, auth) }
 }
 
 data Page is Json { checks: List<Check>, next: Text? }
@@ -27,8 +29,7 @@ data Page is Json { checks: List<Check>, next: Text? }
 pub fn ProbeApi.findings(self, regions: [Name], period: Span) -> Map<Name, Findings> {
   var by_region = Map.of(regions, region => (region, Findings.new()))
   pages.read_all<Page>(
-    @api,
-    "PROBES_URL",
+    @server,
     max_pages: none,
     path: cursor => "/checks?from={period.start}&to={period.end}&cursor={cursor}",
     handle: page => {

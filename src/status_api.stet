@@ -6,13 +6,14 @@ import web
 import ./history { Incident, Listing, Maintenance }
 import ./pages
 
+const url_setting: Literal = "STATUS_URL"
 const max_pages = 10_000
 
-pub type StatusApi { api: web.Client }
+pub type StatusApi { server: pages.Server }
 
 pub fn StatusApi.configured() -> StatusApi {
-  url = settings.url("STATUS_URL") else fail error.other("STATUS_URL isn't set")
-  StatusApi { api: pages.client(url) }
+  url = settings.url(url_setting) else fail error.other("{url_setting} isn't set")
+  StatusApi { server: pages.Server(url_setting, url) }
 }
 
 data Page is Json {
@@ -29,8 +30,7 @@ pub fn StatusApi.listing(self) -> Listing {
   var suppliers = Set<Text>()
   var incidents = Map<Text, Incident>(), maintenance = Map<Text, Maintenance>()
   pages.read_all<Page>(
-    @api,
-    "STATUS_URL",
+    @server,
     max_pages,
     cursor => "/history?cursor={cursor}",
     page => {

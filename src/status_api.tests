@@ -9,7 +9,7 @@ fn page(supplier: Str, next: Str) -> Text {
 
 test "a history whose pages name different suppliers is refused" {
   second = each("Acme", "Zenith")
-  status = StatusApi { api: pages.client("https://status.example") }
+  status = StatusApi { server: pages.Server(url_setting, "https://status.example") }
   with Http = web.FakeHttp {
     replies: [web.reply(200, page("Acme", "2")), web.reply(200, page(second, ""))],
   } {
