@@ -311,7 +311,7 @@ pub spec fn Case.is_excused(self, region: Str, instant: Moment) -> Bool {
 // It would be excused if there were no allowance.
 spec fn Case.is_excusable(self, region: Str, instant: Moment) -> Bool {
   any versions in @saved.maintenance.values() {
-    maintenance.excuses(versions, region, @terms.maintenance_notice(), instant)
+    maintenance.can_excuse(versions, region, @terms.maintenance_notice(), instant)
   }
 }
 
@@ -495,7 +495,7 @@ pub fn Case.excused(self, region: Str, used_up: TimeSet) -> TimeSet {
 fn Case.excusable(self, region: Str) -> TimeSet {
   claim every instant: Moment { result.has(instant) == @is_excusable(region, instant) }
 
-  maintenance.excused(@saved.maintenance.values(), region, @terms.maintenance_notice())
+  maintenance.excusable(@saved.maintenance.values(), region, @terms.maintenance_notice())
 }
 
 // An outage is measured whole, and only then cut at the edges of the month.

@@ -87,7 +87,7 @@ fn describe_notice(
 
 fn announcement(version: Version<Maintenance>) -> Text {
   dated = version.content.announced_at
-  earliest = maintenance.announced_at(version)
+  earliest = maintenance.earliest_publication(version)
   if earliest == dated { return "announced {moment(dated)}" }
   "dated {moment(dated)}, but not yet published at {moment(earliest)}"
 }

@@ -5,7 +5,7 @@ import ./spans { Span, TimeSet }
 import ./stale
 
 // A notice can't have been out at a reading that didn't find it, whatever date it gives itself.
-pub fn announced_at(version: Version<Maintenance>) -> Moment {
+pub fn earliest_publication(version: Version<Maintenance>) -> Moment {
   max(version.content.announced_at, version.absent_at else version.content.announced_at)
 }
 
@@ -14,13 +14,13 @@ pub fn is_timely(version: Version<Maintenance>, notice: Duration) -> Bool {
     == (version.content.start - version.content.announced_at >= notice
       and if version.absent_at is some(reading) { version.content.start - reading >= notice })
 
-  version.content.start - announced_at(version) >= notice
+  version.content.start - earliest_publication(version) >= notice
 }
 
-// Returns the time in this region that any of the entries excuses, if the allowance lasts.
-pub fn excused(entries: [Versions<Maintenance>], region: Str, notice: Duration) -> TimeSet {
+// Returns the time in this region that any of the entries would excuse if there were no allowance.
+pub fn excusable(entries: [Versions<Maintenance>], region: Str, notice: Duration) -> TimeSet {
   claim every instant: Moment {
-    result.has(instant) == any versions in entries { excuses(versions, region, notice, instant) }
+    result.has(instant) == any versions in entries { can_excuse(versions, region, notice, instant) }
   }
 
   // Nothing is excused unless a notice for this region and time was dated early enough, and our
@@ -66,7 +66,7 @@ pub fn excused(entries: [Versions<Maintenance>], region: Str, notice: Duration) 
     }
   }
 
-  TimeSet.union_of(entries.map(versions => effect_of(versions, region, notice).excused))
+  TimeSet.union_of(entries.map(versions => effect_of(versions, region, notice).excusable))
 }
 
 // Returns the time in this region that uses the allowance. That's what's excused, and what would be
@@ -108,8 +108,8 @@ pub fn booked(entries: [Versions<Maintenance>], region: Str, notice: Duration) -
   TimeSet.union_of(entries.map(versions => effect_of(versions, region, notice).booked))
 }
 
-// The time for which one entry uses the allowance, and the part of that which it excuses.
-data Effect { booked: TimeSet, excused: TimeSet }
+// The time for which one entry uses the allowance, and the part of that which it can excuse.
+data Effect { booked: TimeSet, excusable: TimeSet }
 
 // An edit with too little notice can't add to what's excused. Any edit can take away from it, but
 // only time that was still to come. A notice that comes back takes up where it left off, and a
@@ -117,14 +117,14 @@ data Effect { booked: TimeSet, excused: TimeSet }
 fn effect_of(versions: [Version<Maintenance>], region: Str, notice: Duration) -> Effect {
   claim every instant: Moment {
     result.booked.has(instant) == books(versions, region, notice, instant)
-      and result.excused.has(instant) == excuses(versions, region, notice, instant)
+      and result.excusable.has(instant) == can_excuse(versions, region, notice, instant)
   }
 
   // A notice never excuses the time for which it was missing, or a stale copy left out, whatever it
   // says later. Only a clock that went back can have seen it listed after that time.
   claim every at in 1..versions.size {
     every instant: Moment {
-      if is_missed(versions, at, region, instant) and result.excused.has(instant) {
+      if is_missed(versions, at, region, instant) and result.excusable.has(instant) {
         any earlier in versions[..at] { instant < earlier.last_seen }
       }
     }
@@ -201,7 +201,7 @@ fn effect_of(versions: [Version<Maintenance>], region: Str, notice: Duration) ->
   }
 
   kept = so_far.union(settled)
-  Effect { excused: kept.without(TimeSet.union_of(forfeited)), booked: kept.union(hidden) }
+  Effect { excusable: kept.without(TimeSet.union_of(forfeited)), booked: kept.union(hidden) }
 }
 
 // Returns the time from the first sync that missed a notice to the last, if there was any.
@@ -226,7 +226,7 @@ fn resumes(went: Version<Maintenance>, came_back: Version<Maintenance>) -> Bool 
 }
 
 fn edited_at(version: Version<Maintenance>) -> Moment {
-  min(announced_at(version), version.first_seen)
+  min(earliest_publication(version), version.first_seen)
 }
 
 fn window(entry: Maintenance, region: Str) -> TimeSet {
@@ -299,7 +299,7 @@ spec fn is_between_misses(
   went.gone_at is some(first) and came_back.absent_at is some(last) and first <= instant < last
 }
 
-pub spec fn excuses(
+pub spec fn can_excuse(
   versions: [Version<Maintenance>],
   region: Str,
   notice: Duration,

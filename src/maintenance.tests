@@ -21,9 +21,9 @@ fn saved_after(sightings: Sightings) -> List<Versions<Maintenance>> {
   saved.maintenance.values()
 }
 
-// What's excused in eu, with 100 minutes' notice.
-fn excused_after(sightings: Sightings) -> List<Span> {
-  excused(saved_after(sightings), "eu", 100m).spans
+// What would be excused in eu, with 100 minutes' notice and no allowance.
+fn excusable_after(sightings: Sightings) -> List<Span> {
+  excusable(saved_after(sightings), "eu", 100m).spans
 }
 
 // What uses the allowance, on the same terms.
@@ -32,60 +32,60 @@ fn booked_after(sightings: Sightings) -> List<Span> {
 }
 
 test "notice has to come at least the agreed time before the window opens" {
-  expect excused_after([found(900, planned(500, 560, announced: 400))]) == [minutes(500, 560)]
-  expect excused_after([found(900, planned(500, 560, announced: 401))]) == []
-  expect excused_after([found(900, planned(500, 560, announced: 800))]) == []
+  expect excusable_after([found(900, planned(500, 560, announced: 400))]) == [minutes(500, 560)]
+  expect excusable_after([found(900, planned(500, 560, announced: 401))]) == []
+  expect excusable_after([found(900, planned(500, 560, announced: 800))]) == []
 }
 
 test "a window only excuses the regions that it names, and nothing if it ends before it starts" {
-  expect excused_after([found(0, planned(500, 560, 0, ["us"]))]) == []
-  expect excused_after([found(0, planned(500, 560, 0, []))]) == []
-  expect excused_after([found(0, planned(500, 560, 0, ["*"]))]) == [minutes(500, 560)]
-  expect excused_after([found(0, planned(560, 500, 0))]) == []
+  expect excusable_after([found(0, planned(500, 560, 0, ["us"]))]) == []
+  expect excusable_after([found(0, planned(500, 560, 0, []))]) == []
+  expect excusable_after([found(0, planned(500, 560, 0, ["*"]))]) == [minutes(500, 560)]
+  expect excusable_after([found(0, planned(560, 500, 0))]) == []
 }
 
 test "a backdated notice is caught by a reading that didn't find it" {
   backdated = planned(500, 560, announced: 0)
-  expect excused_after([missed(450), found(600, backdated)]) == []
-  expect excused_after([missed(400), found(600, backdated)]) == [minutes(500, 560)]
+  expect excusable_after([missed(450), found(600, backdated)]) == []
+  expect excusable_after([missed(400), found(600, backdated)]) == [minutes(500, 560)]
 }
 
 test "a window that's widened late keeps only what was announced in time" {
   first = planned(500, 560, announced: 0)
   wider = planned(490, 600, announced: 0)
-  expect excused_after([found(10, first), found(450, first), found(700, wider)])
+  expect excusable_after([found(10, first), found(450, first), found(700, wider)])
     == [minutes(500, 560)]
-  expect excused_after([found(10, first), found(20, wider)]) == [minutes(490, 600)]
+  expect excusable_after([found(10, first), found(20, wider)]) == [minutes(490, 600)]
 
   elsewhere = planned(500, 560, 0, ["us"])
-  expect excused_after([found(450, elsewhere), found(700, planned(500, 560, 0, ["us", "eu"]))])
+  expect excusable_after([found(450, elsewhere), found(700, planned(500, 560, 0, ["us", "eu"]))])
     == []
 }
 
 test "a late change of title costs the supplier nothing" {
   first = planned(500, 560, announced: 0)
   retitled = Maintenance { ..planned(500, 560, announced: 499), title: "Starting now" }
-  expect excused_after([found(450, first), found(510, retitled)]) == [minutes(500, 560)]
+  expect excusable_after([found(450, first), found(510, retitled)]) == [minutes(500, 560)]
 }
 
 test "a window that was moved excuses nothing, even if it's moved back afterward" {
   first = planned(500, 560, announced: 0)
   moved = planned(900, 960, announced: 0)
-  expect excused_after([found(10, first), found(450, moved)]) == [minutes(900, 960)]
-  expect excused_after([found(10, first), found(450, moved), found(700, first)]) == []
+  expect excusable_after([found(10, first), found(450, moved)]) == [minutes(900, 960)]
+  expect excusable_after([found(10, first), found(450, moved), found(700, first)]) == []
 }
 
 test "a notice that comes back excuses what it did before, so far as it still announces that" {
   first = planned(500, 560, announced: 0)
-  expect excused_after([found(10, first), missed(450), found(700, first)]) == [minutes(500, 560)]
-  expect excused_after([
+  expect excusable_after([found(10, first), missed(450), found(700, first)]) == [minutes(500, 560)]
+  expect excusable_after([
     found(10, first),
     missed(450),
     found(700, planned(520, 600, announced: 690)),
   ]) == [minutes(520, 560)]
-  expect excused_after([found(10, first), missed(450), found(700, planned(500, 560, 0, ["us"]))])
+  expect excusable_after([found(10, first), missed(450), found(700, planned(500, 560, 0, ["us"]))])
     == []
-  expect excused_after([found(10, first), missed(20), found(30, planned(490, 600, announced: 0))])
+  expect excusable_after([found(10, first), missed(20), found(30, planned(490, 600, announced: 0))])
     == [minutes(490, 600)]
 }
 
@@ -93,22 +93,22 @@ test "no later version excuses the time for which a notice was missing" {
   first = planned(500, 560, announced: 0)
   retitled = Maintenance { ..first, title: "Starting now" }
   away: Sightings = [found(10, first), missed(510), missed(520), found(525, first)]
-  expect excused_after(away + [found(each(530, 20), retitled)])
+  expect excusable_after(away + [found(each(530, 20), retitled)])
     == [minutes(500, 510), minutes(520, 560)]
-  expect excused_after(away + [missed(530), missed(540), found(545, first)])
+  expect excusable_after(away + [missed(530), missed(540), found(545, first)])
     == [minutes(500, 510), minutes(520, 530), minutes(540, 560)]
 }
 
 test "a late notice that's put back is still late, though our clock goes back" {
   backdated = planned(500, 560, announced: 0)
-  expect excused_after([missed(450), found(460, backdated), missed(100), found(105, backdated)])
+  expect excusable_after([missed(450), found(460, backdated), missed(100), found(105, backdated)])
     == []
 }
 
 test "a window that has passed stays excused when its entry is removed or reused" {
   first = planned(500, 560, announced: 0)
-  expect excused_after([found(10, first), missed(700)]) == [minutes(500, 560)]
-  expect excused_after([found(10, first), found(700, planned(900, 960, announced: 600))])
+  expect excusable_after([found(10, first), missed(700)]) == [minutes(500, 560)]
+  expect excusable_after([found(10, first), found(700, planned(900, 960, announced: 600))])
     == [minutes(500, 560), minutes(900, 960)]
 }
 
@@ -116,10 +116,11 @@ test "a window that we saw listed after it had passed stays excused, though our 
   first = planned(500, 560, announced: 0)
   reused = planned(1900, 1960, announced: 0)
   both = [minutes(500, 560), minutes(1900, 1960)]
-  expect excused_after([found(900, first), found(899, reused)]) == both
-  expect excused_after([found(900, first), found(100, first), found(905, reused)]) == both
-  expect excused_after([found(900, first), found(100, reused), missed(105)]) == [minutes(500, 560)]
-  expect excused_after([
+  expect excusable_after([found(900, first), found(899, reused)]) == both
+  expect excusable_after([found(900, first), found(100, first), found(905, reused)]) == both
+  expect excusable_after([found(900, first), found(100, reused), missed(105)])
+    == [minutes(500, 560)]
+  expect excusable_after([
     found(900, first),
     found(100, reused),
     missed(510),
@@ -129,7 +130,7 @@ test "a window that we saw listed after it had passed stays excused, though our 
 }
 
 test "a backdated notice is still caught if our clock goes back a minute" {
-  expect excused_after([missed(900), found(899, planned(500, 560, announced: 0))]) == []
+  expect excusable_after([missed(900), found(899, planned(500, 560, announced: 0))]) == []
 }
 
 // What our clock says at each sync, in any order. Notice of the window below is due by minute 400.
@@ -146,7 +147,7 @@ test "a notice's date is doubted just when the syncs on both sides of it are pas
     + after.map(at => found(at, planned(500, 560, announced: 0)))
   found_at = after.first() else return
   is_late = before.last() is some(missed_at) and missed_at > 400 and found_at > 400
-  expect excused_after(sightings) == if is_late { [] } else { [minutes(500, 560)] }
+  expect excusable_after(sightings) == if is_late { [] } else { [minutes(500, 560)] }
 }
 
 // ## A notice that's taken down and put back
@@ -202,14 +203,14 @@ test "a notice that's put back unchanged loses just the time between its misses"
   first = taken_down[absence.earlier.size + 1].at
   last = taken_down[absence.earlier.size + absence.misses].at
   missing: List<Span> = if Span.between(first, last) is some(span) { [span] } else { [] }
-  expect excused_after(taken_down) == without(excused_after(left_up), missing)
+  expect excusable_after(taken_down) == without(excusable_after(left_up), missing)
 }
 
 test "whatever our clock does, a notice that's put back excuses no more than one that's left up" (
   absence: Absence,
 ) {
-  left_up = excused_after(absence.left_up(absence.notice))
-  expect without(excused_after(absence.taken_down(absence.notice)), left_up) == []
+  left_up = excusable_after(absence.left_up(absence.notice))
+  expect without(excusable_after(absence.taken_down(absence.notice)), left_up) == []
 }
 
 // So the allowance runs out at the same instant, and no other window gains from the absence.
@@ -228,7 +229,7 @@ fn expect_no_gain_from_hiding(absence: Absence, returned: Wording) {
   hidden = with_forward_clock(absence.taken_down(returned))
   left_up = with_forward_clock(absence.left_up(returned))
   expect booked_after(hidden) == booked_after(left_up)
-  expect without(excused_after(hidden), excused_after(left_up)) == []
+  expect without(excusable_after(hidden), excusable_after(left_up)) == []
 }
 
 test "hiding a notice before an edit that overlaps it saves no allowance, and excuses no more" (
@@ -289,12 +290,12 @@ test "a notice that goes back and forth agrees with the model" (seed: u32) {
     finds: one.finds.map(notice => notice.entry()),
   }))
 
-  excused_time = excused(saved, "eu", 1h)
+  excusable_time = excusable(saved, "eu", 1h)
   booked_time = booked(saved, "eu", 1h)
   for n in 0..60 {
     believed = model.believed(sightings, :eu, n)
     span = Span { start: tick(n), end: tick(n + 1) }
-    expect excused_time.overlaps(span) == model.excuses(believed, :eu, n)
+    expect excusable_time.overlaps(span) == model.can_excuse(believed, :eu, n)
     expect booked_time.overlaps(span) == model.books(believed, :eu, n)
   }
 }
@@ -309,8 +310,8 @@ test "each copy is stale if a notice flips back and forth, so neither window is 
     found(450, first),
     found(460, moved),
   ]
-  expect excused_after(flips + [found(470, first)]) == [minutes(500, 560)]
-  expect excused_after(flips + [found(470, first), found(480, moved)]) == [minutes(600, 660)]
+  expect excusable_after(flips + [found(470, first)]) == [minutes(500, 560)]
+  expect excusable_after(flips + [found(470, first), found(480, moved)]) == [minutes(600, 660)]
 }
 
 test "a stale copy gains the supplier nothing, though our clock goes back" {
@@ -318,7 +319,7 @@ test "a stale copy gains the supplier nothing, though our clock goes back" {
   long = planned(500, 560, announced: 0)
 
   // The longer window was late, and undoing a stale copy doesn't announce it again.
-  expect excused_after([
+  expect excusable_after([
     found(10, short),
     found(450, short),
     found(460, long),
@@ -327,7 +328,7 @@ test "a stale copy gains the supplier nothing, though our clock goes back" {
   ]) == [minutes(500, 530)]
 
   // A fast clock only saw the stale copy's part as past, so the rest can still be called off.
-  expect excused_after([
+  expect excusable_after([
     found(10, short),
     found(20, long),
     found(900, short),
@@ -342,6 +343,6 @@ test "hiding a stale copy excuses no more than leaving it up, though our clock g
   stale_from: Sightings = [found(10, short), found(20, long), found(100, short)]
   finds = each(some(short), none)
   meanwhile = [900, 200].map(at => Sighting { at: minute(at), finds })
-  expect excused_after(stale_from + meanwhile + [found(950, short), found(960, long)])
+  expect excusable_after(stale_from + meanwhile + [found(950, short), found(960, long)])
     == [minutes(500, 530)]
 }

@@ -212,7 +212,7 @@ pub fn believed(sightings: [Sighting<Notice>], region: Place, n: Int) -> List<Si
   all
 }
 
-pub fn excuses(sightings: [Sighting<Notice>], region: Place, n: Int) -> Bool {
+pub fn can_excuse(sightings: [Sighting<Notice>], region: Place, n: Int) -> Bool {
   var is_excused = false, was_excused = false, was_listed = false, first_miss: Moment? = none
   for reading, Sighting { at, finds } in sightings {
     if finds is some(notice) {
@@ -249,11 +249,11 @@ pub fn books(sightings: [Sighting<Notice>], region: Place, n: Int) -> Bool {
     if went.window.overlaps(came_back.window) { left_up[reading].finds = went }
   }
 
-  excuses(left_up, region, n)
+  can_excuse(left_up, region, n)
 }
 
 fn Story.is_excusable(self, region: Place, n: Int) -> Bool {
-  @notices.any(edits => excuses(believed(@sightings(edits), region, n), region, n))
+  @notices.any(edits => can_excuse(believed(@sightings(edits), region, n), region, n))
 }
 
 fn Story.is_booked(self, n: Int) -> Bool {
