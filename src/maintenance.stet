@@ -1,4 +1,7 @@
-// Decides which time the supplier's maintenance notices excuse.
+// Decides which time the supplier's maintenance notices can excuse, and which uses the allowance.
+// The rules are stated here, and maintenance/replay.stet works them out.
+part maintenance/replay
+
 import ./contract { names_region }
 import ./history { Maintenance, Version, Versions }
 import ./spans { Span, TimeSet }
@@ -41,13 +44,14 @@ pub fn excusable(entries: [Versions<Maintenance>], region: Str, notice: Duration
   // Whatever is edited later, and whatever our clock does, only the allowance can take away time
   // that had already passed while a timely notice for it was still listed, and hadn't been missing.
   claim every versions in entries {
+    entry = Entry { versions, region, notice }
     every at, version in versions {
       every instant: Moment {
-        if has_announced(versions, at + 1, region, notice, instant)
+        if entry.has_kept_announcing(at + 1, instant)
             and announces(version.content, region, instant)
             and instant < version.last_seen
             and (if version.gone_at is some(removed) { instant < removed })
-            and not was_missing(versions, at + 1, region, instant) {
+            and not any back in 1..at + 1 { entry.is_missed(back, instant) } {
           result.has(instant)
         }
       }
@@ -57,16 +61,17 @@ pub fn excusable(entries: [Versions<Maintenance>], region: Str, notice: Duration
   // The same goes for time that a timely notice still announces, unless it was missing at that
   // time. So a stale copy costs no more than the time for which our syncs found it.
   claim every versions in entries {
+    entry = Entry { versions, region, notice }
     every instant: Moment {
-      if has_announced(versions, versions.size, region, notice, instant)
+      if entry.has_kept_announcing(versions.size, instant)
           and versions[versions.size - 1].gone_at is none
-          and not was_missing(versions, versions.size, region, instant) {
+          and not any back in 1..versions.size { entry.is_missed(back, instant) } {
         result.has(instant)
       }
     }
   }
 
-  TimeSet.union_of(entries.map(versions => effect_of(versions, region, notice).excusable))
+  TimeSet.union_of(entries.map(versions => Entry { versions, region, notice }.effect().excusable))
 }
 
 // Returns the time in this region that uses the allowance. That's what's excused, and what would be
@@ -90,9 +95,10 @@ pub fn booked(entries: [Versions<Maintenance>], region: Str, notice: Duration) -
 
   // Nor does it save any by hiding a timely notice, and bringing it back with some of its window.
   claim every versions in entries {
+    entry = Entry { versions, region, notice }
     every back in 1..versions.size {
       every instant: Moment {
-        if has_announced(versions, back, region, notice, instant)
+        if entry.has_kept_announcing(back, instant)
             and is_between_misses(versions[back - 1], versions[back], instant)
             and instant < versions[back].first_seen
             and any shared: Moment {
@@ -105,117 +111,12 @@ pub fn booked(entries: [Versions<Maintenance>], region: Str, notice: Duration) -
     }
   }
 
-  TimeSet.union_of(entries.map(versions => effect_of(versions, region, notice).booked))
+  TimeSet.union_of(entries.map(versions => Entry { versions, region, notice }.effect().booked))
 }
 
-// The time for which one entry uses the allowance, and the part of that which it can excuse.
-data Effect { booked: TimeSet, excusable: TimeSet }
-
-// An edit with too little notice can't add to what's excused. Any edit can take away from it, but
-// only time that was still to come. A notice that comes back takes up where it left off, and a
-// stale copy is like a notice that's missing for whatever it leaves out.
-fn effect_of(versions: [Version<Maintenance>], region: Str, notice: Duration) -> Effect {
-  claim every instant: Moment {
-    result.booked.has(instant) == books(versions, region, notice, instant)
-      and result.excusable.has(instant) == can_excuse(versions, region, notice, instant)
-  }
-
-  // A notice never excuses the time for which it was missing, or a stale copy left out, whatever it
-  // says later. Only a clock that went back can have seen it listed after that time.
-  claim every at in 1..versions.size {
-    every instant: Moment {
-      if is_missed(versions, at, region, instant) and result.excusable.has(instant) {
-        any earlier in versions[..at] { instant < earlier.last_seen }
-      }
-    }
-  }
-
-  undone_by = stale.undone_by(versions)
-  is_stale = undone_by.map(after => after is not none)
-  prove every at in 0..versions.size { is_stale[at] == stale.is_copy(versions, at) }
-  var so_far = TimeSet.empty(), while_listed = TimeSet.empty(), settled = TimeSet.empty()
-  var hidden = TimeSet.empty(), forfeited = List<TimeSet>()
-  for at, version in versions {
-    // This is what would be excused if the entry had never been edited again.
-    invariant every instant: Moment {
-      so_far.has(instant) == stands(versions, at, region, notice, instant)
-    }
-
-    // And this is what would be, if the latest version hadn't gone either.
-    invariant every instant: Moment {
-      while_listed.has(instant) == stands_while_listed(versions, at, region, notice, instant)
-    }
-
-    // This had passed when we saw it excused. No later edit reaches it, though one may seem older
-    // if our clock was set back.
-    invariant every instant: Moment {
-      settled.has(instant) == is_settled(versions, at, region, notice, instant)
-    }
-
-    // This had passed when the notice came back, so an edit then would have been too late for it.
-    invariant every instant: Moment {
-      hidden.has(instant) == was_hidden(versions, at, region, notice, instant)
-    }
-
-    invariant every instant: Moment {
-      (any set in forfeited { set.has(instant) })
-        == is_forfeited(versions, at, region, notice, instant)
-    }
-
-    announced = window(version.content, region)
-    if at > 0 and absence(versions[at - 1], version) is some(missing) {
-      forfeited.push(settled.gaps(missing))
-    }
-
-    if undone_by[at] is some(after) and stale_spell(versions, at, after) is some(spell) {
-      forfeited.push(settled.gaps(spell).without(announced))
-    }
-
-    if at > 0 and resumes(versions[at - 1], version) {
-      hidden = TimeSet.union_of([hidden, while_listed.before(edited_at(version))])
-    }
-
-    // If our clock went back, a late notice that's only put back could otherwise seem timely.
-    is_put_back = at > 0 and (versions[at - 1].content == version.content or is_stale[at - 1])
-    is_in_time = is_timely(version, notice) and not is_put_back
-
-    if not is_stale[at] {
-      past = so_far.before(edited_at(version))
-      while_listed =
-        past.union(if is_in_time { announced } else { while_listed.intersection(announced) })
-    } else if is_in_time {
-      while_listed = TimeSet.union_of([while_listed, announced])
-    }
-
-    so_far = if version.gone_at is some(removed) {
-      while_listed.before(removed)
-    } else {
-      while_listed
-    }
-
-    passed = so_far.before(version.last_seen)
-    settled = TimeSet.union_of([
-      settled,
-      if is_stale[at] { passed.intersection(announced) } else { passed },
-    ])
-  }
-
-  kept = so_far.union(settled)
-  Effect { excusable: kept.without(TimeSet.union_of(forfeited)), booked: kept.union(hidden) }
-}
-
-// Returns the time from the first sync that missed a notice to the last, if there was any.
-fn absence(went: Version<Maintenance>, came_back: Version<Maintenance>) -> Span? {
-  Span.between(try went.gone_at, try came_back.absent_at)
-}
-
-// Returns the time from the first sync that found a stale copy to the last, along with any syncs on
-// either side that missed the notice altogether.
-fn stale_spell(versions: [Version<Maintenance>], at: Int, undone_by: Int) -> Span? {
-  Span.between(
-    versions[at - 1].gone_at else versions[at].first_seen,
-    try versions[undone_by].absent_at,
-  )
+// A version may have replaced the one before as early as this.
+fn edited_at(version: Version<Maintenance>) -> Moment {
+  min(earliest_publication(version), version.first_seen)
 }
 
 // The notice went missing, and came back with a window that shares some time with its last one.
@@ -225,69 +126,130 @@ fn resumes(went: Version<Maintenance>, came_back: Version<Maintenance>) -> Bool 
       < min(went.content.end, came_back.content.end)
 }
 
-fn edited_at(version: Version<Maintenance>) -> Moment {
-  min(earliest_publication(version), version.first_seen)
-}
+// All of a notice's versions, as they bear on one region. `notice` is how early the contract asks
+// for a window to be announced.
+data Entry { versions: [Version<Maintenance>], region: Str, notice: Duration }
 
-fn window(entry: Maintenance, region: Str) -> TimeSet {
-  claim every instant: Moment { result.has(instant) == announces(entry, region, instant) }
+// ## The rules, stated for one instant
+//
+// An instant is *scheduled* from when a version announces it in time, until another calls it off.
+// It's *confirmed* once a sync finds that it has passed while it was scheduled, and then no later
+// version can take it away. It's *missed* if it lies between syncs in a row that didn't find it
+// announced, and then it isn't excused, unless it was already confirmed.
 
-  if not names_region(entry.regions, region) { return TimeSet.empty() }
-  TimeSet.of([Span.between(entry.start, entry.end) else return TimeSet.empty()])
-}
-
-// ## The rules, stated for one instant. One that takes a `count` goes by that many versions, though
-// it looks at later ones to tell which of those are stale copies.
-
-pub spec fn announces(entry: Maintenance, region: Str, instant: Moment) -> Bool {
-  names_region(entry.regions, region) and entry.start <= instant < entry.end
-}
-
-// A version that only puts the one before back, or undoes a stale copy, isn't a new announcement.
-spec fn gives_notice(versions: [Version<Maintenance>], at: Int, notice: Duration) -> Bool {
-  0 <= at < versions.size
-    and is_timely(versions[at], notice)
-    and (at == 0 or versions[at - 1].content != versions[at].content)
-    and not stale.is_copy(versions, at - 1)
-}
-
-// Some version announced the instant early enough, and so has every one since but stale copies.
-spec fn has_announced(
+pub spec fn can_excuse(
   versions: [Version<Maintenance>],
-  count: Int,
   region: Str,
   notice: Duration,
   instant: Moment,
 ) -> Bool {
+  entry = Entry { versions, region, notice }
+  entry.is_in_force(instant) and not entry.is_missed_unconfirmed(versions.size, instant)
+}
+
+pub spec fn books(
+  versions: [Version<Maintenance>],
+  region: Str,
+  notice: Duration,
+  instant: Moment,
+) -> Bool {
+  entry = Entry { versions, region, notice }
+  entry.is_in_force(instant) or entry.is_due_before_return(versions.size, instant)
+}
+
+// The instant is confirmed, or else is still scheduled and came before any final removal.
+spec fn Entry.is_in_force(self, instant: Moment) -> Bool {
+  count = @versions.size
+  @is_confirmed(count, instant)
+    or (@is_scheduled(count, instant) and not is_removed_by(@versions[count - 1], instant))
+}
+
+// ### What the first `count` versions come to
+//
+// Later ones are only looked at to tell which of those are stale copies.
+
+// This overlooks a removal of the latest version, which would be undone if the notice came back.
+spec fn Entry.is_scheduled(self, count: Int, instant: Moment) -> Bool {
   any first in 0..count {
-    gives_notice(versions, first, notice)
-      and announces(versions[first].content, region, instant)
+    @gives_notice(first)
+      and announces(@versions[first].content, @region, instant)
+      and every later in first + 1..count { not @calls_off(later, instant) }
+  }
+}
+
+// A later version may seem to be from before such an instant, if our clock was set back.
+spec fn Entry.is_confirmed(self, count: Int, instant: Moment) -> Bool {
+  any at in 0..count { @is_scheduled(at + 1, instant) and @vouches_for(at, instant) }
+}
+
+// The instant was missed, and hadn't been confirmed before that.
+spec fn Entry.is_missed_unconfirmed(self, count: Int, instant: Moment) -> Bool {
+  any at in 1..count { @is_missed(at, instant) and not @is_confirmed(at, instant) }
+}
+
+// The instant was scheduled when the notice went, and had passed by the time that it was resumed.
+// So had the notice been left up, an edit then would have been too late to call it off.
+spec fn Entry.is_due_before_return(self, count: Int, instant: Moment) -> Bool {
+  any back in 1..count {
+    resumes(@versions[back - 1], @versions[back])
+      and @is_scheduled(back, instant)
+      and instant < edited_at(@versions[back])
+  }
+}
+
+// Some version announced the instant early enough, and so has every one since but stale copies.
+// The claims on what a supplier can count on use this, so that they don't rest on `calls_off`.
+spec fn Entry.has_kept_announcing(self, count: Int, instant: Moment) -> Bool {
+  any first in 0..count {
+    @gives_notice(first)
+      and announces(@versions[first].content, @region, instant)
       and every later in first + 1..count {
-        announces(versions[later].content, region, instant) or stale.is_copy(versions, later)
+        announces(@versions[later].content, @region, instant) or stale.is_copy(@versions, later)
       }
   }
 }
 
-spec fn was_missing(
-  versions: [Version<Maintenance>],
-  count: Int,
-  region: Str,
-  instant: Moment,
-) -> Bool {
-  any at in 1..count { is_missed(versions, at, region, instant) }
+// ### What the version at one position does
+
+// A version that only puts the one before back, or undoes a stale copy, isn't a new announcement.
+spec fn Entry.gives_notice(self, at: Int) -> Bool {
+  0 <= at < @versions.size
+    and is_timely(@versions[at], @notice)
+    and (at == 0 or @versions[at - 1].content != @versions[at].content)
+    and not stale.is_copy(@versions, at - 1)
+}
+
+// It leaves out an instant that hadn't come when the one before was edited or removed.
+spec fn Entry.calls_off(self, at: Int, instant: Moment) -> Bool {
+  not stale.is_copy(@versions, at)
+    and not announces(@versions[at].content, @region, instant)
+    and (edited_at(@versions[at]) <= instant or is_removed_by(@versions[at - 1], instant))
+}
+
+// It was still listed after the instant. A stale copy only vouches for its own window.
+spec fn Entry.vouches_for(self, at: Int, instant: Moment) -> Bool {
+  instant < @versions[at].last_seen
+    and not is_removed_by(@versions[at], instant)
+    and (announces(@versions[at].content, @region, instant) or not stale.is_copy(@versions, at))
 }
 
 // The instant is between the misses just before this version, or the version is a stale copy that
 // leaves it out. Then the syncs that found it are misses too, along with any on either side.
-spec fn is_missed(versions: [Version<Maintenance>], at: Int, region: Str, instant: Moment) -> Bool {
-  is_between_misses(versions[at - 1], versions[at], instant)
-    or (not announces(versions[at].content, region, instant)
-      and (versions[at - 1].gone_at else versions[at].first_seen) <= instant
-      and any after in 0..versions.size {
-        stale.is_undone_by(versions, at, after)
-          and versions[after].absent_at is some(last)
+spec fn Entry.is_missed(self, at: Int, instant: Moment) -> Bool {
+  is_between_misses(@versions[at - 1], @versions[at], instant)
+    or (not announces(@versions[at].content, @region, instant)
+      and (@versions[at - 1].gone_at else @versions[at].first_seen) <= instant
+      and any after in 0..@versions.size {
+        stale.is_undone_by(@versions, at, after)
+          and @versions[after].absent_at is some(last)
           and instant < last
       })
+}
+
+// ### What's saved in a version
+
+pub spec fn announces(content: Maintenance, region: Str, instant: Moment) -> Bool {
+  names_region(content.regions, region) and content.start <= instant < content.end
 }
 
 // The instant is from the first sync that missed the notice to the last, before it came back.
@@ -299,121 +261,6 @@ spec fn is_between_misses(
   went.gone_at is some(first) and came_back.absent_at is some(last) and first <= instant < last
 }
 
-pub spec fn can_excuse(
-  versions: [Version<Maintenance>],
-  region: Str,
-  notice: Duration,
-  instant: Moment,
-) -> Bool {
-  is_kept(versions, region, notice, instant)
-    and not is_forfeited(versions, versions.size, region, notice, instant)
-}
-
-pub spec fn books(
-  versions: [Version<Maintenance>],
-  region: Str,
-  notice: Duration,
-  instant: Moment,
-) -> Bool {
-  is_kept(versions, region, notice, instant)
-    or was_hidden(versions, versions.size, region, notice, instant)
-}
-
-spec fn is_kept(
-  versions: [Version<Maintenance>],
-  region: Str,
-  notice: Duration,
-  instant: Moment,
-) -> Bool {
-  stands(versions, versions.size, region, notice, instant)
-    or is_settled(versions, versions.size, region, notice, instant)
-}
-
-// The instant would have passed under the notice, had that been left up until it was resumed.
-spec fn was_hidden(
-  versions: [Version<Maintenance>],
-  count: Int,
-  region: Str,
-  notice: Duration,
-  instant: Moment,
-) -> Bool {
-  any back in 1..count {
-    resumes(versions[back - 1], versions[back])
-      and instant < edited_at(versions[back])
-      and stands_while_listed(versions, back, region, notice, instant)
-  }
-}
-
-// The notice was missing at the instant, which hadn't been settled before it went.
-spec fn is_forfeited(
-  versions: [Version<Maintenance>],
-  count: Int,
-  region: Str,
-  notice: Duration,
-  instant: Moment,
-) -> Bool {
-  any at in 1..count {
-    is_missed(versions, at, region, instant)
-      and not is_settled(versions, at, region, notice, instant)
-  }
-}
-
-// A reading after the instant found it still excused.
-spec fn is_settled(
-  versions: [Version<Maintenance>],
-  count: Int,
-  region: Str,
-  notice: Duration,
-  instant: Moment,
-) -> Bool {
-  any at in 0..count {
-    instant < versions[at].last_seen
-      and (announces(versions[at].content, region, instant) or not stale.is_copy(versions, at))
-      and stands(versions, at + 1, region, notice, instant)
-  }
-}
-
-// Some version announced the instant early enough, and nothing called it off before it came.
-spec fn stands(
-  versions: [Version<Maintenance>],
-  count: Int,
-  region: Str,
-  notice: Duration,
-  instant: Moment,
-) -> Bool {
-  stands_while_listed(versions, count, region, notice, instant)
-    and not is_gone(versions[count - 1], instant)
-}
-
-// The same, but for the latest version's removal, which would be undone if the notice came back.
-spec fn stands_while_listed(
-  versions: [Version<Maintenance>],
-  count: Int,
-  region: Str,
-  notice: Duration,
-  instant: Moment,
-) -> Bool {
-  any first in 0..count {
-    gives_notice(versions, first, notice)
-      and announces(versions[first].content, region, instant)
-      and every later in first + 1..count {
-        stale.is_copy(versions, later)
-          or not calls_off(versions[later - 1], versions[later], region, instant)
-      }
-  }
-}
-
-// The version leaves out an instant that hadn't come when the one before was edited or removed.
-spec fn calls_off(
-  previous: Version<Maintenance>,
-  version: Version<Maintenance>,
-  region: Str,
-  instant: Moment,
-) -> Bool {
-  not announces(version.content, region, instant)
-    and (edited_at(version) <= instant or is_gone(previous, instant))
-}
-
-spec fn is_gone(version: Version<Maintenance>, instant: Moment) -> Bool {
+spec fn is_removed_by(version: Version<Maintenance>, instant: Moment) -> Bool {
   version.gone_at is some(removed) and removed <= instant
 }

@@ -3,6 +3,7 @@
 
 // No Moment is more microseconds than this from 1970, in either direction.
 const max_micros = 1 << 59
+const first_moment = Moment.checked_from_micros(-max_micros) else panic("it's in range")
 
 // The time from `start` up to, but not including, `end`.
 pub data Span { start: Moment, end: Moment } where start < end
@@ -34,6 +35,13 @@ pub type TimeSet { pub readonly spans: List<Span> }
 pub spec fn TimeSet.has(self, instant: Moment) -> Bool { covers(@spans, instant) }
 
 pub fn TimeSet.empty() -> TimeSet { TimeSet { spans: [] } }
+
+// Returns all of the time before `limit`.
+pub fn TimeSet.until(limit: Moment) -> TimeSet {
+  claim every instant: Moment { result.has(instant) == (instant < limit) }
+
+  TimeSet.of([Span.between(first_moment, limit) else return TimeSet.empty()])
+}
 
 // Returns the time that's in any of the spans, which may overlap and be in any order.
 pub fn TimeSet.of(spans: [Span]) -> TimeSet {

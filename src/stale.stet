@@ -16,13 +16,18 @@ pub spec fn is_undone_by(versions: [Version<Maintenance>], at: Int, after: Int) 
   }
 }
 
+// `found` has the position of the version that undoes each stale copy, and none for the others.
+pub spec fn are_all_found(found: [Int?], versions: [Version<Maintenance>]) -> Bool {
+  found.size == versions.size
+    and (every at, undoing in found { (undoing is not none) == is_copy(versions, at) })
+    and every at, undoing in found {
+      every after: Int { (undoing == after) == is_undone_by(versions, at, after) }
+    }
+}
+
 // For each version that's a stale copy, returns the position of the one that undoes it.
 pub fn undone_by(versions: [Version<Maintenance>]) -> List<Int?> {
-  claim result.size == versions.size
-  claim every at, undoing in result { (undoing is not none) == is_copy(versions, at) }
-  claim every at, undoing in result {
-    every after: Int { (undoing == after) == is_undone_by(versions, at, after) }
-  }
+  claim are_all_found(result, versions)
 
   var found = List<Int?>.filled(versions.size, none), changed = 0
   if versions.size < 4 { return found }  // It takes three changes, which few notices have.
