@@ -52,13 +52,17 @@ pub type Source =
   | all_until_closed  // but an open version stops at the first end that a later one gives
   | probe_results
 
-// One side's account of the month. Each of the first three sets is a part of the one before.
-pub data Account {
-  down: TimeSet,
-  long_enough: TimeSet,
-  counted: TimeSet,
-  unexcused: TimeSet,  // what would count if there were no minimum length
+// Which of the contract's rules are applied to the time that was down. Only what's `counted` earns
+// a credit.
+pub table Measure | needs_minimum: Bool | heeds_excuses: Bool {
+  down            | false               | false
+  long_enough     | true                | false
+  unexcused       | false               | true
+  counted         | true                | true
 }
+
+// One side's account of the month, by each Measure.
+pub data Account { down: TimeSet, long_enough: TimeSet, unexcused: TimeSet, counted: TimeSet }
 
 // What the status history has to say about time that's in dispute.
 pub table Admission | description: Str {
@@ -116,7 +120,7 @@ pub fn assess(case: Case) -> Assessment {
 
   claim every instant: Moment {
     result.unconfirmed.has(instant)
-      == (case.counts(:all_until_closed, case.terms.minimum_outage(), true, instant)
+      == (case.counts(:all_until_closed, :counted, instant)
         and not result.admitted.unexcused.has(instant)
         and not result.observed.unexcused.has(instant))
   }
@@ -135,17 +139,17 @@ pub fn assess(case: Case) -> Assessment {
   claim every dispute in result.disputes {
     every instant: Moment {
       if dispute.span.has(instant) and dispute.admission == :never_admitted {
-        not case.counts(:all_versions, case.terms.minimum_outage(), true, instant)
+        not case.counts(:all_versions, :counted, instant)
       }
     }
   }
 
   standings = case.standings()
   used_up = case.used_up()
-  admitted = account(case, standings, used_up, :latest_versions)
-  ever_admitted = account(case, standings, used_up, :all_versions)
-  stated = account(case, standings, used_up, :all_until_closed)
-  observed = account(case, standings, used_up, :probe_results)
+  admitted = Account.of(case, standings, used_up, :latest_versions)
+  observed = Account.of(case, standings, used_up, :probe_results)
+  ever_posted = time_by(case, standings, used_up, :all_versions, :unexcused)
+  ever_counted = time_by(case, standings, used_up, :all_until_closed, :counted)
 
   // A check can't say which part of its minute was down, so a minute that's partly admitted stands.
   disputed = observed.counted.without(admitted.counted.rounded_out())
@@ -155,8 +159,8 @@ pub fn assess(case: Case) -> Assessment {
     observed,
     disputed,
     claimed: admitted.counted.union(disputed),
-    disputes: classify(disputed, admitted.unexcused, ever_admitted.unexcused),
-    unconfirmed: stated.counted.without(admitted.unexcused.union(observed.unexcused)),
+    disputes: classify(disputed, admitted.unexcused, ever_posted),
+    unconfirmed: ever_counted.without(admitted.unexcused.union(observed.unexcused)),
     past_allowance_from: case.first_past_allowance(used_up),
   }
 }
@@ -178,7 +182,7 @@ pub proof fn observed_time_rests_on_failed_checks(case: Case, instant: Moment) {
     }
   }
 
-  prove case.counts(:probe_results, 0s, false, instant)
+  prove case.counts(:probe_results, :down, instant)
   prove every region in case.terms.regions {
     if case.is_down(:probe_results, region, instant) {
       vote.votes(case.findings[region], terms, :down, instant) >= terms.minimum_failing
@@ -214,8 +218,8 @@ pub proof fn closing_edits_nothing_out(case: Case, instant: Moment) {
 
   claim not assess(case).unconfirmed.has(instant)
 
-  prove if case.counts(:all_until_closed, case.terms.minimum_outage(), true, instant) {
-    case.counts(:latest_versions, 0s, true, instant)
+  prove if case.counts(:all_until_closed, :counted, instant) {
+    case.counts(:latest_versions, :unexcused, instant)
   }
 }
 
@@ -346,19 +350,14 @@ spec fn Case.is_first_past_allowance(self, found: Moment?) -> Bool {
   }
 }
 
-// The instant is in this month and in an outage of at least `minimum`. If `heeds_excuses`, the
-// regions that it rests on also have no excuse.
-spec fn Case.counts(
-  self,
-  source: Source,
-  minimum: Duration,
-  heeds_excuses: Bool,
-  instant: Moment,
-) -> Bool {
+// The instant is in this month and in an outage. If the measure asks for it, the outage reaches the
+// minimum, and the regions that it rests on have no excuse.
+spec fn Case.counts(self, source: Source, measure: Measure, instant: Moment) -> Bool {
+  minimum = if measure.needs_minimum { @terms.minimum_outage() } else { 0s }
   max_gap = if source == :probe_results { @terms.probe_terms().max_gap() } else { 0s }
   @period.elapsed.has(instant) and match @terms.down_when {
     :any_region => any region in @terms.regions {
-      not (heeds_excuses and @is_excused(region, instant))
+      not (measure.heeds_excuses and @is_excused(region, instant))
         and outages.lasts(
           at => @is_down(source, region, at),
           at => @is_up(source, region, at),
@@ -367,7 +366,7 @@ spec fn Case.counts(
           instant,
         )
     }
-    :every_region => not (heeds_excuses
+    :every_region => not (measure.heeds_excuses
         and any region in @terms.regions { @is_excused(region, instant) })
       and outages.lasts(
         at => every region in @terms.regions { @is_down(source, region, at) },
@@ -380,14 +379,11 @@ spec fn Case.counts(
 }
 
 spec fn Account.is_right(self, case: Case, source: Source) -> Bool {
-  minimum = case.terms.minimum_outage()
   every instant: Moment {
-    @down.has(instant) == case.counts(source, 0s, heeds_excuses: false, instant: instant)
-      and @long_enough.has(instant)
-        == case.counts(source, minimum, heeds_excuses: false, instant: instant)
-      and @counted.has(instant)
-        == case.counts(source, minimum, heeds_excuses: true, instant: instant)
-      and @unexcused.has(instant) == case.counts(source, 0s, heeds_excuses: true, instant: instant)
+    @down.has(instant) == case.counts(source, :down, instant)
+      and @long_enough.has(instant) == case.counts(source, :long_enough, instant)
+      and @unexcused.has(instant) == case.counts(source, :unexcused, instant)
+      and @counted.has(instant) == case.counts(source, :counted, instant)
   }
 }
 
@@ -398,7 +394,7 @@ spec fn Case.admission_at(self, instant: Moment) -> Admission {
 
 spec fn Case.shows_part_of_minute(self, source: Source, instant: Moment) -> Bool {
   any other: Moment {
-    @counts(source, 0s, true, other) and other.round_down(1m) == instant.round_down(1m)
+    @counts(source, :unexcused, other) and other.round_down(1m) == instant.round_down(1m)
   }
 }
 
@@ -452,6 +448,10 @@ fn Case.region(
   downtime.Region { down, up, excused: @excused(name, used_up) }
 }
 
+fn Case.minimum(self, measure: Measure) -> Duration {
+  if measure.needs_minimum { @terms.minimum_outage() } else { 0s }
+}
+
 fn Case.max_gap(self, source: Source) -> Duration {
   if source == :probe_results { @terms.probe_terms().max_gap() } else { 0s }
 }
@@ -498,8 +498,7 @@ fn Case.excusable(self, region: Str) -> TimeSet {
   maintenance.excusable(@saved.maintenance.values(), region, @terms.maintenance_notice())
 }
 
-// An outage is measured whole, and only then cut at the edges of the month.
-fn account(case: Case, standings: Standings, used_up: TimeSet, source: Source) -> Account {
+fn Account.of(case: Case, standings: Standings, used_up: TimeSet, source: Source) -> Account {
   proved require case.has_standings(standings) and case.has_used_up(used_up)
 
   claim result.is_right(case, source)
@@ -512,50 +511,84 @@ fn account(case: Case, standings: Standings, used_up: TimeSet, source: Source) -
   }
 
   regions = case.terms.regions.map(name => case.region(standings, used_up, source, name))
-  no_excuses = regions.map(region => downtime.Region { ..region, excused: TimeSet.empty() })
-  proof agrees_with_case(case, source, regions, heeds_excuses: true)
-  proof agrees_with_case(case, source, no_excuses, heeds_excuses: false)
-
-  rule = case.terms.down_when
-  minimum = case.terms.minimum_outage()
-  max_gap = case.max_gap(source)
-  elapsed = case.period.elapsed
   Account {
-    down: downtime.counted(no_excuses, rule, 0s).within(elapsed),
-    long_enough: downtime.counted(no_excuses, rule, minimum, max_gap).within(elapsed),
-    counted: downtime.counted(regions, rule, minimum, max_gap).within(elapsed),
-    unexcused: downtime.counted(regions, rule, 0s).within(elapsed),
+    down: measured(case, source, regions, :down),
+    long_enough: measured(case, source, regions, :long_enough),
+    unexcused: measured(case, source, regions, :unexcused),
+    counted: measured(case, source, regions, :counted),
   }
 }
 
-// Given each region's times, the rule in downtime.stet comes to the same as the one above.
-proof fn agrees_with_case(
+// Returns just one of an account's sets.
+fn time_by(
+  case: Case,
+  standings: Standings,
+  used_up: TimeSet,
+  source: Source,
+  measure: Measure,
+) -> TimeSet {
+  proved require case.has_standings(standings) and case.has_used_up(used_up)
+
+  claim every instant: Moment { result.has(instant) == case.counts(source, measure, instant) }
+
+  regions = case.terms.regions.map(name => case.region(standings, used_up, source, name))
+  measured(case, source, regions, measure)
+}
+
+// An outage is measured whole, and only then cut at the edges of the month.
+fn measured(case: Case, source: Source, regions: [downtime.Region], measure: Measure) -> TimeSet {
+  proved require are_regions_of(case, source, :counted, regions)
+
+  claim every instant: Moment { result.has(instant) == case.counts(source, measure, instant) }
+
+  heeded: List<downtime.Region> = if measure.heeds_excuses {
+    copy regions
+  } else {
+    regions.map(region => downtime.Region { ..region, excused: TimeSet.empty() })
+  }
+
+  proof agrees_with_case(case, source, measure, heeded)
+  downtime.counted(heeded, case.terms.down_when, case.minimum(measure), case.max_gap(source))
+    .within(case.period.elapsed)
+}
+
+// These are the covered regions' times as the source has them, with excuses if the measure heeds
+// them.
+spec fn are_regions_of(
   case: Case,
   source: Source,
+  measure: Measure,
   regions: [downtime.Region],
-  heeds_excuses: Bool,
-) {
-  require regions.size == case.terms.regions.size
-  require every at, name in case.terms.regions {
+) -> Bool {
+  regions.size == case.terms.regions.size and every at, name in case.terms.regions {
     every instant: Moment {
       regions[at].down.has(instant) == case.is_down(source, name, instant)
         and regions[at].up.has(instant) == case.is_up(source, name, instant)
-        and regions[at].excused.has(instant) == (heeds_excuses and case.is_excused(name, instant))
+        and regions[at].excused.has(instant)
+          == (measure.heeds_excuses and case.is_excused(name, instant))
     }
   }
+}
 
-  claim every minimum: Duration {
-    every instant: Moment {
-      case.counts(source, minimum, heeds_excuses, instant)
-        == (case.period.elapsed.has(instant)
-          and downtime.counts(
-            regions,
-            case.terms.down_when,
-            minimum,
-            case.max_gap(source),
-            instant,
-          ))
-    }
+// Given each region's times, the rule in downtime.stet comes to the same as `Case.counts`.
+proof fn agrees_with_case(
+  case: Case,
+  source: Source,
+  measure: Measure,
+  regions: [downtime.Region],
+) {
+  require are_regions_of(case, source, measure, regions)
+
+  claim every instant: Moment {
+    case.counts(source, measure, instant)
+      == (case.period.elapsed.has(instant)
+        and downtime.counts(
+          regions,
+          case.terms.down_when,
+          case.minimum(measure),
+          case.max_gap(source),
+          instant,
+        ))
   }
 
   prove every at, name in case.terms.regions {
