@@ -76,21 +76,27 @@ pub data Dispute { span: Span, admission: Admission }
 // What the probes of each covered region found, in the contract's order.
 pub type Standings = Map<Name, Standing>
 
-pub data Assessment {
+// What the accounts and the evidence both need to know of the covered regions.
+pub data Survey {
   standings: Standings,
+  excused: Map<Name, TimeSet>,
+  past_allowance_from: Moment?,  // the first reported time that only the allowance left unexcused
+}
+
+pub data Assessment {
+  survey: Survey,
   admitted: Account,
   observed: Account,
   disputed: TimeSet,
   claimed: TimeSet,
-  disputes: List<Dispute>,       // `disputed`, in order and split by what was admitted
-  unconfirmed: TimeSet,          // edited out of incidents, and not observed, so not claimed
-  past_allowance_from: Moment?,  // the first reported time that only the allowance left unexcused
+  disputes: List<Dispute>,  // `disputed`, in order and split by what was admitted
+  unconfirmed: TimeSet,     // edited out of incidents, and not observed, so not claimed
 }
 
 pub fn assess(case: Case) -> Assessment {
   require every region in case.terms.regions { case.findings.has(region) }
 
-  claim case.has_standings(result.standings)
+  claim result.survey.is_right(case)
   claim result.admitted.is_right(case, :latest_versions)
   claim result.observed.is_right(case, :probe_results)
 
@@ -125,7 +131,7 @@ pub fn assess(case: Case) -> Assessment {
         and not result.observed.unexcused.has(instant))
   }
 
-  claim case.is_first_past_allowance(result.past_allowance_from)
+  claim case.is_first_past_allowance(result.survey.past_allowance_from)
 
   // The stretches are the disputed time, in order and each once, and their labels are true of it.
   claim splits(result.disputes, result.disputed)
@@ -144,24 +150,22 @@ pub fn assess(case: Case) -> Assessment {
     }
   }
 
-  standings = case.standings()
-  used_up = case.used_up()
-  admitted = Account.of(case, standings, used_up, :latest_versions)
-  observed = Account.of(case, standings, used_up, :probe_results)
-  ever_posted = time_by(case, standings, used_up, :all_versions, :unexcused)
-  ever_counted = time_by(case, standings, used_up, :all_until_closed, :counted)
+  survey = Survey.of(case)
+  admitted = Account.of(case, survey, :latest_versions)
+  observed = Account.of(case, survey, :probe_results)
+  ever_posted = time_by(case, survey, :all_versions, :unexcused)
+  ever_counted = time_by(case, survey, :all_until_closed, :counted)
 
   // A check can't say which part of its minute was down, so a minute that's partly admitted stands.
   disputed = observed.counted.without(admitted.counted.rounded_out())
   Assessment {
-    standings,
+    survey,
     admitted,
     observed,
     disputed,
     claimed: admitted.counted.union(disputed),
     disputes: classify(disputed, admitted.unexcused, ever_posted),
     unconfirmed: ever_counted.without(admitted.unexcused.union(observed.unexcused)),
-    past_allowance_from: case.first_past_allowance(used_up),
   }
 }
 
@@ -300,12 +304,18 @@ spec fn Case.is_up(self, source: Source, region: Str, instant: Moment) -> Bool {
     and vote.shows_up(found, @terms.probe_terms(), instant)
 }
 
-pub spec fn Case.has_standings(self, standings: Standings) -> Bool {
-  every region in @terms.regions {
-    @findings.has(region)
-      and standings.has(region)
-      and standings[region].is_right(@findings[region], @terms.probe_terms())
-  }
+pub spec fn Survey.is_right(self, case: Case) -> Bool {
+  every region in case.terms.regions { @is_right_in(case, region) }
+}
+
+spec fn Survey.is_right_in(self, case: Case, region: Str) -> Bool {
+  case.findings.has(region)
+    and @standings.has(region)
+    and @standings[region].is_right(case.findings[region], case.terms.probe_terms())
+    and @excused.has(region)
+    and every instant: Moment {
+      @excused[region].has(instant) == case.is_excused(region, instant)
+    }
 }
 
 pub spec fn Case.is_excused(self, region: Str, instant: Moment) -> Bool {
@@ -333,7 +343,7 @@ spec fn Case.is_used_up(self, instant: Moment) -> Bool {
     and allowance.is_used_up(at => @is_booked(at), @period.month, limit, instant)
 }
 
-pub spec fn Case.has_used_up(self, used_up: TimeSet) -> Bool {
+spec fn Case.has_used_up(self, used_up: TimeSet) -> Bool {
   every instant: Moment { used_up.has(instant) == @is_used_up(instant) }
 }
 
@@ -409,22 +419,31 @@ spec fn splits(disputes: [Dispute], disputed: TimeSet) -> Bool {
 
 // ## Working them out
 
-fn Case.standings(self) -> Standings {
-  require every region in @terms.regions { @findings.has(region) }
+fn Survey.of(case: Case) -> Survey {
+  require every region in case.terms.regions { case.findings.has(region) }
 
-  claim @has_standings(result)
+  claim result.is_right(case)
+  claim case.is_first_past_allowance(result.past_allowance_from)
 
-  Map.of(@terms.regions, region => (region, Standing.of(@findings[region], @terms.probe_terms())))
+  used_up = case.used_up()
+  var survey = Survey {
+    standings: Map(),
+    excused: Map(),
+    past_allowance_from: case.first_past_allowance(used_up),
+  }
+
+  for at, region in case.terms.regions {
+    invariant every done in case.terms.regions[..at] { survey.is_right_in(case, done) }
+
+    survey.standings[region] = Standing.of(case.findings[region], case.terms.probe_terms())
+    survey.excused[region] = case.excusable(region).without(used_up)
+  }
+
+  survey
 }
 
-fn Case.region(
-  self,
-  standings: Standings,
-  used_up: TimeSet,
-  source: Source,
-  name: Str,
-) -> downtime.Region {
-  proved require @has_standings(standings) and @has_used_up(used_up) and @terms.regions.has(name)
+fn Case.region(self, survey: Survey, source: Source, name: Str) -> downtime.Region {
+  proved require survey.is_right(self) and @terms.regions.has(name)
 
   claim every instant: Moment {
     result.down.has(instant) == @is_down(source, name, instant)
@@ -441,11 +460,11 @@ fn Case.region(
         name,
       )
     }
-    :probe_results => standings[name].down
+    :probe_results => survey.standings[name].down
   }
 
-  up = if source == :probe_results { standings[name].up() } else { TimeSet.empty() }
-  downtime.Region { down, up, excused: @excused(name, used_up) }
+  up = if source == :probe_results { survey.standings[name].up() } else { TimeSet.empty() }
+  downtime.Region { down, up, excused: survey.excused[name] }
 }
 
 fn Case.minimum(self, measure: Measure) -> Duration {
@@ -458,7 +477,7 @@ fn Case.max_gap(self, source: Source) -> Duration {
 
 // Returns the rest of the month from when the allowance is used up, which is the same in every
 // region.
-pub fn Case.used_up(self) -> TimeSet {
+fn Case.used_up(self) -> TimeSet {
   claim @has_used_up(result)
 
   limit = @terms.maintenance_allowance() else return TimeSet.empty()
@@ -484,22 +503,14 @@ fn Case.first_past_allowance(self, used_up: TimeSet) -> Moment? {
   excusable.intersection(used_up).within(@period.elapsed).spans.first()?.start
 }
 
-pub fn Case.excused(self, region: Str, used_up: TimeSet) -> TimeSet {
-  proved require @has_used_up(used_up)
-
-  claim every instant: Moment { result.has(instant) == @is_excused(region, instant) }
-
-  @excusable(region).without(used_up)
-}
-
 fn Case.excusable(self, region: Str) -> TimeSet {
   claim every instant: Moment { result.has(instant) == @is_excusable(region, instant) }
 
   maintenance.excusable(@saved.maintenance.values(), region, @terms.maintenance_notice())
 }
 
-fn Account.of(case: Case, standings: Standings, used_up: TimeSet, source: Source) -> Account {
-  proved require case.has_standings(standings) and case.has_used_up(used_up)
+fn Account.of(case: Case, survey: Survey, source: Source) -> Account {
+  proved require survey.is_right(case)
 
   claim result.is_right(case, source)
   claim every instant: Moment {
@@ -510,7 +521,7 @@ fn Account.of(case: Case, standings: Standings, used_up: TimeSet, source: Source
     }
   }
 
-  regions = case.terms.regions.map(name => case.region(standings, used_up, source, name))
+  regions = case.terms.regions.map(name => case.region(survey, source, name))
   Account {
     down: measured(case, source, regions, :down),
     long_enough: measured(case, source, regions, :long_enough),
@@ -520,18 +531,12 @@ fn Account.of(case: Case, standings: Standings, used_up: TimeSet, source: Source
 }
 
 // Returns just one of an account's sets.
-fn time_by(
-  case: Case,
-  standings: Standings,
-  used_up: TimeSet,
-  source: Source,
-  measure: Measure,
-) -> TimeSet {
-  proved require case.has_standings(standings) and case.has_used_up(used_up)
+fn time_by(case: Case, survey: Survey, source: Source, measure: Measure) -> TimeSet {
+  proved require survey.is_right(case)
 
   claim every instant: Moment { result.has(instant) == case.counts(source, measure, instant) }
 
-  regions = case.terms.regions.map(name => case.region(standings, used_up, source, name))
+  regions = case.terms.regions.map(name => case.region(survey, source, name))
   measured(case, source, regions, measure)
 }
 

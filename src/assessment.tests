@@ -99,7 +99,7 @@ fn expect_agreement(story: Story) {
   expect result.disputed == as_set(disputed)
   expect result.claimed.length() == 30s * (admitted.size + disputed.size)
   expect result.unconfirmed == as_set(story.unconfirmed())
-  expect result.past_allowance_from == story.past_allowance_from().map(n => tick(n))
+  expect result.survey.past_allowance_from == story.past_allowance_from().map(n => tick(n))
   expect result.disputes == story.disputes().map(one => Dispute {
     span: Span { start: tick(one.start), end: tick(one.end) },
     admission: one.admission,
@@ -135,7 +135,7 @@ test "checks from beyond the watched time would change nothing" (story: Story, i
 
   outcomes = [as_usual, with_more].map(case => {
     result = assess(case)
-    evidence = Evidence.of(case, result.standings)
+    evidence = Evidence.of(case, result.survey)
     (result.observed, result.disputes.map(dispute => evidence.lines(dispute.span)))
   })
 

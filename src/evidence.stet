@@ -1,5 +1,5 @@
 // Finds the failed checks that support a disputed stretch, and the passes that speak against it.
-import ./assessment { Case, Standings }
+import ./assessment { Case, Survey }
 import ./contract { ProbeTerms }
 import ./probes { Check, Findings, Probe }
 import ./spans { Span, TimeSet }
@@ -35,10 +35,10 @@ spec fn is_near(reach: Span, at: Moment, interval: Duration) -> Bool {
 }
 
 // A check is cited exactly when it supports the stretch.
-pub proof fn cites_what_supports(case: Case, standings: Standings, stretch: Span, check: Check) {
-  require case.has_standings(standings)
+pub proof fn cites_what_supports(case: Case, survey: Survey, stretch: Span, check: Check) {
+  require survey.is_right(case)
 
-  claim if Evidence.of(case, standings) returns evidence {
+  claim if Evidence.of(case, survey) returns evidence {
     if evidence.cited(stretch) returns cited {
       cited.has(check)
         == any region in case.terms.regions { supports(case, region, check, stretch) }
@@ -49,14 +49,14 @@ pub proof fn cites_what_supports(case: Case, standings: Standings, stretch: Span
 // No stretch is disputed without a check to show for it.
 pub proof fn every_dispute_has_evidence(
   case: Case,
-  standings: Standings,
+  survey: Survey,
   stretch: Span,
   instant: Moment,
 ) {
-  require case.has_standings(standings)
+  require survey.is_right(case)
   require stretch.has(instant) and assessment.assess(case).disputed.has(instant)
 
-  claim if Evidence.of(case, standings) returns evidence {
+  claim if Evidence.of(case, survey) returns evidence {
     if evidence.cited(stretch) returns cited { not cited.is_empty() }
   }
 
@@ -97,8 +97,8 @@ spec fn is_behind(probe: Probe, interval: Duration, check: Check, instant: Momen
     and verdicts.speaks_for(probe, interval, minute, instant)
 }
 
-pub fn Evidence.of(case: Case, standings: Standings) -> Evidence {
-  proved require case.has_standings(standings)
+pub fn Evidence.of(case: Case, survey: Survey) -> Evidence {
+  proved require survey.is_right(case)
 
   claim every stretch: Span {
     every check: Check {
@@ -107,15 +107,11 @@ pub fn Evidence.of(case: Case, standings: Standings) -> Evidence {
     }
   }
 
-  used_up = case.used_up()
-  Evidence {
-    regions: case.terms.regions.map(region => Testimony.of(case, standings, used_up, region)),
-  }
+  Evidence { regions: case.terms.regions.map(region => Testimony.of(case, survey, region)) }
 }
 
-fn Testimony.of(case: Case, standings: Standings, used_up: TimeSet, region: Str) -> Testimony {
-  proved require case.has_standings(standings) and case.terms.regions.has(region)
-  proved require case.has_used_up(used_up)
+fn Testimony.of(case: Case, survey: Survey, region: Str) -> Testimony {
+  proved require survey.is_right(case) and case.terms.regions.has(region)
 
   claim every stretch: Span {
     every check: Check {
@@ -124,7 +120,7 @@ fn Testimony.of(case: Case, standings: Standings, used_up: TimeSet, region: Str)
   }
 
   interval = case.terms.probe_terms().interval()
-  unexcused = standings[region].down.without(case.excused(region, used_up))
+  unexcused = survey.standings[region].down.without(survey.excused[region])
   var checks = List<Failure>(), passes = List<Pass>()
   by_name = case.findings[region].probes
   for name, probe in by_name {

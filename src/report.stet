@@ -14,7 +14,7 @@ pub fn text(case: Case) -> Text {
   assessed = assessment.assess(case)
   bill = Bill.of(case, assessed)
   entries = chronicle.entries(case.saved, case.period.month, case.terms.maintenance_notice())
-  standings = assessed.standings
+  standings = assessed.survey.standings
   elapsed = case.period.elapsed
   var sections: List<Text> = [
     heading(case),
@@ -149,7 +149,7 @@ fn demand(case: Case, assessed: Assessment, bill: Bill) -> Text {
     lines += "Not claimed: {wording.length(withdrawn)} edited out of incidents, which the probes don't confirm.\n"
   }
 
-  if assessed.past_allowance_from is some(first) {
+  if assessed.survey.past_allowance_from is some(first) {
     lines += "Maintenance is past the allowance from {wording.moment(first)}.\n"
   }
 
@@ -160,9 +160,9 @@ fn demand(case: Case, assessed: Assessment, bill: Bill) -> Text {
 
 // Returns a paragraph for each disputed stretch.
 fn disputes(case: Case, assessed: Assessment, entries: [chronicle.Entry]) -> List<Text> {
-  proved require case.has_standings(assessed.standings)
+  proved require assessed.survey.is_right(case)
 
-  failures = Evidence.of(case, assessed.standings)
+  failures = Evidence.of(case, assessed.survey)
   assessed.disputes.map(dispute => {
     span = dispute.span
     var lines = "Disputed: {wording.span(span)}, {wording.length(span.length())}, {dispute.admission.description}\n"
