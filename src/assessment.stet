@@ -1,46 +1,15 @@
 // Sets the supplier's account of one month beside the probes', and finds what's in dispute.
-import time
 import ./allowance
+import ./calendar { Period }
 import ./contract { Contract, Name }
 import ./downtime
-import ./history { History, Incident, Versions }
+import ./history { History }
 import ./incidents
 import ./maintenance
 import ./outages
 import ./probes { Findings }
 import ./spans { Span, TimeSet }
 import ./vote { Standing }
-
-pub data Period {
-  month: Span,
-  elapsed: Span,  // the month's whole minutes so far
-  watched: Span,  // that and enough on each side to measure an outage that crosses the month's edge
-}
-
-// Returns none if the month's first minute isn't over.
-pub fn Period.of(month: time.YearMonth, terms: Contract, now: Moment) -> Period? {
-  claim (result is none) == (now < month.first_day().start_of_day() + 1m)
-
-  // Every minute of the month that's over is counted, and nothing else.
-  claim if result is some(period) {
-    every instant: Moment {
-      period.elapsed.has(instant) == (period.month.has(instant) and instant < now.round_down(1m))
-        and period.watched.has(instant)
-          == (instant < now.round_down(1m)
-            and period.month.start - terms.margin() <= instant < period.month.end + terms.margin())
-    }
-  }
-
-  start = month.first_day().start_of_day()
-  end = month.last_day().start_of_day() + 24h
-  latest = now.round_down(1m)
-  margin = terms.margin()
-  Period {
-    month: Span { start, end },
-    elapsed: try Span.between(start, min(end, latest)),
-    watched: try Span.between(start - margin, min(end + margin, latest)),
-  }
-}
 
 // All that a report is made from.
 pub data Case { terms: Contract, period: Period, saved: History, findings: Map<Name, Findings> }
@@ -91,6 +60,7 @@ pub data Assessment {
   claimed: TimeSet,
   disputes: List<Dispute>,  // `disputed`, in order and split by what was admitted
   unconfirmed: TimeSet,     // edited out of incidents, and not observed, so not claimed
+  still_open: List<Text>,   // the ids of incidents that have no end, and admit some reported time
 }
 
 pub fn assess(case: Case) -> Assessment {
@@ -133,6 +103,12 @@ pub fn assess(case: Case) -> Assessment {
 
   claim case.is_first_past_allowance(result.survey.past_allowance_from)
 
+  claim result.still_open.is_sorted() and every id: Text {
+    result.still_open.has(id)
+      == (case.saved.incidents.get(id) is some(versions)
+        and incidents.is_open(versions, case.terms.regions, case.period.elapsed))
+  }
+
   // The stretches are the disputed time, in order and each once, and their labels are true of it.
   claim splits(result.disputes, result.disputed)
   claim every dispute in result.disputes {
@@ -166,6 +142,7 @@ pub fn assess(case: Case) -> Assessment {
     claimed: admitted.counted.union(disputed),
     disputes: classify(disputed, admitted.unexcused, ever_posted),
     unconfirmed: ever_counted.without(admitted.unexcused.union(observed.unexcused)),
+    still_open: incidents.still_open(case.saved.incidents, case.terms.regions, case.period.elapsed),
   }
 }
 
@@ -252,31 +229,6 @@ pub proof fn an_allowance_excuses_nothing_new(case: Case, region: Str, instant: 
 
   claim if case.is_excused(region, instant) { unlimited.is_excused(region, instant) }
   claim unlimited.is_excused(region, instant) == case.is_excusable(region, instant)
-}
-
-// Returns the ids, in order, of the incidents that have no end and admit some of the reported time
-// in a covered region, whether or not that time counts.
-pub fn Case.still_open(self) -> List<Text> {
-  claim result.is_sorted()
-  claim every id: Text {
-    result.has(id) == (@saved.incidents.get(id) is some(versions) and @is_open(versions))
-  }
-
-  @saved.incidents.keys().filter(id => @is_open(@saved.incidents[id])).sorted()
-}
-
-fn Case.is_open(self, versions: Versions<Incident>) -> Bool {
-  spec newest = versions[versions.size - 1]
-  claim result
-    == (newest.content.end is none and any region in @terms.regions {
-      any instant: Moment {
-        @period.elapsed.has(instant) and incidents.admits(newest, region, instant)
-      }
-    })
-
-  latest = versions.last_items(1)
-  latest[0].content.end is none
-    and @terms.regions.any(region => incidents.admitted(latest, region).overlaps(@period.elapsed))
 }
 
 // ## The rules, stated for one instant from the saved history and the checks

@@ -3,11 +3,9 @@ import ./evidence { Evidence }
 import ./model { Busy, Posted, Story, Stretch, tick }
 import ./probes { Check }
 import ./samples {
-  checks, contract_json, february, february_case, findings_by_region, history_of, incident, listing,
-  minute, minutes,
+  checks, february_case, findings_by_region, history_of, incident, listing, minute, minutes,
+  february_end,
 }
-
-const month_end = 28 * 24 * 60
 
 fn assessed(saved: History, all: [Check] = []) -> Assessment { assess(february_case(saved, all)) }
 
@@ -24,11 +22,11 @@ test "overlapping incidents count once, and those in other regions not at all" {
 
 test "an outage across the month's edge is measured whole, and charged for its part" {
   saved = history_of([
-    (50_000, listing([incident(-4, 1), incident(month_end - 1, month_end + 3, id: "INC-2")])),
+    (50_000, listing([incident(-4, 1), incident(february_end - 1, february_end + 3, id: "INC-2")])),
   ])
-  result = assessed(saved, checks(-3, 1, :down) + checks(month_end - 1, month_end + 4, :down))
+  result = assessed(saved, checks(-3, 1, :down) + checks(february_end - 1, february_end + 4, :down))
   expect result.admitted.counted.spans == [minutes(0, 1)]
-  expect result.observed.counted.spans == [minutes(month_end - 1, month_end)]
+  expect result.observed.counted.spans == [minutes(february_end - 1, february_end)]
 }
 
 test "an open or deleted incident admits nothing after it was last seen" {
@@ -66,23 +64,6 @@ test "admitted time keeps its seconds, and the rest of such a minute isn't dispu
   expect result.admitted.counted.length() == 8m + 50s
   expect result.disputed.spans == [minutes(10, 11)]
   expect result.claimed.length() == 9m + 50s
-}
-
-test "a month that's under way ends at the last whole minute" {
-  terms = Contract.parse(contract_json)
-  expect Period.of(february, terms, minute(0) + 59s) is none
-  expect Period.of(february, terms, minute(90) + 59s)
-    == Period { month: minutes(0, month_end), elapsed: minutes(0, 90), watched: minutes(-5, 90) }
-}
-
-test "a month has all of its days, and the next begins where it ends" {
-  (year, number, days) =
-    each((2027, 1, 31), (2027, 4, 30), (2027, 12, 31), (2028, 2, 29), (2100, 2, 28))
-  terms = Contract.parse(contract_json)
-  period = Period.of(time.YearMonth { year, month: number }, terms, minute(99_999_999))
-    else panic("it's over")
-  expect period.month.start == time.parse("{year}-{number.zero_pad(2)}-01T00:00:00Z")
-  expect period.month.length() == 24h * days and period.elapsed == period.month
 }
 
 fn as_set(ticks: [Int]) -> TimeSet {
@@ -125,7 +106,7 @@ test "an assessment agrees with the model on what's edited out of an incident th
 
 // The story is moved so that its checks lie across the month's start, or its end.
 test "checks from beyond the watched time would change nothing" (story: Story, is_at_end: Bool) {
-  shift = if is_at_end { 1m * (month_end - 4) } else { -8m }
+  shift = if is_at_end { 1m * (february_end - 4) } else { -8m }
   moved = story.all_checks().map(check => Check { ..check, at: check.at + shift })
   as_usual = february_case(history_of([]), moved, story.case().terms)
   with_more = Case {

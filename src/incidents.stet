@@ -1,5 +1,5 @@
-// Decides which time the supplier's incidents admit.
-import ./contract { names_region }
+// Decides which time the supplier's incidents admit, and which of them are edited or still open.
+import ./contract { Name, names_region }
 import ./history { Incident, Version, Versions }
 import ./spans { Span, TimeSet }
 
@@ -53,6 +53,32 @@ pub fn admitted(versions: [Version<Incident>], region: Str) -> TimeSet {
 
   about_region = versions.filter(version => names_region(version.content.regions, region))
   TimeSet.of(about_region.filter_map(version => span_of(version)))
+}
+
+// Returns the ids, in order, of the incidents that have no end and admit some of the period in one
+// of the regions, whether or not that time counts.
+pub fn still_open(
+  entries: Map<Text, Versions<Incident>>,
+  regions: [Name],
+  period: Span,
+) -> List<Text> {
+  claim result.is_sorted()
+  claim every id: Text {
+    result.has(id) == (entries.get(id) is some(versions) and is_open(versions, regions, period))
+  }
+
+  entries.keys().filter(id => is_open(entries[id], regions, period)).sorted()
+}
+
+pub fn is_open(versions: Versions<Incident>, regions: [Name], period: Span) -> Bool {
+  spec newest = versions[versions.size - 1]
+  claim result
+    == (newest.content.end is none and any region in regions {
+      any instant: Moment { period.has(instant) and admits(newest, region, instant) }
+    })
+
+  last = versions.last_items(1)
+  last[0].content.end is none and regions.any(region => admitted(last, region).overlaps(period))
 }
 
 pub spec fn admits(version: Version<Incident>, region: Str, instant: Moment) -> Bool {

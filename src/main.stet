@@ -9,7 +9,8 @@ import io
 import json
 import time
 import ./archive
-import ./assessment { Case, Period }
+import ./assessment { Case }
+import ./calendar { Period }
 import ./contract { Contract }
 import ./history { History }
 import ./incidents

@@ -153,7 +153,7 @@ fn demand(case: Case, assessed: Assessment, bill: Bill) -> Text {
     lines += "Maintenance is past the allowance from {wording.moment(first)}.\n"
   }
 
-  for id in case.still_open() { lines += "Still open: {wording.safe(id)}\n" }
+  for id in assessed.still_open { lines += "Still open: {wording.safe(id)}\n" }
 
   lines
 }

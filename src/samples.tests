@@ -1,6 +1,7 @@
 // Sample data that the tests of several modules share.
 import time
-import ./assessment { Case, Period }
+import ./assessment { Case }
+import ./calendar { Period }
 import ./contract { Contract, Name }
 import ./history { History, Incident, Listing, Maintenance }
 import ./probes { Check, Findings, Outcome }
@@ -10,6 +11,8 @@ pub const february = time.YearMonth { year: 2027, month: 2 }
 
 // Counts minutes from the start of February 2027, which is the month that most tests report on.
 pub fn minute(n: Int) -> Moment { Moment.from_seconds(1_801_440_000) + 1m * n }
+
+pub const february_end = 28 * 24 * 60
 
 pub fn minutes(start: Int, end: Int) -> Span { Span { start: minute(start), end: minute(end) } }
 

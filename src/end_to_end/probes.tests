@@ -4,8 +4,8 @@ import ../history { Maintenance }
 import ../main { Servers, have_synced, run_report, with_servers }
 import ../probes { Check, Outcome }
 import ../samples {
-  checks, contract_json, contract_with_probes, december, incident, listing, minute, november,
-  october, planned,
+  checks, contract_json, contract_with_probes, december, february_end, incident, listing, minute,
+  november, october, planned,
 }
 
 with scenarios
@@ -258,7 +258,7 @@ test "the heading gives the terms for the probes, which say how long a report is
     each((17, "PROVISIONAL: nothing after 2027-03-01T00:17:00Z is counted yet.\n\n"), (18, "\n"))
   probes = `{"interval_minutes": 4, "vote": "majority", "minimum_failing": 3, "gap_minutes": 2}`
   with_servers(() => {
-    have_synced([(28 * 24 * 60 + synced, listing())])
+    have_synced([(february_end + synced, listing())])
     expect run_report(contract_with_probes(probes), "2027-02", no_sync: true).contains("""
       Excused: maintenance announced 72 h or more ahead
       Probes: every 4 min, majority, at least 3 failing, gaps up to 2 min
