@@ -1,11 +1,12 @@
-import ./history { Incident }
 import ./evidence { Evidence }
+import ./history { History, Incident }
 import ./model { Busy, Posted, Story, Stretch, tick }
 import ./probes { Check }
 import ./samples {
-  checks, february_case, findings_by_region, history_of, incident, listing, minute, minutes,
-  february_end,
+  checks, february_case, february_end, findings_by_region, history_of, incident, listing, minute,
+  minutes,
 }
+import ./spans { Span }
 
 fn assessed(saved: History, all: [Check] = []) -> Assessment { assess(february_case(saved, all)) }
 

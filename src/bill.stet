@@ -1,5 +1,6 @@
 // Turns a month's totals of downtime into the figures that the report asks for.
-import ./assessment { Assessment, Case }
+import ./assessment { Assessment }
+import ./cases { Case }
 import ./credit { Money, Share, Uptime }
 import ./spans { TimeSet }
 

@@ -1,8 +1,10 @@
 // Finds the failed checks that support a disputed stretch, and the passes that speak against it.
-import ./assessment { Case, Survey }
+import ./assessment
+import ./cases { Case }
 import ./contract { ProbeTerms }
 import ./probes { Check, Findings, Probe }
 import ./spans { Span, TimeSet }
+import ./surveys { Survey }
 import ./verdicts { Verdict }
 import ./vote
 import ./wording { moment }

@@ -9,8 +9,8 @@ import io
 import json
 import time
 import ./archive
-import ./assessment { Case }
 import ./calendar { Period }
+import ./cases { Case }
 import ./contract { Contract }
 import ./history { History }
 import ./incidents

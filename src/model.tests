@@ -1,8 +1,9 @@
 // A slow model of a month, written from NOTES.md. It asks about each tick of 30 seconds in turn,
 // and knows nothing of spans or versions. Tick 0 is the start of February.
 import random
-import ./assessment { Admission, Case }
+import ./cases { Case }
 import ./contract { Contract, ProbeTerms, RegionRule, Vote }
+import ./disputes { Admission }
 import ./history { Incident, Listing, Maintenance }
 import ./probes { Check, Outcome }
 import ./samples { contract_json, february_case, incident, listing, minute, planned }

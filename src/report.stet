@@ -1,13 +1,15 @@
 // Writes a month's assessment for people to read.
 import time
 import unicode
-import ./assessment { Assessment, Case, Standings }
+import ./assessment { Assessment }
 import ./bill { Bill }
+import ./cases { Case }
 import ./chronicle
 import ./contract { Contract }
 import ./credit { Money }
 import ./evidence { Evidence }
 import ./spans { Span, TimeSet }
+import ./surveys { Standings }
 import ./wording
 
 pub fn text(case: Case) -> Text {

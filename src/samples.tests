@@ -1,7 +1,7 @@
 // Sample data that the tests of several modules share.
 import time
-import ./assessment { Case }
 import ./calendar { Period }
+import ./cases { Case }
 import ./contract { Contract, Name }
 import ./history { History, Incident, Listing, Maintenance }
 import ./probes { Check, Findings, Outcome }
