@@ -82,7 +82,7 @@ fn measured(case: Case, source: Source, regions: [downtime.Region], measure: Mea
 
   claim every instant: Moment { result.has(instant) == case.counts(source, measure, instant) }
 
-  heeded: List<downtime.Region> = if measure.heeds_excuses {
+  heeded: List<downtime.Region> = if heeds_excuses(measure) {
     copy regions
   } else {
     regions.map(region => downtime.Region { ..region, excused: TimeSet.empty() })
@@ -97,8 +97,17 @@ fn measured(case: Case, source: Source, regions: [downtime.Region], measure: Mea
   ).within(case.period.elapsed)
 }
 
+// These three are kept apart from `Case.counts`, which checks them.
+table heeds_excuses(measure: Measure) -> Bool {
+  :down or :long_enough  => false
+  :unexcused or :counted => true
+}
+
 fn minimum_for(case: Case, measure: Measure) -> Duration {
-  if measure.needs_minimum { case.terms.minimum_outage() } else { 0s }
+  match measure {
+    :down | :unexcused => 0s
+    :long_enough | :counted => case.terms.minimum_outage()
+  }
 }
 
 fn max_gap_for(case: Case, source: Source) -> Duration {
@@ -118,7 +127,7 @@ spec fn are_regions_of(
       regions[at].down.has(instant) == case.is_down(source, name, instant)
         and regions[at].up.has(instant) == case.is_up(source, name, instant)
         and regions[at].excused.has(instant)
-          == (measure.heeds_excuses and case.is_excused(name, instant))
+          == (heeds_excuses(measure) and case.is_excused(name, instant))
     }
   }
 }

@@ -21,25 +21,24 @@ pub type Source =
   | all_until_closed  // but an open version stops at the first end that a later one gives
   | probe_results
 
-// Which of the contract's rules are applied to the time that was down. Only what's `counted` earns
-// a credit.
-pub table Measure | needs_minimum: Bool | heeds_excuses: Bool {
-  down            | false               | false
-  long_enough     | true                | false
-  unexcused       | false               | true
-  counted         | true                | true
-}
+// Which of the contract's rules are applied to the time that was down.
+pub type Measure =
+  | down         // none of them
+  | long_enough  // the minimum length
+  | unexcused    // the excuses
+  | counted      // both, so this is what earns a credit
 
 // ## Downtime
 
 // The instant is in this month and in an outage. If the measure asks for it, the outage reaches the
 // minimum, and the regions that it rests on have no excuse.
 pub spec fn Case.counts(self, source: Source, measure: Measure, instant: Moment) -> Bool {
-  minimum = if measure.needs_minimum { @terms.minimum_outage() } else { 0s }
+  heeds_excuses = measure is :unexcused | :counted
+  minimum = if measure is :long_enough | :counted { @terms.minimum_outage() } else { 0s }
   max_gap = if source == :probe_results { @terms.probe_terms().max_gap() } else { 0s }
   @period.elapsed.has(instant) and match @terms.down_when {
     :any_region => any region in @terms.regions {
-      not (measure.heeds_excuses and @is_excused(region, instant))
+      not (heeds_excuses and @is_excused(region, instant))
         and outages.lasts(
           at => @is_down(source, region, at),
           at => @is_up(source, region, at),
@@ -48,7 +47,7 @@ pub spec fn Case.counts(self, source: Source, measure: Measure, instant: Moment)
           instant,
         )
     }
-    :every_region => not (measure.heeds_excuses
+    :every_region => not (heeds_excuses
         and any region in @terms.regions { @is_excused(region, instant) })
       and outages.lasts(
         at => every region in @terms.regions { @is_down(source, region, at) },
