@@ -139,6 +139,8 @@ spec fn Step.is_right(self, entry: Entry, at: Int) -> Bool {
 }
 
 fn window_in(content: Maintenance, region: Str) -> TimeSet {
+  claim every instant: Moment { result.has(instant) == announces(content, region, instant) }
+
   if names_region(content.regions, region) {
     time_between(content.start, content.end)
   } else {
