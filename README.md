@@ -1,24 +1,51 @@
 # What the Vendor Owes
 
-A command that sets a supplier's incident history, with the earlier versions of edited incidents, beside your own probe results. For one month it prints admitted and observed downtime, the credit that each would earn, and a claim with evidence for the disputed minutes.
+This command works out the service credit that a supplier owes you for a month of downtime, including the outages that it never admitted.
 
-    stet build                       # writes tmp/main
-    python3 demo/demo.py tmp/main    # runs it against a pretend supplier and probe server
+It keeps every version that it sees of the supplier's status history, and sets that beside the results of your own probes. Downtime is *admitted* if the supplier's incidents show it, *observed* if your probes show it, and *disputed* if it's observed but not admitted. The report gives the credit that each side's account would earn. It then claims for the admitted and the disputed time together, with evidence for each disputed *stretch*, which is an unbroken run of that time.
 
-With your own servers:
+## Try it
+The demo needs Python 3, and plays both the supplier and the probe server for November 2026. It saves the status history, has the supplier shorten an incident, and then asks for the report.
+
+    stet build
+    python3 demo/demo.py tmp/main
+
+The report opens with a table of downtime and credits, and ends with every version of the month's incidents and maintenance notices. Between them is the claim:
+
+    CLAIM
+    We claim USD 1,200.00 for 72 min of downtime: 25 min admitted and 47 min disputed.
+    USD 1,200.00 of that rests on the disputed minutes.
+    Not claimed: 10 min edited out of incidents, which the probes don't confirm.
+
+    Disputed: 2026-11-03T09:20:00Z to 2026-11-03T09:40:00Z, 20 min, admitted, and later edited out
+      Probe oslo in eu-west: 20 failed checks from 2026-11-03T09:20:00Z to 2026-11-03T09:39:00Z, starting with "HTTP 503"
+      See INC-101 below.
+
+    Disputed: 2026-11-14T03:00:00Z to 2026-11-14T03:12:00Z, 12 min, never admitted
+      Probe oslo in us-east: 12 failed checks from 2026-11-14T03:00:00Z to 2026-11-14T03:11:00Z, starting with "HTTP 503"
+      See MNT-7 below.
+
+    Disputed: 2026-11-20T22:05:00Z to 2026-11-20T22:20:00Z, 15 min, never admitted
+      Probe oslo in eu-west: 15 failed checks from 2026-11-20T22:05:00Z to 2026-11-20T22:19:00Z, starting with "HTTP 503"
+      See MNT-8 below.
+
+## Run it for your own supplier
+Write your contract's terms in a file, as described below, and put your servers' addresses in place of these.
 
     export STATUS_URL=https://status.example PROBES_URL=https://probes.example
     tmp/main sync --archive acme
-    tmp/main report 2026-11 --contract demo/contract.json --archive acme
+    tmp/main report 2026-11 --contract contract.json --archive acme
 
 - **Run `sync` often,** such as every few minutes. It saves what's new in the status history, and an edit or a backdated notice can only be caught if an earlier sync saw what was there before. Give each supplier its own archive folder.
-- **Keep this machine's clock right.** Syncs are dated by it, so a wrong clock can misdate a notice: a backdated one can pass as timely, or a timely one be called late.
+- **Keep this machine's clock right.** Syncs are dated by it, so a wrong clock can let a backdated notice pass as timely, or have a timely one called late.
 - `report` syncs too. If the status page is down, `--no-sync` reports up to the last sync.
-- If `PROBES_TOKEN` is set, it's sent to the probe server as a bearer token. That server then has to be https, or on this machine.
+- If `PROBES_TOKEN` is set, it's sent to the probe server as a bearer token. That server then has to use https, or be on this machine.
 - The exit code is 1 if a server fails, 2 for a wrong argument, setting or contract, and 3 if the archive or the output fails.
 
+NOTES.md has the finer rules, such as what happens when a notice is edited, or an outage crosses the month's edge.
+
 ## The contract
-[demo/contract.json](demo/contract.json) has every term that's required, which is all but `maintenance_allowance_minutes` and `probes`.
+[demo/contract.json](demo/contract.json) is an example to copy. Every term is required, apart from `maintenance_allowance_minutes` and `probes`.
 
 | Term | Meaning |
 |-|-|
@@ -32,7 +59,7 @@ With your own servers:
 | `credits` | Availability under `below` percent earns `percent` of the fee. The largest that applies wins |
 | `probes` | How the probes' checks are read, as in `{"interval_minutes": 5, "vote": "majority"}` |
 
-Timely maintenance uses the allowance in order of time, whether or not anything was down, and time that's in several windows or regions at once uses it once. After that, nothing more in the month is excused, and the claim says when maintenance first went past it.
+Timely maintenance uses the allowance in order of time, whether or not anything was down, and time that's in several windows or regions at once uses it once. Once the allowance is used up, nothing more in the month is excused in any region, and the claim says when maintenance first went past it.
 
 Each term in `probes` is optional, and its numbers are whole.
 
@@ -63,60 +90,38 @@ Both send JSON pages of up to 16 MiB, with times in RFC 3339. `cursor` is empty 
      "checks": [{"at": "2026-11-03T09:20:00Z", "region": "eu-west", "probe": "oslo",
                  "outcome": "down", "detail": "HTTP 503"}]}
 
-A real status page or monitoring system needs an adapter to these. NOTES.md has the finer rules.
+A real status page or monitoring system needs an adapter to these formats.
 
 ## Limits
-- Time that's called off uses no allowance, even at the last moment.
+- Maintenance that's called off uses no allowance, even if that happens at the last moment.
 - An edit or a backdated notice in a long gap between syncs can favour the supplier.
 - A stale page is believed, unless it changes a notice back to exactly what an older version said, and the notice's next change exactly undoes that. Only then is it a *stale copy*, and the syncs that found it count as having missed whatever it leaves out.
 - If a notice flips between two wordings more than once, we can't know which was real, so both windows may use the allowance.
+- A server that leaves something out, and still answers as if its list were whole, can't be caught.
+- A month of 2.7 million checks takes a few seconds. Failed checks are kept as evidence, so it needs about 500 MB of memory when they come from 10 probes and half of them fail, and over 1.1 GB when they come from 3,600 probes and two thirds fail.
 
 ## What's proved
-Downtime
-- A total of downtime counts each instant once, however its outages overlap. The claimed total is the admitted plus the disputed.
-- Given the saved history, the checks, the excused time and the month's edges, admitted and observed downtime are exactly what the rules on verdicts, votes, gaps, regions and minimum length say. Only down time counts toward an outage's length, and any break ends an admitted outage.
-- Every observed minute rests on at least `minimum_failing` different probes, each with a failed check in it, or on both sides of it within the interval. So a gap is never observed downtime, and no failure is carried past a probe's last.
-- A silent check changes nothing, and a check speaks only for its own probe and region. The numbers of probes that fail and pass don't depend on the order of the checks, or on repeats. That the printed report doesn't either is only tested.
+`stet prove` shows that these hold for any contract, history and checks, once those have been read and the month's edges are known.
 
-Maintenance
-- A region is excused only inside a window that was announced for it early enough. Both the notice's own date and the last sync before we saw it have to be that early.
-- While any allowance lasts, such a window is excused if its notice is listed now, or was still listed after that time. That covers the time which every later version kept, apart from stale copies, and for which the notice wasn't missing. A stale copy counts as missing for what it leaves out.
-- A notice that went missing and came back doesn't excuse the time from the first sync that missed it to the last, unless our clock went back. The same goes for what a stale copy leaves out.
-- The versions that are picked as stale copies, and the N for each "same as version N", are exactly those that NOTES.md describes. An edit that adds time or a region is never picked as "within the window before". Printing those lines is only tested.
-- If a timely notice comes back with a window that overlaps its last one, whatever it had announced for that missing time uses the allowance.
-- A month never has more excused time than its allowance, and an allowance never excuses time that wouldn't be excused without it.
-- The allowance runs out exactly when the time that uses it adds up to it, counting each instant once. All excused time in the covered regions uses it. Time that was never announced early enough doesn't.
-- The time that's picked for "past the allowance" is the first reported time that would have been excused but for the allowance. Printing that line is only tested.
+**Downtime.** No instant is counted twice, however outages overlap. Admitted and observed downtime are exactly what the rules on probes, regions, minimum length and excused time say. Every observed minute rests on at least `minimum_failing` different probes, each of which failed in it, or on both sides of it within the interval. A check speaks only for its own probe and region. Silent checks, repeated checks and the order of checks change no vote.
 
-The rest of what happens when a notice is edited, removed or put back is only tested. That includes when an edit takes effect, which time is called off and so uses no allowance, and that hiding a notice and bringing it back with an overlapping window never excuses more than leaving it up and making the same edit. That last rule assumes that our clock didn't go back.
+**Maintenance.** A region is excused only inside a window that was announced for it early enough, both by the notice's own date and by our syncs. While the allowance lasts, such a window is excused for the time that was still listed after it had passed, or is listed now, if no edit took that time away and the notice wasn't missing for it. Time for which a notice was missing before it came back is never excused, unless our clock went back. That time still uses the allowance if the notice was timely and came back with an overlapping window. Stale copies are found exactly as NOTES.md defines them, and count as missing for what they leave out.
 
-The dispute
-- Disputed time is all of the observed downtime, apart from the minutes of which some part is counted as admitted. It was found down in a covered region that had no excuse.
-- The disputed stretches cover that time once and in order, and each has the label that NOTES.md defines.
-- The checks that are picked as a stretch's evidence are exactly those that NOTES.md describes, and there's at least one. Summing them up in lines, counting none twice, and the "Outvoted" lines are only tested.
-- Time that's set aside as edited out and unconfirmed is neither still posted as an unexcused outage, nor found to be one by the probes.
-- There's no such time if the supplier only closed its incidents, changing no start, region or end that it had given, and our clock didn't go back.
-- The incidents that are picked as still open are exactly those that NOTES.md describes, in order of id. Printing their lines is only tested.
+**The allowance.** It runs out exactly when the time that uses it adds up to it. All excused time uses it, and time that was never announced early enough doesn't. No month has more excused time than its allowance, and an allowance never excuses anything that wouldn't be excused without it. The first time that's past the allowance is found exactly.
 
-The money
-- Each credit is worked out from its own total. It's that of the largest tier which the unrounded availability is under, is rounded once, to the nearest cent, and is never more than the fee.
-- The part that rests on the disputed minutes is the claimed credit less the admitted one, and is never negative.
-- The table's Credit row has each of the three credits under its own heading, and the claim states the claimed credit and the part that rests on the dispute. How an amount is spelled, and the rest of the text, are only tested.
+**The dispute.** Disputed time is all of the observed downtime, apart from the minutes that are partly or wholly counted as admitted. The stretches cover it once and in order. Each has the label and the failed checks that NOTES.md describes, and at least one such check. Time that's called edited out and unconfirmed is neither still posted as an unexcused outage nor found to be one by the probes. There's no such time if the supplier only closed its incidents and our clock didn't go back. The incidents that count as still open are exactly those that NOTES.md describes, and an edit that adds time or a region never counts as "within the window before".
 
-The archive and the servers
-- A sync records exactly what was listed, and when. It changes no saved version, except to note that the latest one was seen again, or has gone.
-- Only a sync writes files, and the history that it saves keeps all that it loaded. That the new versions reach the file, and that it reads back the same, are only tested.
-- A sync takes its date before it asks for the status history.
-- A sync asks for at most 10,000 pages of the status history, not counting retries. That it accepts that many is only tested.
-- A page is only accepted with status 200, no `Content-Range` and a body that isn't known to be cut off. No report is printed after a list has failed to arrive. Following the cursors, using every entry on each page, and refusing JSON that's wrong or unfinished are only tested.
+**The money.** Each credit is that of the largest tier which its own unrounded availability is under. It's rounded once, to the nearest cent, and is never more than the fee. The claimed time is the admitted plus the disputed, and the credit that rests on the dispute is the claimed credit less the admitted one, which is never negative. The table has each credit under its own heading, and the claim states the claimed credit and the part that rests on the dispute.
 
-## What's checked as it runs
-- That no covered region was left out of the working, and that no total is longer than the month. If either were false, the command would stop without a report. A region with no checks at all doesn't stop it: the report shows that region as silent for all of the time.
+**The archive and the servers.** Only a sync writes files. It takes its date before it asks for the status history, asks for at most 10,000 pages, not counting retries, and records exactly what was listed. It loses no saved version, and only changes one to note that it was seen again or has gone. A page is accepted only with status 200, no `Content-Range` and a body that isn't known to be cut off. No report is printed after a list has failed to arrive.
+
+Two more things are checked on every run: that no covered region was left out of the working, and that no total is longer than the month. If either were false, the command would stop without a report. A region with no checks doesn't stop it, and is shown as silent for all of the time.
 
 ## What's only tested
-- Which incidents `sync` counts as edited.
-- Reading the contract and both servers' JSON, including halves of surrogate pairs, turning the contract's minutes and hours into lengths, and the calendar.
-- That checks are fetched from far enough past the month's edges to measure an outage whole, and when a report stops being provisional.
-- Printing. On generated months, the table, the silent time, the time with too few failures, the claim, the stretches, their counts of checks and their outvoted probes are compared with a slow model. That has three probes in each region, each of the terms for them, an allowance, half minutes, open, edited and deleted incidents, and notices that are edited, or go and come back. What a notice excuses, and how much allowance it uses, are also compared with the model on ten syncs that may find stale copies. Each notice's verdict is tested on generated versions. The heading, the rest of the status history and the wording of errors are tested on examples.
-- That the archive's file survives crashes, disk faults and syncs that overlap, and that a failing server gives an error and never a partial report. These run in simulation. A server that leaves something out and still answers as if its list were whole can't be caught.
-- A month of 2.7 million checks and 5,000 edited incidents or 5,000 maintenance windows, from 10 probes or 3,600, which takes a few seconds. With half of those checks failing it needs about 500 MB, since failures are kept as evidence.
+`stet test --scripts` checks the rest, on examples and on generated input.
+
+- **Reading the input is tested.** That covers the contract and its lengths of time, the calendar, both servers' JSON, following their cursors up to the limit, and using every entry. It also covers fetching checks from far enough past the month's edges, and when a report stops being provisional.
+- **The other rules on changing notices are tested,** partly against a slow model. They include when an edit takes effect, and which time is called off. So is the rule that, while our clock is right, hiding a notice and bringing it back with an overlapping window never excuses more than leaving it up and making the same edit.
+- **The printed text is tested.** On generated months, the report's figures, stretches, counts of checks and outvoted probes are compared with the slow model, and must not change when checks are repeated or reordered. The tests also cover how amounts are spelled, the heading, the status history and its verdicts on notices, the count of edited incidents and the error messages.
+- **Saving the archive is tested.** It has to read back the same, and in simulation it has to survive crashes, disk faults and syncs that overlap. A failing server has to give an error, and never a partial report.
+- **Size is tested** by running the built program on four months of 2.7 million checks. They have 5,000 edited incidents, 3,600 probes, 5,000 maintenance windows, and a stale copy at every other sync.
