@@ -1,5 +1,5 @@
-// A slow model of a month, written from NOTES.md. It asks about each tick of 30 seconds in turn,
-// and knows nothing of spans or versions. Tick 0 is the start of February.
+// A slow model of a month, written from README.md and NOTES.md. It asks about each tick of 30
+// seconds in turn, and knows nothing of spans or versions. Tick 0 is the start of February.
 import random
 import ./cases { Case }
 import ./contract { Contract, ProbeTerms, RegionRule, Vote }
