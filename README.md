@@ -105,7 +105,7 @@ A real status page or monitoring system needs an adapter to these formats.
 
 **Downtime.** No instant is counted twice, however outages overlap. Admitted and observed downtime are exactly what the rules on probes, regions, minimum length and excused time say. Every observed minute rests on at least `minimum_failing` different probes, each of which failed in it, or on both sides of it within the interval. A check speaks only for its own probe and region. Silent checks, repeated checks and the order of checks change no vote.
 
-**Maintenance.** A region is excused only inside a window that was announced for it early enough, both by the notice's own date and by our syncs. While the allowance lasts, such a window is excused for the time that was still listed after it had passed, or is listed now, if no edit took that time away and the notice wasn't missing for it. Time for which a notice was missing before it came back is never excused, unless our clock went back. That time still uses the allowance if the notice was timely and came back with an overlapping window. Stale copies are found exactly as NOTES.md defines them, and count as missing for what they leave out.
+**Maintenance.** A region is excused only inside a window that was announced for it early enough, both by the notice's own date and by our syncs. While the allowance lasts, such a window is excused if its notice is listed now, or was still listed afterward, for the time that every later version kept and the notice wasn't missing. A notice never excuses the time for which it was missing before it came back, unless our clock went back. If it comes back with an overlapping window, whatever it had announced in time for that absence still uses the allowance. Stale copies are found exactly as NOTES.md defines them, and count as missing for what they leave out.
 
 **The allowance.** It runs out exactly when the time that uses it adds up to it. All excused time uses it, and time that was never announced early enough doesn't. No month has more excused time than its allowance, and an allowance never excuses anything that wouldn't be excused without it. The first time that's past the allowance is found exactly.
 
