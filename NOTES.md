@@ -26,7 +26,7 @@ There are no open questions. SPEC.md and README.md give the main rules, and this
 
 ### Syncs
 - A sync is dated when it began to read, however long it takes.
-- Any change to an entry is a new version, even a new order of its regions. `sync` counts an incident as edited if any two of its versions differ, so closing it counts, as does an edit that was later undone. Going missing doesn't.
+- Any change to an entry is a new version, even a new order of its regions. `sync` counts an incident as edited if any two of its versions differ in title, regions, start or end, so closing it counts, as does an edit that was later undone. Going missing doesn't.
 - A sync saves nothing if the history lists one id twice with different contents. Halves of surrogate pairs become U+FFFD first, so two ids that differ only in those are one id.
 - If our clock goes back, a version stays last seen at the later time, and can't have gone or been edited before that. So an open incident that a fast clock saw, and that's then deleted, admits up to that clock's time, and a window that such a clock saw as past can't be called off.
 
